@@ -15,7 +15,7 @@ pub type Kind =
   | speaker(name: Text)
   | space
   | speech
-  | pause(seconds: F64)
+  | pause(milliseconds: Int)
   | overlap_start(number: Int?)
   | overlap_end
   | note_start
@@ -82,7 +82,7 @@ fn read_pause(rest: Str) -> Found? {
   (inside, some(_)) = rest[1..].first_bytes(longest_pause_label + 1).cut(')') else return none
   if not inside.bytes.all(byte => byte.is_digit() or byte is '.' | ',') { return none }
   seconds = if inside == "." { 0.0 } else { try inside.replace(",", ".").to_float() }
-  Found { kind: :pause(seconds), size: inside.size + 2 }
+  Found { kind: :pause(try (seconds * 1000.0).round().to_int()), size: inside.size + 2 }
 }
 
 fn read_tag(rest: Str) -> Found {

@@ -28,7 +28,7 @@ test "an overlap's number needs a #" {
 
 test "pauses are timed in seconds" {
   expect kinds("(1.5)(.)(2)(.4)(0,5)")
-    == [:pause(1.5), :pause(0.0), :pause(2.0), :pause(0.4), :pause(0.5)]
+    == [:pause(1500), :pause(0), :pause(2000), :pause(400), :pause(500)]
   expect kinds("(maybe)") == [:speech, :speech, :speech]
   expect kinds("()") == [:speech, :speech]
   expect kinds("(1.2.3)") == [:speech, :speech, :speech]

@@ -1,0 +1,66 @@
+// Reads one typed line into phrases, each of which is spoken either alone or in one overlap.
+import ./pieces { Piece, pieces_of }
+import ./problems { Problem, problems_within }
+import ./tokens { Token, tokenize }
+
+// How a phrase was marked: with no brackets, as [this], or as [#2 this].
+pub type Mark = solo | plain | numbered(Int)
+
+// A marked phrase begins with its bracket. `speaker` is empty on a line that names nobody.
+pub data Phrase { line: Int, speaker: Text, mark: Mark, pieces: List<Piece> } where pieces.size > 0
+
+pub data Line { number: Int, speaker: Text, tokens: List<Token> }
+
+// `number` counts from 1.
+pub fn Line.read(number: Int, typed: Str) -> Line {
+  tokens = tokenize(typed)
+  speaker = if tokens.first()?.kind is some(:speaker(name)) { name } else { "" }
+  Line { number, speaker, tokens }
+}
+
+pub fn Line.phrases(self) -> List<Phrase> {
+  var phrases = List<Phrase>()
+  for piece in pieces_of(@tokens) {
+    if edit phrases.last() is some(phrase) and phrase.goes_on_with(piece) {
+      phrase.pieces.push(piece)
+    } else {
+      phrases.push(Phrase {
+        line: @number,
+        speaker: @speaker,
+        mark: mark_of(piece),
+        pieces: [piece],
+      })
+    }
+  }
+
+  phrases
+}
+
+fn mark_of(first: Piece) -> Mark {
+  match first.style {
+    :opening(some(number)) => :numbered(number)
+    :opening(none) => :plain
+    else => :solo
+  }
+}
+
+// An overlap ends at its closing bracket, but keeps any punctuation that touches that.
+fn Phrase.goes_on_with(self, next: Piece) -> Bool {
+  if next.style is :opening(_) { return false }
+  if @mark is :solo or not @pieces.any(piece => piece.style is :closing) { return true }
+  last = @pieces[@pieces.size - 1]
+  not last.has_space_after and next.style is :speech and next.is_punctuation()
+}
+
+pub fn Line.problems(self) -> List<Problem> {
+  var problems = problems_within(@number, @tokens)
+  if @speaker.is_empty() and pieces_of(@tokens).first_where(is_spoken) is some(word) {
+    end = word.start + word.text.size
+    problems.push(Problem { line: @number, start: word.start, end, flaw: :no_speaker })
+  }
+
+  problems
+}
+
+// A pause or a note may stand on a line of its own, but these need a speaker.
+fn is_spoken(piece: Piece) -> Bool { piece.style is :speech | :silent }

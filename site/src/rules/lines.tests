@@ -1,0 +1,39 @@
+import ./problems { Flaw }
+
+fn phrases(typed: Str) -> List<(Mark, Text)> {
+  Line.read(1, typed).phrases().map(phrase => {
+    (phrase.mark, phrase.pieces.map(piece => piece.text).join(""))
+  })
+}
+
+fn flaws(typed: Str) -> List<(Flaw, Text)> {
+  Line.read(1, typed).problems().map(found => (found.flaw, typed[found.start..found.end]))
+}
+
+test "a line is cut at its brackets" {
+  expect phrases("Dee: so [we] went [#2 home][now]") == [
+    (:solo, "so"), (:plain, "[we]"), (:solo, "went"), (:numbered(2), "[home]"), (:plain, "[now]"),
+  ]
+}
+
+test "punctuation stays with an overlap, and the rest of a word doesn't" {
+  expect phrases("Dee: [no]. [wal]king") == [(:plain, "[no]."), (:plain, "[wal]"), (:solo, "king")]
+}
+
+test "an overlap that isn't closed runs to the next one, and is flagged" {
+  expect phrases("Dee: [#1 a b [c] [d") == [(:numbered(1), "[ab"), (:plain, "[c]"), (:plain, "[d")]
+  expect flaws("Dee: [#1 a b [c] [d") == [(:unclosed_overlap, "[#1 "), (:unclosed_overlap, "[")]
+}
+
+test "every other stray mark is flagged" {
+  expect flaws("Dee: a] [b]]") == [(:unopened_overlap, "]"), (:unopened_overlap, "]")]
+  expect flaws("Dee: a)) ((b") == [(:unopened_note, "))"), (:unclosed_note, "((")]
+  expect flaws(`Dee: a{R} b}`) == [(:broken_tag, `{R}`), (:broken_tag, "}")]
+  expect flaws(`Dee: [((a] b)) c{R=0}`).is_empty()
+}
+
+test "speech needs a speaker, but a pause or a note doesn't" {
+  expect flaws("(0.5) Dee hello") == [(:no_speaker, "Dee")]
+  expect flaws("(0.5) [((a bus passes))]").is_empty()
+  expect flaws("").is_empty()
+}

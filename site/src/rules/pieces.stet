@@ -1,0 +1,106 @@
+// A piece is what the transcript shows without a break in it, such as a word, a pause or a bracket.
+import unicode
+import ./tokens { Tag, Token }
+
+// Longer words are cut into several pieces, so that every piece fits on the narrowest page.
+pub const widest_piece = 20
+
+pub type Width = Int where 1 <= it <= widest_piece
+
+// A silent piece carries a tag that follows no word, such as one for a verb that was left out.
+pub type Style =
+  | speech
+  | silent
+  | note
+  | pause(milliseconds: Int)
+  | opening(number: Int?)
+  | closing
+  | broken
+
+// A tag, and where it starts in its line.
+pub data Label { start: Size, tag: Tag }
+
+pub data Piece {
+  style: Style,
+  start: Size,
+  text: Text,
+  width: Width,
+  has_space_after: Bool = false,
+  labels: List<Label> = [],
+}
+
+// The columns that a piece takes up, with the space after it.
+pub fn Piece.advance(self) -> Int { @width + Int(@has_space_after) }
+
+pub fn Piece.is_punctuation(self) -> Bool {
+  @labels.is_empty() and not @text.chars.any(c => unicode.is_letter(c) or unicode.is_digit(c))
+}
+
+pub fn pieces_of(tokens: [Token]) -> List<Piece> {
+  var pieces = List<Piece>(), is_in_note = false
+  for token in tokens {
+    match token.kind {
+      :speaker(_) => {}
+      :space => add_space(edit pieces)
+      :speech => pieces.append(cut_to_fit(if is_in_note { :note } else { :speech }, token))
+      :pause(length) => pieces.push(piece(:pause(length), token.start, token.text))
+      :overlap_start(number) => pieces.push(piece(:opening(number), token.start, "["))
+      :overlap_end => pieces.push(piece(:closing, token.start, "]"))
+      :note_start | :note_end => {
+        is_in_note = token.kind is :note_start
+        pieces.push(piece(:note, token.start, token.text))
+      }
+      :tag(tag) => add_label(edit pieces, Label { start: token.start, tag })
+      :broken_tag => pieces.append(cut_to_fit(:broken, token))
+    }
+  }
+
+  add_space(edit pieces)
+  pieces
+}
+
+fn piece(style: Style, start: Size, text: Str) -> Piece {
+  Piece { style, start, text, width: unicode.display_width(text).clamp(1, widest_piece) }
+}
+
+// A space after an opening bracket is dropped, so that the overlapping words line up too.
+fn add_space(edit pieces: List<Piece>) {
+  if edit pieces.last() is some(last) and last.style is not :opening(_) {
+    last.has_space_after = true
+  }
+}
+
+// A tag belongs to the word that it touches, even from behind a bracket or a comma.
+fn add_label(edit pieces: List<Piece>, label: Label) {
+  found = pieces.find_last_where(piece => piece.has_space_after or not piece.is_punctuation())
+  if found is some(at) and not pieces[at].has_space_after {
+    pieces[at].labels.push(label)
+  } else {
+    pieces.push(Piece { ..piece(:silent, label.start, "∅"), labels: [label] })
+  }
+}
+
+fn cut_to_fit(style: Style, token: Token) -> List<Piece> {
+  var pieces = List<Piece>(), at = 0
+  while at < token.text.size {
+    text = fitting_prefix(token.text[at..])
+    pieces.push(piece(style, token.start + at, text))
+    at += text.size
+  }
+
+  pieces
+}
+
+fn fitting_prefix(text: Str) -> Str {
+  // No character takes more columns than it has bytes.
+  if text.size <= widest_piece { return text }
+
+  var size = 0, width = 0
+  for grapheme in unicode.graphemes(text) {
+    width += unicode.display_width(grapheme)
+    if width > widest_piece and size > 0 { break }
+    size += grapheme.size
+  }
+
+  text[..size]
+}
