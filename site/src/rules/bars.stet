@@ -1,0 +1,145 @@
+// Puts the phrases of a passage in the order that they were heard. As in a musical score, all that
+// begins at one moment is in one bar.
+import ./pairing { Cue, Pairing, may_overlap }
+import ./problems { Problem }
+
+// One phrase that's spoken alone, or the phrases of one overlap.
+pub type Bar { pub readonly cues: List<Cue> } where cues.size > 0
+  claim every cue in @cues { cue.moment == @cues[0].moment }
+  claim are_paired_fairly(@cues)
+
+spec fn are_paired_fairly(cues: [Cue]) -> Bool {
+  every j in 0..cues.size {
+    every i in 0..j {
+      if cues[i].moment == cues[j].moment { may_overlap(cues[i].phrase, cues[j].phrase) }
+    }
+  }
+}
+
+pub fn Bar.is_overlap(self) -> Bool { @cues.size > 1 }
+
+pub spec fn cues_by(speaker: Str, cues: [Cue]) -> [Cue] {
+  cues.filter(cue => cue.phrase.speaker == speaker)
+}
+
+pub fn arrange(pairing: Pairing) -> List<Bar> {
+  // Each speaker says the same phrases, in the same order.
+  claim every speaker: Text {
+    cues_by(speaker, result.flat_map(bar => bar.cues)) == cues_by(speaker, pairing.cues)
+  }
+
+  // A phrase is only parted from a later partner by being left alone, which `unmatched` flags.
+  claim every j in 0..result.size {
+    every i in 0..j {
+      if result[i].cues[0].moment == result[j].cues[0].moment { not result[i].is_overlap() }
+    }
+  }
+
+  var bars = List<Bar>(), waiting = pairing.cues
+  while not waiting.is_empty() {
+    invariant are_paired_fairly(waiting)
+    invariant every speaker: Text {
+      cues_by(speaker, bars.flat_map(bar => bar.cues)) + cues_by(speaker, waiting)
+        == cues_by(speaker, pairing.cues)
+    }
+
+    invariant every bar in bars {
+      if bar.is_overlap() {
+        every cue in waiting { cue.moment != bar.cues[0].moment }
+      }
+    }
+
+    invariant every j in 0..bars.size {
+      every i in 0..j {
+        if bars[i].cues[0].moment == bars[j].cues[0].moment { not bars[i].is_overlap() }
+      }
+    }
+
+    bars.push(take_next_bar(edit waiting))
+  }
+
+  bars
+}
+
+fn take_next_bar(edit waiting: List<Cue>) -> Bar {
+  proved require waiting.size > 0 and are_paired_fairly(waiting)
+  claim are_paired_fairly(waiting)
+  claim every speaker: Text {
+    cues_by(speaker, result.cues) + cues_by(speaker, waiting) == cues_by(speaker, old waiting)
+  }
+
+  claim every cue in result.cues + waiting {
+    any before in old waiting { before.moment == cue.moment }
+  }
+
+  claim if result.is_overlap() {
+    every cue in waiting { cue.moment != result.cues[0].moment }
+  }
+
+  // If nothing can begin then some overlaps cross, and the earliest phrase has to go alone.
+  ready = waiting.find_where(cue => can_begin(cue.moment, waiting))
+    else return Bar { cues: [waiting.remove(0)] }
+
+  moment = waiting[ready].moment
+  prove every speaker: Text {
+    cues_by(speaker, waiting.filter(cue => cue.moment == moment))
+        + cues_by(speaker, waiting.filter(cue => cue.moment != moment))
+      == cues_by(speaker, waiting)
+  } by {
+    going_first_keeps_order(moment, waiting, speaker)
+  }
+
+  cues = waiting.filter(cue => cue.moment == moment)
+  waiting.retain(cue => cue.moment != moment)
+  Bar { cues }
+}
+
+// A moment can begin once nobody who speaks in it has anything to say first.
+fn can_begin(moment: Int, waiting: [Cue]) -> Bool {
+  for at, cue in waiting {
+    if cue.moment != moment { continue }
+    if waiting[..at].any(earlier => earlier.phrase.speaker == cue.phrase.speaker) { return false }
+  }
+
+  true
+}
+
+proof fn going_first_keeps_order(moment: Int, cues: [Cue], speaker: Str) {
+  require every j in 0..cues.size {
+    every i in 0..j {
+      cues[j].moment != moment or cues[i].phrase.speaker != cues[j].phrase.speaker
+    }
+  }
+
+  claim cues_by(speaker, cues.filter(cue => cue.moment == moment))
+      + cues_by(speaker, cues.filter(cue => cue.moment != moment))
+    == cues_by(speaker, cues)
+
+  if cues.size > 0 {
+    going_first_keeps_order(moment, cues[..cues.size - 1], speaker)
+  }
+}
+
+pub fn Bar.is_unmatched(self) -> Bool { not @is_overlap() and @cues[0].phrase.mark is not :solo }
+
+// A problem for each overlap mark that has ended up alone in its bar.
+pub fn unmatched(bars: [Bar], pairing: Pairing) -> List<Problem> {
+  claim every bar in bars {
+    every cue in bar.cues {
+      cue.phrase.mark is :solo or bar.cues.size > 1 or any problem in result {
+        problem.line == cue.phrase.line and problem.start == cue.phrase.pieces[0].start
+      }
+    }
+  }
+
+  claim result.size
+    == bars.count(bar => bar.cues.size == 1 and bar.cues[0].phrase.mark is not :solo)
+
+  bars.filter(bar => bar.is_unmatched()).map(bar => flag(bar.cues[0], pairing))
+}
+
+fn flag(cue: Cue, pairing: Pairing) -> Problem {
+  start = cue.phrase.pieces[0].start
+  flaw: problems.Flaw = if pairing.is_shared(cue.moment) { :crossed } else { :unanswered }
+  Problem { line: cue.phrase.line, start, end: start + 1, flaw }
+}
