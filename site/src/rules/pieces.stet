@@ -32,6 +32,10 @@ pub data Piece {
 // The columns that a piece takes up, with the space after it.
 pub fn Piece.advance(self) -> Int { @width + Int(@has_space_after) }
 
+pub fn Piece.spaced_text(self) -> Text {
+  if @has_space_after { "{@text} " } else { @text }
+}
+
 pub fn Piece.is_punctuation(self) -> Bool {
   @labels.is_empty() and not @text.chars.any(c => unicode.is_letter(c) or unicode.is_digit(c))
 }

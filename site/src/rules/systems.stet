@@ -1,0 +1,65 @@
+// Sorts the runs of a wrapped passage into the rows that are drawn.
+import ./bars { Bar }
+import ./wrap { Columns, Run, SetBar, wrap }
+
+// As much of a typed line as is in one system.
+pub data Row { line: Int, speaker: Text, is_continued: Bool, runs: List<Run> }
+
+// The rectangle that an overlap covers in one system. The lines are those of its top and bottom
+// rows.
+pub data Band { column: Int, width: Int, first_line: Int, last_line: Int }
+
+pub data System { rows: List<Row> = [], bands: List<Band> = [] }
+
+pub fn systems_of(bars: [Bar], page: Columns) -> List<System> {
+  var systems = List<System>(), begun_lines = Set<Int>()
+  for set in wrap(bars, page) {
+    while systems.size <= set.end.system { systems.push(System {}) }
+    runs = set.voices.flatten()
+    if set.voices.size > 1 {
+      for number, together in runs.group_by(run => run.spot.system) {
+        systems[number].bands.push(band_round(together))
+      }
+    }
+
+    for run in runs {
+      systems[run.spot.system].add(run, is_continued: begun_lines.has(run.line))
+      begun_lines.add(run.line)
+    }
+  }
+
+  systems
+}
+
+// Rows are kept in the order that their lines were typed.
+fn System.add(edit self, run: Run, is_continued: Bool = false) {
+  at = @rows.partition_point(row => row.line < run.line)
+  if @rows.get(at)?.line != run.line {
+    @rows.insert(at, Row { line: run.line, speaker: run.speaker, is_continued, runs: [] })
+  }
+
+  @rows[at].runs.push(run)
+}
+
+// The runs start in one column, and are in the order of their lines.
+fn band_round(runs: [Run]) -> Band {
+  widths = runs.map(run => run.width - Int(run.pieces[run.pieces.size - 1].has_space_after))
+  Band {
+    column: runs[0].spot.column,
+    width: widths.max() else panic("a group isn't empty"),
+    first_line: runs[0].line,
+    last_line: runs[runs.size - 1].line,
+  }
+}
+
+// The row as plain text, with spaces to bring each run to its column.
+pub fn Row.text(self) -> Text {
+  var text = "", column = 0
+  for run in @runs {
+    text.add(" ".repeat(run.spot.column - column))
+    for piece in run.pieces { text.add(piece.spaced_text()) }
+    column = run.end().column
+  }
+
+  text.trim_end()
+}
