@@ -5,9 +5,8 @@ import ./wrap { Columns, Run, SetBar, wrap }
 // As much of a typed line as is in one system.
 pub data Row { line: Int, speaker: Text, is_continued: Bool, runs: List<Run> }
 
-// The rectangle that an overlap covers in one system. The lines are those of its top and bottom
-// rows.
-pub data Band { column: Int, width: Int, first_line: Int, last_line: Int }
+// The columns that an overlap covers in one system, and the lines that take part in it there.
+pub data Band { column: Int, width: Int, lines: List<Int> }
 
 pub data System { rows: List<Row> = [], bands: List<Band> = [] }
 
@@ -41,14 +40,13 @@ fn System.add(edit self, run: Run, is_continued: Bool = false) {
   @rows[at].runs.push(run)
 }
 
-// The runs start in one column, and are in the order of their lines.
+// The runs all start in one column.
 fn band_round(runs: [Run]) -> Band {
   widths = runs.map(run => run.width - Int(run.pieces[run.pieces.size - 1].has_space_after))
   Band {
     column: runs[0].spot.column,
     width: widths.max() else panic("a group isn't empty"),
-    first_line: runs[0].line,
-    last_line: runs[runs.size - 1].line,
+    lines: runs.map(run => run.line),
   }
 }
 

@@ -66,8 +66,8 @@ test "a word may fill the last column, but doesn't leave its comma behind" {
 
 test "a band covers the longest phrase of its overlap, in each system" {
   expect systems(walk, 30).map(system => system.bands) == [
-    [Band { column: 19, width: 8, first_line: 1, last_line: 2 }],
-    [Band { column: 0, width: 19, first_line: 1, last_line: 2 }],
+    [Band { column: 19, width: 8, lines: [1, 2] }],
+    [Band { column: 0, width: 19, lines: [1, 2] }],
   ]
   expect systems("A: [alone]", 30)[0].bands.is_empty()
 }

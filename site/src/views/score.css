@@ -1,0 +1,107 @@
+/* Everything is measured in ch, the width of one column, so the whole score has one font size. */
+.score {
+  --row: 2.25em;
+  --gutter: calc((var(--name-width) + 7) * 1ch);
+  flex: 1;
+  min-height: 0;
+  overflow: auto;
+  scrollbar-gutter: stable;
+  padding: 0.5rem 1rem 1.5rem 0;
+  font: 0.9375rem / 1.7 var(--font-typed);
+  font-variant-ligatures: none;
+  outline-offset: -2px;
+}
+
+.room { margin-left: var(--gutter); height: 0; overflow: hidden }
+.ruler { width: 100ch }
+
+.system {
+  position: relative;
+  width: calc(var(--gutter) + var(--columns) * 1ch);
+  padding-block: 0.25em;
+  break-inside: avoid;
+}
+
+/* The brace that joins the rows of a system, as on a score. */
+.system.braced::before {
+  content: "";
+  position: absolute;
+  inset: 0.55em auto 0.75em calc(var(--gutter) - 1.5ch);
+  width: 0.7ch;
+  border: solid var(--muted-foreground);
+  border-width: 1px 0 1px 2px;
+  border-radius: 5px 0 0 5px;
+}
+
+.band {
+  position: absolute;
+  left: calc(var(--gutter) + var(--column) * 1ch);
+  top: calc(0.25em + var(--rows-above) * var(--row));
+  width: calc(var(--width) * 1ch);
+  border-radius: 4px;
+  overflow: hidden;
+  print-color-adjust: exact;
+}
+
+.band div { height: var(--row); background: var(--overlap-wash) }
+.band .passed { width: 1ch }
+
+.staff { position: relative; display: flex; height: var(--row); padding-top: 0.1em; white-space: pre }
+
+.line-number {
+  flex: none;
+  width: 5ch;
+  padding-right: 1ch;
+  text-align: right;
+  color: var(--muted-foreground);
+}
+
+.name {
+  flex: none;
+  width: calc(var(--name-width) * 1ch + 1px);
+  overflow: hidden;
+  text-overflow: ellipsis;
+  font-weight: 700;
+  color: var(--voice);
+}
+
+.continued .line-number, .continued .name { opacity: 0.5; font-weight: 400 }
+
+.run { position: absolute; left: calc(var(--gutter) + var(--column) * 1ch) }
+
+.piece { position: relative; display: inline-block; width: calc(var(--advance) * 1ch); vertical-align: top }
+.note { font-style: italic; color: var(--muted-foreground) }
+.pause { color: var(--pause) }
+.bracket { font-weight: 700; color: var(--overlap) }
+
+/* This covers the piece without the space after it. */
+.piece::before {
+  position: absolute;
+  inset: 0.1em auto 0.2em 0;
+  width: calc(var(--width) * 1ch);
+  pointer-events: none;
+}
+
+.tagged::before { content: ""; border-bottom: 2px solid var(--tag) }
+.uncertain::before { border-bottom-style: dotted }
+
+.tagged::after {
+  content: attr(data-variants);
+  position: absolute;
+  top: 2.25em;
+  left: 0;
+  max-width: 100%;
+  overflow: hidden;
+  text-overflow: ellipsis;
+  font: 600 0.66em / 1.25 var(--font-sans);
+  color: var(--tag);
+}
+
+.flagged { color: var(--flag) }
+.flagged::before { content: ""; border-radius: 3px; outline: 2px solid var(--flag); background: var(--flag-wash) }
+
+.empty { margin: 2rem 0 0 1rem; font-family: var(--font-sans) }
+
+.width-control { display: flex; align-items: center; gap: 0.5rem; margin-left: auto }
+.width-control input { width: 7.5rem }
+.columns-shown { min-width: 5.2em; font-size: 0.8125rem; color: var(--muted-foreground); font-variant-numeric: tabular-nums }

@@ -1,0 +1,151 @@
+// Draws the transcript. Each run is placed by its column, and each piece is given its width, so
+// overlaps line up even where the font has to borrow a character from another.
+import browser
+import unicode
+import ./speaker { voice_class }
+import ../rules/pieces { Piece }
+import ../rules/systems { Band, Row, System }
+import ../rules/wrap { Run, narrowest_page }
+import ../state/conversation
+import ../state/paper
+
+const widest_name = 10
+const widest_choice = 120
+
+// The ruler in score.css is this many columns wide.
+const ruler_columns = 100.0
+
+live name_width = min(
+  widest_name,
+  conversation.transcript.speakers.map(name => unicode.display_width(name)).max() else 1,
+)
+
+live flagged =
+  Set.of(conversation.transcript.problems.map(problem => (problem.line, problem.start)))
+
+pub view ScorePanel() {
+  <section class="panel" aria-label="Transcript">
+    <header>
+      <h2>"Transcript"</h2>
+      <WidthControl/>
+    </header>
+    <div
+      id="score"
+      class="score"
+      tabindex="0"
+      role="group"
+      aria-label="Numbered lines"
+      style.--name-width={@name_width}
+      style.--columns={paper.columns}
+    >
+      <div class="room" on.mount={measure(element)}><div class="ruler"></div></div>
+      for number, system in paper.systems key number row_height 60 { <SystemView system={system}/> }
+      if paper.systems.is_empty() {
+        <p class="empty">"Type a line such as “Dee: hello”, and it will be set out here."</p>
+      }
+    </div>
+  </section>
+}
+
+// The ruler is watched too, since a font that loads or is enlarged changes a column's width.
+fn measure(room: HTMLElement) {
+  ruler = room.first_element_child else return
+  observer = ResizeObserver(_ => {
+    column = ruler.get_bounding_client_rect().width / ruler_columns
+    if (room.get_bounding_client_rect().width / column).floor().to_int() is some(columns) {
+      paper.report_room(columns)
+    }
+  })
+
+  observer.observe(room)
+  observer.observe(ruler)
+}
+
+view WidthControl() {
+  <div class="width-control">
+    <input
+      type="range"
+      aria-label="Page width"
+      min={narrowest_page}
+      max={widest_choice}
+      value={Int(paper.columns)}
+      on.input={paper.choose_columns(value)}
+    />
+    <span class="columns-shown">"{paper.columns} columns"</span>
+    <button class="small ghost" aria-pressed={paper.is_fitted} on.click={paper.toggle_fit()}>
+      "Fit"
+    </button>
+  </div>
+}
+
+view SystemView(system: System) {
+  <div class="system" class.braced={system.rows.size > 1}>
+    for at, band in system.bands key at { <BandView band={band} rows={system.rows}/> }
+    for row in system.rows key row.line { <RowView row={row}/> }
+  </div>
+}
+
+// A band is only faint where it passes over someone who isn't in the overlap.
+view BandView(band: Band, rows: [Row]) {
+  (top, bottom) = (band.lines[0], band.lines[band.lines.size - 1])
+
+  <div
+    class="band"
+    style.--column={band.column}
+    style.--width={band.width}
+    style.--rows-above={rows.count(row => row.line < top)}
+  >
+    for row in rows key row.line {
+      if top <= row.line <= bottom { <div class.passed={not band.lines.has(row.line)}></div> }
+    }
+  </div>
+}
+
+view RowView(row: Row) {
+  <div
+    class="staff {voice_class(row.speaker)}"
+    class.continued={row.is_continued}
+    data-line={row.line}
+  >
+    <span class="line-number">"{row.line}"</span>
+    <span class="name" title={row.speaker}>{row.speaker}</span>
+    for at, run in row.runs key at { <RunView run={run}/> }
+  </div>
+}
+
+view RunView(run: Run) {
+  <span class="run" style.--column={run.spot.column}>
+    for at, piece in run.pieces key at { <PieceView piece={piece} line={run.line}/> }
+  </span>
+}
+
+view PieceView(piece: Piece, line: Int) {
+  <span
+    class="piece {style_class(piece)}"
+    class.flagged={@flagged.has((line, piece.start))}
+    class.tagged={not piece.labels.is_empty()}
+    class.uncertain={piece.labels.any(label => label.tag.is_uncertain)}
+    style.--width={piece.width}
+    style.--advance={piece.advance()}
+    data-variants={variants(piece)}
+  >
+    {piece.spaced_text()}
+  </span>
+}
+
+fn style_class(piece: Piece) -> Literal {
+  match piece.style {
+    :speech | :silent | :broken => "speech"
+    :note => "note"
+    :pause(_) => "pause"
+    :opening(_) => "bracket opening"
+    :closing => "bracket"
+  }
+}
+
+fn variants(piece: Piece) -> Text? {
+  if piece.labels.is_empty() { return none }
+  piece.labels
+    .map(label => "{label.tag.variant}{if label.tag.is_uncertain { "?" } else { "" }}")
+    .join(" ")
+}

@@ -1,0 +1,9 @@
+import ../state/conversation
+
+const hues = 6
+
+// A class that sets --voice to the speaker's color.
+pub fn voice_class(speaker: Str) -> HtmlName {
+  at = conversation.transcript.speakers.find_where(name => name == speaker) else return "voice-none"
+  "voice-{at % hues + 1}"
+}
