@@ -13,6 +13,7 @@
   --overlap-wash: light-dark(#fdeec6, #43361b);
   --tag: light-dark(#0f6e72, #67cfcf);
   --tag-wash: light-dark(#c9eeea, #174a4b);
+  --current-line: light-dark(#0f6e720f, #67cfcf12);
   --pause: light-dark(#6b55a3, #bba8ee);
   --flag: light-dark(#c0221c, #ff8f85);
   --flag-wash: light-dark(#c0221c22, #ff8f8528);

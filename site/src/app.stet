@@ -1,5 +1,5 @@
 import extra/panes { Pane, Panes }
-import ./state/conversation
+import ./views/editor { EditorPanel }
 import ./views/score { ScorePanel }
 
 const writing_panes = [
@@ -14,11 +14,7 @@ view Page() {
       <Panes panes={writing_panes}>
         view pane(index) {
           if index == 0 {
-            <textarea
-              aria-label="Conversation"
-              value={conversation.source}
-              on.input={conversation.set_source(value)}
-            ></textarea>
+            <EditorPanel/>
           } else {
             <ScorePanel/>
           }

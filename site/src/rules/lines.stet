@@ -18,6 +18,8 @@ pub fn Line.read(number: Int, typed: Str) -> Line {
   Line { number, speaker, tokens }
 }
 
+pub fn Line.typed_size(self) -> Int { @tokens.sum(token => token.text.size) }
+
 pub fn Line.phrases(self) -> List<Phrase> {
   var phrases = List<Phrase>()
   for piece in pieces_of(@tokens) {
@@ -55,7 +57,7 @@ fn Phrase.goes_on_with(self, next: Piece) -> Bool {
 pub fn Line.problems(self) -> List<Problem> {
   var problems = problems_within(@number, @tokens)
   if @speaker.is_empty() and pieces_of(@tokens).first_where(is_spoken) is some(word) {
-    end = word.start + word.text.size
+    end = word.start + word.typed_size()
     problems.push(Problem { line: @number, start: word.start, end, flaw: :no_speaker })
   }
 

@@ -32,6 +32,11 @@ pub data Piece {
 // The columns that a piece takes up, with the space after it.
 pub fn Piece.advance(self) -> Int { @width + Int(@has_space_after) }
 
+// How many bytes of its line a piece stands for.
+pub fn Piece.typed_size(self) -> Size {
+  if @style is :silent { 0 } else { @text.size }
+}
+
 pub fn Piece.spaced_text(self) -> Text {
   if @has_space_after { "{@text} " } else { @text }
 }

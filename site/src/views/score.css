@@ -48,13 +48,21 @@
 
 .staff { position: relative; display: flex; height: var(--row); padding-top: 0.1em; white-space: pre }
 
+.staff.current { background: var(--current-line) }
+
 .line-number {
+  all: unset;
+  box-sizing: border-box;
   flex: none;
+  align-self: start;
   width: 5ch;
   padding-right: 1ch;
   text-align: right;
   color: var(--muted-foreground);
+  cursor: pointer;
 }
+
+.line-number:hover, .current .line-number { color: var(--tag); font-weight: 700 }
 
 .name {
   flex: none;

@@ -6,8 +6,10 @@ import ./speaker { voice_class }
 import ../rules/pieces { Piece }
 import ../rules/systems { Band, Row, System }
 import ../rules/wrap { Run, narrowest_page }
+import ../state/caret
 import ../state/conversation
 import ../state/paper
+import ../state/reading
 
 const widest_name = 10
 const widest_choice = 120
@@ -105,9 +107,17 @@ view RowView(row: Row) {
   <div
     class="staff {voice_class(row.speaker)}"
     class.continued={row.is_continued}
+    class.current={reading.line == row.line}
     data-line={row.line}
   >
-    <span class="line-number">"{row.line}"</span>
+    <button
+      class="line-number"
+      tabindex="-1"
+      aria-label="Edit line {row.line}"
+      on.click={caret.move_to_end(row.line)}
+    >
+      "{row.line}"
+    </button>
     <span class="name" title={row.speaker}>{row.speaker}</span>
     for at, run in row.runs key at { <RunView run={run}/> }
   </div>
@@ -128,6 +138,7 @@ view PieceView(piece: Piece, line: Int) {
     style.--width={piece.width}
     style.--advance={piece.advance()}
     data-variants={variants(piece)}
+    on.dblclick={caret.select(line, piece.start, piece.start + piece.typed_size())}
   >
     {piece.spaced_text()}
   </span>

@@ -1,0 +1,36 @@
+// The selection in the editor. The browser counts UTF-16 units, and the rest of the page counts
+// bytes.
+import browser
+import ./conversation
+import ./reading
+
+fn field() -> HTMLTextAreaElement? {
+  document.get_element_by_id("source")?.as<HTMLTextAreaElement>()
+}
+
+fn to_units(text: Str, bytes: Int) -> Int { text.first_bytes(bytes).utf16_size() }
+
+// Has the transcript follow the caret.
+pub fn follow() {
+  source = field() else return
+  if not source.matches(":focus") { return }
+  reading.go_to(String.slice(source.value, 0, source.selection_start).count("\n") + 1)
+}
+
+// Selects some bytes of one line.
+pub fn select(line: Int, start: Int, end: Int) {
+  source = field() else return
+  above = conversation.transcript.lines.first_items(line - 1)
+  offset = above.sum(earlier => earlier.typed_size() + 1)
+  source.focus(prevent_scroll: true)
+  source.set_selection_range(
+    to_units(source.value, offset + start),
+    to_units(source.value, offset + end),
+  )
+  Window.scroll_into_view("typed-{line}")
+}
+
+pub fn move_to_end(line: Int) {
+  end = conversation.transcript.lines.get(line - 1)?.typed_size() else return
+  select(line, end, end)
+}
