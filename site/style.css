@@ -53,3 +53,5 @@
 }
 
 .panel h2 { margin: 0; font-size: 1.0625rem }
+
+.tools { display: flex; align-items: center; gap: 0.125rem; margin-left: auto }

@@ -1,4 +1,6 @@
 import extra/panes { Pane, Panes }
+import widgets/toasts
+import widgets/tooltips
 import ./views/editor { EditorPanel }
 import ./views/score { ScorePanel }
 
@@ -21,5 +23,7 @@ view Page() {
         }
       </Panes>
     </main>
+    <toasts.ToastList/>
+    <tooltips.Tooltips/>
   </div>
 }

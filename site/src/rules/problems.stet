@@ -16,7 +16,7 @@ pub table Flaw     | title: Str                     | advice: Str {
 pub data Problem { line: Int, start: Size, end: Int, flaw: Flaw }
 
 pub fn problem_at(line: Int, token: Token, flaw: Flaw) -> Problem {
-  Problem { line, start: token.start, end: token.start + token.text.size, flaw }
+  Problem { line, start: token.start, end: token.end(), flaw }
 }
 
 // The problems that show without looking at any other line.

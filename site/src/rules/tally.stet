@@ -93,3 +93,10 @@ fn distinct(names: [Text]) -> List<Text> {
 
   found
 }
+
+// Each variant that's been named, even in doubt, in alphabetical order.
+pub fn known_tags(examples: [Example]) -> List<Tag> {
+  named = examples.filter(example => not example.tag.variant.is_empty())
+  pairs = named.group_by(example => (copy example.tag.variable, copy example.tag.variant)).keys()
+  pairs.sorted().map(((variable, variant)) => Tag { variable, variant })
+}

@@ -26,6 +26,8 @@ pub type Kind =
 // `start` counts bytes from the beginning of the line.
 pub data Token { kind: Kind, start: Size, text: Text }
 
+pub fn Token.end(self) -> Int { @start + @text.size }
+
 // A token that the text begins with, and its size in bytes.
 data Found { kind: Kind, size: Int }
 

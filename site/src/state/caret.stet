@@ -3,10 +3,13 @@
 import browser
 import ./conversation
 import ./reading
+import ../rules/edits { Command, Span, edit_for }
 
 fn field() -> HTMLTextAreaElement? {
   document.get_element_by_id("source")?.as<HTMLTextAreaElement>()
 }
+
+fn to_bytes(text: Str, units: Int) -> Size { String.slice(text, 0, units).size }
 
 fn to_units(text: Str, bytes: Int) -> Int { text.first_bytes(bytes).utf16_size() }
 
@@ -33,4 +36,22 @@ pub fn select(line: Int, start: Int, end: Int) {
 pub fn move_to_end(line: Int) {
   end = conversation.transcript.lines.get(line - 1)?.typed_size() else return
   select(line, end, end)
+}
+
+// Runs a command on the first line of the selection. Returns false if it had nothing to do.
+pub fn apply(command: Command) -> Bool {
+  source = field() else return false
+  typed = source.value
+  (from, to) = (to_bytes(typed, source.selection_start), to_bytes(typed, source.selection_end))
+  start = (typed[..from].bytes.find_last('\n') else -1) + 1
+  (line, _) = typed[start..].cut('\n')
+  number = typed[..start].count("\n") + 1
+  selection = Span { from: from - start, to: min(to - start, line.size) }
+  change = edit_for(command, line, selection) else return false
+
+  // Going through the browser's own command lets its undo take the change back.
+  select(number, change.replaced.from, change.replaced.to)
+  _ = document.exec_command(:insert_text, change.text)
+  select(number, change.selected.from, change.selected.to)
+  true
 }

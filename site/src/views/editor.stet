@@ -3,6 +3,7 @@
 import browser
 import icons { Icon }
 import ./speaker { voice_class }
+import ./toolbar { Toolbar }
 import ../rules/lines { Line }
 import ../rules/problems { Problem }
 import ../rules/tokens { Kind, Token }
@@ -16,7 +17,7 @@ live problems_by_line = conversation.transcript.problems.group_by(problem => pro
 
 pub view EditorPanel() {
   <section class="panel" aria-label="Editor">
-    <header><h2>"Conversation"</h2></header>
+    <header><h2>"Conversation"</h2><Toolbar/></header>
     <div class="scroller">
       <div class="sheet">
         <div aria-hidden="true">
