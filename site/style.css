@@ -55,3 +55,17 @@
 .panel h2 { margin: 0; font-size: 1.0625rem }
 
 .tools { display: flex; align-items: center; gap: 0.125rem; margin-left: auto }
+
+.speaker-name { font-weight: 700; color: var(--voice) }
+
+.panel > .empty { margin: auto; padding: 1rem }
+.panel-body { display: flex; flex-direction: column; flex: 1; min-height: 0; margin: 0; padding: 0 }
+.panel > header [role="tablist"] { flex: 1; min-width: 0; margin: 0; border: 0; box-shadow: none }
+
+.counts, .examples { --row-background: var(--paper); min-height: 0; max-height: 100%; border: 0; border-radius: 0 }
+.panel table { table-layout: auto; min-width: 0 !important }
+.panel :is(th, td) { height: auto; white-space: nowrap; padding: 0.25rem 0.5rem }
+.panel :is(th, td):first-child { padding-left: 1rem }
+.panel :is(th, td):last-child { padding-right: 1rem }
+.counts :is(th, td):last-child { width: 45% }
+.examples :is(th, td):nth-child(3) { width: 100% }

@@ -5,6 +5,7 @@ import ./transcript { Transcript }
 
 const words_shown = 6
 
+// The three parts join up as they are, with no spaces added.
 pub data Context { before: Text, word: Text, after: Text }
 
 pub fn context_of(example: Example, transcript: Transcript) -> Context {
@@ -12,10 +13,12 @@ pub fn context_of(example: Example, transcript: Transcript) -> Context {
   tagged = pieces.find_where(piece => piece.labels.any(label => label.start == example.start))
     else panic("every tag is on some piece")
   (from, to) = whole_word(pieces, tagged)
+  before = last_words(spelled(pieces[..from]))
+  after = first_words(spelled(pieces[to..]))
   Context {
-    before: last_words(spelled(pieces[..from])),
+    before: if from > 0 and pieces[from - 1].has_space_after { "{before} " } else { before },
     word: spelled(pieces[from..to]).trim(),
-    after: first_words(spelled(pieces[to..])),
+    after: if to < pieces.size and pieces[to - 1].has_space_after { " {after}" } else { after },
   }
 }
 

@@ -10,7 +10,7 @@ fn contexts(typed: Str) -> List<Text> {
 
 test "an example is shown with the rest of its line, but with no tags" {
   expect contexts(`A: my car{R=0} was [leakin'{ING=in}] (0.5) oil`)
-    == ["my|car|was [leakin'] (0.5) oil", "my car was [|leakin'|] (0.5) oil"]
+    == ["my |car| was [leakin'] (0.5) oil", "my car was [|leakin'|] (0.5) oil"]
 }
 
 test "a word that's cut by a tag or a bracket is shown whole" {
@@ -20,8 +20,8 @@ test "a word that's cut by a tag or a bracket is shown whole" {
 }
 
 test "a long line is cut to six words on each side" {
-  expect contexts(`A: 1 2 3 4 5 6 7 x{V=a} 1 2 3 4 5 6 7`) == ["…2 3 4 5 6 7|x|1 2 3 4 5 6…"]
-  expect contexts(`A: 1 2 3 4 5 6 {V=a} 1 2 3 4 5 6`) == ["1 2 3 4 5 6|∅|1 2 3 4 5 6"]
+  expect contexts(`A: 1 2 3 4 5 6 7 x{V=a} 1 2 3 4 5 6 7`) == ["…2 3 4 5 6 7 |x| 1 2 3 4 5 6…"]
+  expect contexts(`A: 1 2 3 4 5 6 {V=a} 1 2 3 4 5 6`) == ["1 2 3 4 5 6 |∅| 1 2 3 4 5 6"]
 }
 
 const scraps = ["A:", "\n", " ", "[", "]", "((", "))", "(.)", ",", "a", "\{", `{R=0}`, `{R=0?}`]

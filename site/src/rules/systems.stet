@@ -61,3 +61,7 @@ pub fn Row.text(self) -> Text {
 
   text.trim_end()
 }
+
+pub fn Row.has_tag_at(self, start: Size) -> Bool {
+  @runs.any(run => run.pieces.any(piece => piece.labels.any(label => label.start == start)))
+}

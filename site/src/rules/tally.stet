@@ -100,3 +100,10 @@ pub fn known_tags(examples: [Example]) -> List<Tag> {
   pairs = named.group_by(example => (copy example.tag.variable, copy example.tag.variant)).keys()
   pairs.sorted().map(((variable, variant)) => Tag { variable, variant })
 }
+
+// Rounds to the nearest whole percent.
+pub fn percent(part: Int, whole: Int) -> Int {
+  require whole > 0
+
+  (part * 200 + whole) / (whole * 2)
+}

@@ -36,3 +36,8 @@ test "a count leads to its own examples" {
   expect cell.examples(examples()).map(example => (example.line, Int(example.start)))
     == [(1, 11), (3, 12)]
 }
+
+test "shares are rounded to the nearest percent" {
+  expect [percent(1, 3), percent(2, 3), percent(1, 8), percent(0, 5), percent(5, 5)]
+    == [33, 67, 13, 0, 100]
+}

@@ -1,12 +1,32 @@
 // Where someone is in the conversation, which the editor and the transcript both show.
 import ./paper
+import ../rules/systems { Row }
+
+// An example is shown with this much of the talk that led up to it.
+const pixels_of_context = 90.0
 
 pub var line: Int? = none
 
+// The line and offset of the tag that was last followed from the list of examples.
+pub var example: (Int, Size)? = none
+
 // Marks a line, and brings it into view in the transcript.
 pub fn go_to(line: Int) {
+  @example = none
   if @line == line { return }
   @line = line
-  found = paper.systems.find_where(system => system.rows.any(row => row.line == line))
-  if found is some(number) { Window.reveal_row("score", "{number}") }
+  number = system_with(row => row.line == line) else return
+  Window.reveal_row("score", "{number}")
+}
+
+// A long line has several rows, so this looks for the one that has the tagged word.
+pub fn go_to_example(line: Int, start: Size) {
+  (@line, @example) = (line, some((line, start)))
+  number = system_with(row => row.line == line and row.has_tag_at(start)) else return
+  Window.scroll_to_row("score", "{number}", -pixels_of_context)
+  Window.scroll_into_view("typed-{line}")
+}
+
+fn system_with(is_wanted: fn(Row) -> Bool) -> Int? {
+  paper.systems.find_where(system => system.rows.any(is_wanted))
 }

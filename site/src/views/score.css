@@ -75,7 +75,7 @@
 
 .continued .line-number, .continued .name { opacity: 0.5; font-weight: 400 }
 
-.run { position: absolute; left: calc(var(--gutter) + var(--column) * 1ch) }
+.run { position: absolute; isolation: isolate; left: calc(var(--gutter) + var(--column) * 1ch) }
 
 .piece { position: relative; display: inline-block; width: calc(var(--advance) * 1ch); vertical-align: top }
 .note { font-style: italic; color: var(--muted-foreground) }
@@ -91,6 +91,9 @@
 }
 
 .tagged::before { content: ""; border-bottom: 2px solid var(--tag) }
+.highlighted::before, .followed::before { z-index: -1; border-radius: 3px 3px 0 0; background: var(--tag-wash) }
+.followed { color: var(--paper) }
+.followed::before { background: var(--tag) }
 .uncertain::before { border-bottom-style: dotted }
 
 .tagged::after {

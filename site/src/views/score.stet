@@ -8,6 +8,7 @@ import ../rules/systems { Band, Row, System }
 import ../rules/wrap { Run, narrowest_page }
 import ../state/caret
 import ../state/conversation
+import ../state/findings
 import ../state/paper
 import ../state/reading
 
@@ -134,6 +135,8 @@ view PieceView(piece: Piece, line: Int) {
     class="piece {style_class(piece)}"
     class.flagged={@flagged.has((line, piece.start))}
     class.tagged={not piece.labels.is_empty()}
+    class.highlighted={piece.labels.any(label => findings.highlighted.has((line, label.start)))}
+    class.followed={piece.labels.any(label => reading.example == some((line, label.start)))}
     class.uncertain={piece.labels.any(label => label.tag.is_uncertain)}
     style.--width={piece.width}
     style.--advance={piece.advance()}

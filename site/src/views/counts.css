@@ -1,0 +1,44 @@
+.count {
+  display: inline-block;
+  min-width: 2.25rem;
+  min-height: 0;
+  padding: 0.125rem 0.5rem;
+  border: 0;
+  border-radius: 999px;
+  box-shadow: none;
+  font: inherit;
+  font-variant-numeric: tabular-nums;
+  text-align: center;
+}
+
+button.count { font-weight: 700; color: var(--tag); background: color-mix(in srgb, var(--tag) 10%, transparent) }
+button.count:hover { background: var(--tag-wash) }
+button.count[aria-pressed="true"] { color: var(--paper); background: var(--tag) }
+.zero { color: var(--muted-foreground) }
+
+.shares { display: flex; gap: 2px; min-width: 9rem; height: 1.25rem }
+
+.share {
+  container-type: inline-size;
+  flex-basis: 0;
+  overflow: hidden;
+  border-radius: 3px;
+  font-size: 0.75rem;
+  line-height: 1.25rem;
+  text-align: center;
+  white-space: nowrap;
+}
+
+/* A sliver has no room for its label, which is then only in its tooltip. */
+@container (width < 2.6rem) {
+  .share span { opacity: 0 }
+}
+
+.shade-1 { background: light-dark(#0f6e72, #5bbcbc); color: light-dark(#fff, #0b2223) }
+.shade-2 { background: light-dark(#bfe3df, #27504f) }
+.shade-3 { background: light-dark(#54478c, #b3a6e8); color: light-dark(#fff, #1b1533) }
+.shade-4 { background: light-dark(#ded7f2, #453b6b) }
+.shade-5 { background: light-dark(#ddd6c8, #4d483e) }
+
+.footnote { flex: none; margin: auto 0 0; padding: 0.35rem 1rem; font-size: 0.8125rem; color: var(--muted-foreground) }
+.footnote button { font-size: inherit }

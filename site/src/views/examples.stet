@@ -1,0 +1,108 @@
+// Lists the examples behind a count, or the uncertain ones, each among the words round it.
+import fields
+import extra/data_table { column }
+import widgets/tabs
+import ./counts { describe }
+import ./speaker { Speaker }
+import ../rules/context { context_of }
+import ../rules/tally { Example }
+import ../state/conversation
+import ../state/findings { Listing }
+import ../state/reading
+
+data Row { line: Int, start: Size, speaker: Text, before: Text, word: Text, after: Text, tag: Text }
+Row is fields.Fields
+
+fn row_for(example: Example) -> Row {
+  context = context_of(example, conversation.transcript)
+  Row {
+    line: example.line,
+    start: example.start,
+    speaker: example.speaker,
+    before: context.before,
+    word: context.word,
+    after: context.after,
+    tag: example.tag.typed().trim_chars(ascii_set("\{}")),
+  }
+}
+
+pub view ExamplesPanel() {
+  <section class="panel" aria-label="Examples">
+    <header>
+      <h2>"Examples"</h2>
+      <tabs.Tabs
+        id="listings"
+        aria-label="Examples"
+        items={Listing.all}
+        selected={findings.listing}
+        on.select={findings.show_listing(value)}
+      >
+        view label(listing) {
+          match listing {
+            :counted if findings.variables.is_empty() => "Counted (0)"
+            :counted => "{describe(findings.cell)} ({findings.counted.size})"
+            :uncertain => "Uncertain, not counted ({findings.uncertain.size})"
+          }
+        }
+      </tabs.Tabs>
+    </header>
+    <tabs.Panel id="listings" class="panel-body">
+      match findings.listing {
+        :counted => <ExampleTable
+          key={findings.cell}
+          examples={findings.counted}
+          empty="Tagged words will be listed here."
+        />
+        :uncertain => <ExampleTable
+          examples={findings.uncertain}
+          empty=`Nothing is in doubt. A question mark, as in car{R=ah?}, moves an example here.`
+        />
+      }
+    </tabs.Panel>
+  </section>
+}
+
+view ExampleTable(examples: [Example], empty: Str) {
+  live rows = examples.map(row_for)
+  live columns = [
+    column("line", "Line"),
+    column("speaker", "Speaker"),
+    column("word", "In context"),
+    column("tag", "Tagged as"),
+  ]
+  live table = data_table.table(@rows, row => "{row.line}-{row.start}", @columns, is_paged: false)
+
+  <data_table.Table
+    table={@table}
+    label="Examples in context"
+    empty={empty}
+    cards={false}
+    class="examples"
+  >
+    view cell(row, field) {
+      match field {
+        "line" => <LineLink row={row}/>
+        "speaker" => <Speaker name={row.speaker}/>
+        "word" => {
+          <div class="context">
+            <span class="before"><span>{row.before}</span></span>
+            <mark>{row.word}</mark>
+            <span class="after">{row.after}</span>
+          </div>
+        }
+        else => <span class="tag">{row.tag}</span>
+      }
+    }
+  </data_table.Table>
+}
+
+view LineLink(row: Row) {
+  <button
+    class="link row-link"
+    aria-label="Show {row.word} in line {row.line}"
+    aria-current={if reading.example == some((row.line, row.start)) { "true" } else { none }}
+    on.click={reading.go_to_example(row.line, row.start)}
+  >
+    "{row.line}"
+  </button>
+}
