@@ -1,10 +1,12 @@
 import extra/panes { Pane, Panes }
 import widgets/toasts
 import widgets/tooltips
+import ./state/library
 import ./views/counts { CountsPanel }
 import ./views/editor { EditorPanel }
 import ./views/examples { ExamplesPanel }
 import ./views/score { ScorePanel }
+import ./views/shelf { Shelf }
 
 const halves = [
   Pane { label: "Conversation and transcript", least: 220 },
@@ -23,8 +25,13 @@ const counting_panes = [
 
 view Page() {
   <div class="app">
-    <header class="top-bar"><h1>"Crosstalk"</h1></header>
-    <main><Desk/></main>
+    <header class="top-bar">
+      <h1>"Crosstalk"</h1>
+      if not library.is_loading { <Shelf/> }
+    </header>
+    <main>
+      if not library.is_loading { <Desk/> }
+    </main>
     <toasts.ToastList/>
     <tooltips.Tooltips/>
   </div>
@@ -41,7 +48,11 @@ view Desk() {
 view Writing() {
   <Panes panes={writing_panes}>
     view pane(side) {
-      if side == 0 { <EditorPanel/> } else { <ScorePanel/> }
+      if side == 0 {
+        <EditorPanel key={library.open_id}/>
+      } else {
+        <ScorePanel key={library.open_id}/>
+      }
     }
   </Panes>
 }

@@ -1,12 +1,8 @@
-// The conversation that's open, and what's worked out from it.
+// What's worked out from the conversation that's open.
+import ./library
 import ../rules/tally { examples_in }
 import ../rules/transcript { Transcript }
 
-const sample: Str = embed "../sample.txt"
-
-pub var source: Text = sample.trim_end()
-
+pub live source: Text = library.open.source
 pub live transcript = Transcript.read(@source)
 pub live examples = examples_in(@transcript.lines)
-
-pub fn set_source(typed: Str) { @source = typed }

@@ -1,4 +1,5 @@
 // Where someone is in the conversation, which the editor and the transcript both show.
+import ./library
 import ./paper
 import ../rules/systems { Row }
 
@@ -9,6 +10,12 @@ pub var line: Int? = none
 
 // The line and offset of the tag that was last followed from the list of examples.
 pub var example: (Int, Size)? = none
+
+task forget_place {
+  restart on library.open_id
+
+  (@line, @example) = (none, none)
+}
 
 // Marks a line, and brings it into view in the transcript.
 pub fn go_to(line: Int) {

@@ -9,6 +9,7 @@ import ../rules/problems { Problem }
 import ../rules/tokens { Kind, Token }
 import ../state/caret
 import ../state/conversation
+import ../state/library
 import ../state/reading
 
 const most_problems_listed = 50
@@ -33,7 +34,7 @@ pub view EditorPanel() {
           autocomplete="off"
           placeholder="Dee: so I was [walking home]\nMarco: [in the rain?]"
           value={conversation.source}
-          on.input={conversation.set_source(value)}
+          on.input={library.set_source(value)}
           on.focus={caret.follow()}
           on.mount={document.on_selectionchange(_ => caret.follow())}
         ></textarea>

@@ -1,0 +1,80 @@
+// The controls that name, switch, add and delete conversations.
+import icons { Icon }
+import uploads
+import widgets/menus { Menu, MenuItem, RadioItem }
+import widgets/toasts
+import ../state/library { Saved }
+
+// This is several hours of talk. Much more would make the page too slow to use.
+const largest_file_kb = 500
+
+pub view Shelf() {
+  <div class="shelf">
+    <input
+      id="title"
+      aria-label="Title"
+      placeholder="Untitled"
+      maxlength="80"
+      key={library.open_id}
+      value={library.open.title}
+      on.input={library.set_title(value)}
+    />
+    <Menu class="ghost" aria-label="Conversations">
+      view label() {
+        <Icon name={icons.library}/>
+        <span class="wide-only">"Conversations"</span>
+      }
+      for (id, name) in library.listing key id {
+        <RadioItem checked={id == library.open_id} on.click={library.choose(id)}>{name}</RadioItem>
+      }
+      if not library.listing.is_empty() { <hr/> }
+      <MenuItem on.click={begin()}>"New conversation"</MenuItem>
+      <MenuItem on.click={library.add(library.sample())}>"Add a copy of the sample"</MenuItem>
+      if library.is_open_saved {
+        <MenuItem on.click={delete()}>"Delete this conversation"</MenuItem>
+      }
+    </Menu>
+    <uploads.FileButton
+      class="ghost"
+      aria-label="Open a file"
+      accept=".txt,text/plain"
+      on.files={for file in value { open_file(file) }}
+    >
+      <Icon name={icons.folder_open}/>
+      <span class="wide-only">"Open a file"</span>
+    </uploads.FileButton>
+  </div>
+}
+
+fn begin() {
+  library.add(Saved { title: "", source: "" })
+  Window.focus("source")
+}
+
+action delete() {
+  overlap if running
+
+  removed = library.remove_open()
+  if await toasts.show_with_button("Deleted “{removed.name()}”", "Undo") { library.add(removed) }
+}
+
+action open_file(file: File) {
+  queue if running
+
+  name = Files.name(file)
+  if Files.size(file) > largest_file_kb * 1000 {
+    toasts.show(
+      "{name} is over {largest_file_kb} KB. Split it into shorter conversations.",
+      kind: :error,
+    )
+  } else if await Files.read_text(file) is some(text) {
+    library.add(Saved { title: name.trim_suffix(".txt"), source: as_typed(text) })
+  } else {
+    toasts.show("{name} isn't plain text. Save it as UTF-8, and try again.", kind: :error)
+  }
+}
+
+// A textarea has only one kind of line ending, and positions in the source have to agree with it.
+fn as_typed(text: Str) -> Text {
+  text.trim_prefix("\u{feff}").replace("\r\n", "\n").replace("\r", "\n")
+}

@@ -1,0 +1,89 @@
+import test_tabs { BrowserTab, css, wait }
+import ../helpers { editor, open_page, open_with }
+
+with test_tabs
+
+fn pick(tab: BrowserTab, item: Str) {
+  tab.click("Conversations")
+  tab.click(item)
+}
+
+fn names(tab: BrowserTab) -> List<Text> {
+  tab.click("Conversations")
+  listed = tab.texts(css("[role=menuitemradio]"))
+  tab.press("escape")
+  listed
+}
+
+fn write(tab: BrowserTab, title: Str, source: Str) {
+  pick(tab, "New conversation")
+  expect tab.is_focused(css(editor)) and tab.value(css(editor)) == ""
+  tab.paste(css(editor), source)
+  tab.type("Title", title)
+  wait(1s)
+}
+
+test "conversations are kept, and a reload returns to the one that was open" {
+  tab = open_page()
+  write(tab, "Market", "A: apples")
+  write(tab, "", "B: pears")
+  expect names(tab) == ["Untitled", "Market"]
+  pick(tab, "Market")
+  tab.reload()
+  wait(1s)
+  expect tab.value("Title") == "Market" and tab.texts(css(".run")) == ["apples"]
+}
+
+test "undo in one conversation can't bring in the text of another" {
+  tab = open_page()
+  write(tab, "Market", "A: apples")
+  write(tab, "Ferry", "B: tickets")
+  pick(tab, "Market")
+  tab.press_in(css(editor), "ctrl+z")
+  expect tab.value(css(editor)) == "A: apples"
+}
+
+test "a deletion can be undone, even after the sample has been edited in its place" {
+  tab = open_with("A: mine")
+  pick(tab, "Delete this conversation")
+  expect tab.value(css(editor)).contains("Marco:")
+  tab.type("Title", "Second")
+  wait(1s)
+  tab.click("Undo")
+  expect tab.value(css(editor)) == "A: mine"
+  expect names(tab) == ["Alder Street bus stop", "Second"]
+}
+
+test "two tabs each keep to their own conversation, and see each other's edits" {
+  first = open_page()
+  write(first, "Market", "A: apples")
+  second = open_page()
+  write(second, "Ferry", "B: tickets")
+  expect first.value("Title") == "Market"
+  first.type(css(editor), "A: plums")
+  second.type(css(editor), "B: fares")
+  wait(1s)
+  pick(second, "Market")
+  pick(first, "Ferry")
+  expect second.texts(css(".run")) == ["plums"] and first.texts(css(".run")) == ["fares"]
+}
+
+test "a file opens as a new conversation, whatever its line endings" {
+  tab = open_with("A: mine")
+  tab.add_file("Ferry.txt", "text/plain", "\u{feff}A: [a]\r\nB: [b]\rC: c".bytes)
+  tab.type(css("input[type=file]"), "Ferry.txt")
+  wait(1s)
+  expect tab.value("Title") == "Ferry" and tab.texts(css(".name")) == ["A", "B", "C"]
+  expect names(tab).size == 2
+}
+
+test "a file that's too large, or isn't text, is refused" {
+  tab = open_with("A: mine")
+  tab.add_file("photo.txt", "text/plain", [0xff, 0xd8, 0xff])
+  tab.add_file("huge.txt", "text/plain", "a".repeat(500_001).bytes)
+  for name in ["photo.txt", "huge.txt"] { tab.type(css("input[type=file]"), name) }
+  wait(1s)
+  expect tab.is_visible("photo.txt isn't plain text. Save it as UTF-8, and try again.")
+  expect tab.is_visible("huge.txt is over 500 KB. Split it into shorter conversations.")
+  expect tab.value(css(editor)) == "A: mine"
+}
