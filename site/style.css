@@ -69,3 +69,18 @@
 .panel :is(th, td):last-child { padding-right: 1rem }
 .counts :is(th, td):last-child { width: 45% }
 .examples :is(th, td):nth-child(3) { width: 100% }
+
+/* Only the title and the transcript are printed, so the panes round the transcript are undone. */
+@media print {
+  .app, main:has(#score), main :has(#score) {
+    display: block !important;
+    width: auto !important;
+    height: auto !important;
+    overflow: visible !important;
+    contain: none !important;
+    background: none;
+  }
+
+  main :has(#score) > :not(:has(#score), #score), .top-bar :is(h1, button) { display: none !important }
+  .top-bar { padding-inline: 0; margin-bottom: 1rem }
+}

@@ -5,6 +5,7 @@ import ./state/library
 import ./views/counts { CountsPanel }
 import ./views/editor { EditorPanel }
 import ./views/examples { ExamplesPanel }
+import ./views/export_menu { ExportMenu }
 import ./views/score { ScorePanel }
 import ./views/shelf { Shelf }
 
@@ -27,7 +28,10 @@ view Page() {
   <div class="app">
     <header class="top-bar">
       <h1>"Crosstalk"</h1>
-      if not library.is_loading { <Shelf/> }
+      if not library.is_loading {
+        <Shelf/>
+        <ExportMenu/>
+      }
     </header>
     <main>
       if not library.is_loading { <Desk/> }

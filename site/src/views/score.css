@@ -116,3 +116,11 @@
 .width-control { display: flex; align-items: center; gap: 0.5rem; margin-left: auto }
 .width-control input { width: 7.5rem }
 .columns-shown { min-width: 5.2em; font-size: 0.8125rem; color: var(--muted-foreground); font-variant-numeric: tabular-nums }
+
+/* The type shrinks until the chosen columns fit the paper. No fixed-width font is over 0.62em wide. */
+@media print {
+  .score { overflow: visible; padding: 0; container-type: inline-size }
+  .system { font-size: min(10pt, 100cqw / (var(--columns) + var(--name-width) + 7) / 0.62) }
+  .staff.current { background: none }
+  .followed { color: inherit }
+}

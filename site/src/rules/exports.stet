@@ -1,0 +1,65 @@
+// The files that a transcript can be saved as.
+import csv
+import unicode
+import ./context { context_of }
+import ./systems { Row, System }
+import ./tally { Cell, examples_in, headings, variables }
+import ./transcript { Transcript }
+
+// The score for a fixed-width font. A system of several rows has a blank line on each side.
+pub fn aligned_text(systems: [System], speakers: [Text]) -> Text {
+  name_width = speakers.map(name => unicode.display_width(name) + 1).max() else 0
+  number_width = systems.flat_map(system => system.rows.map(row => "{row.line}".size)).max() else 0
+
+  var text = ""
+  for at, system in systems {
+    if at > 0 and (system.rows.size > 1 or systems[at - 1].rows.size > 1) { text.add("\n") }
+    for row in system.rows {
+      number = "{row.line}".pad_start(number_width)
+      text.add("{number}  {unicode.pad_end(heading(row), name_width)} {row.text()}\n")
+    }
+  }
+
+  text
+}
+
+fn heading(row: Row) -> Text {
+  if row.speaker.is_empty() { "" } else { "{row.speaker}:" }
+}
+
+// A row for each variable, speaker and variant, which is the shape that statistics programs want.
+pub fn counts_csv(transcript: Transcript) -> Text {
+  examples = examples_in(transcript.lines)
+  var sheet = csv.Writer.for_people(',')
+  sheet.write_row(["variable", "speaker", "variant", "count"])
+  for variable in variables(examples) {
+    heads = headings(variable, examples, transcript.speakers)
+    for speaker in heads.speakers {
+      for variant in heads.variants {
+        count = Cell { variable, speaker, variant }.count(examples)
+        sheet.write_row([variable, speaker, variant, "{count}"])
+      }
+    }
+  }
+
+  for_excel(sheet)
+}
+
+// A row for each tag, with a column that tells the uncertain ones apart.
+pub fn examples_csv(transcript: Transcript) -> Text {
+  var sheet = csv.Writer.for_people(',')
+  sheet.write_row(["line", "speaker", "variable", "variant", "status", "before", "word", "after"])
+  for example in examples_in(transcript.lines) {
+    (tag, context) = (example.tag, context_of(example, transcript))
+    status = if tag.is_uncertain { "uncertain" } else { "counted" }
+    sheet.write_row([
+      "{example.line}", example.speaker, tag.variable, tag.variant, status,
+      context.before.trim(), context.word, context.after.trim(),
+    ])
+  }
+
+  for_excel(sheet)
+}
+
+// Without a byte order mark, Excel garbles phonetic symbols.
+fn for_excel(take sheet: csv.Writer) -> Text { "\u{feff}{sheet.take_text()}" }

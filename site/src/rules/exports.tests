@@ -1,0 +1,47 @@
+import ./systems { systems_of }
+
+const talk = """
+  Zoë: so we were [walkin'\{ING=in} to the car\{R=ah?}]
+  Al: oh [going\{ING=ing}, were you]
+  (0.5)
+  Al: well
+  """
+
+test "the aligned text keeps its columns under names of any length" {
+  transcript = Transcript.read(talk + "\n".repeat(6) + "東京: ten")
+  systems = transcript.passages.flat_map(passage => systems_of(passage.bars, 30))
+  expect aligned_text(systems, transcript.speakers) == """
+     1  Zoë:  so we were    [walkin' to the
+     2  Al:              oh [going, were
+
+     1  Zoë:  car]
+     2  Al:   you]
+
+     3        (0.5)
+     4  Al:   well
+    10  東京: ten
+
+    """
+}
+
+fn lines_of(sheet: Str) -> List<Text> { sheet.replace("\"", "").lines().map(line => Text(line)) }
+
+test "the counts have a row for every cell, and none for what's uncertain" {
+  expect lines_of(counts_csv(Transcript.read(talk))) == [
+    "variable,speaker,variant,count", "ING,Zoë,in,1", "ING,Zoë,ing,0", "ING,Al,in,0",
+    "ING,Al,ing,1",
+  ]
+}
+
+test "the examples have a row for every tag" {
+  expect lines_of(examples_csv(Transcript.read(talk))) == [
+    "line,speaker,variable,variant,status,before,word,after",
+    "1,Zoë,ING,in,counted,so we were [,walkin',to the car]",
+    "1,Zoë,R,ah,uncertain,so we were [walkin' to the,car,]",
+    "2,Al,ING,ing,counted,oh [,going,, were you]",
+  ]
+}
+
+test "latched speech can't run as a formula in a spreadsheet" {
+  expect examples_csv(Transcript.read(`A: =so car{R=r}`)).contains("'=so")
+}

@@ -1,0 +1,53 @@
+import browser
+import icons { Icon }
+import widgets/menus { Menu, MenuItem }
+import widgets/toasts
+import ../rules/exports { aligned_text, counts_csv, examples_csv }
+import ../state/conversation
+import ../state/library
+import ../state/paper
+
+pub view ExportMenu() {
+  <Menu class="primary" aria-label="Export">
+    view label() {
+      <Icon name={icons.download}/>
+      <span class="wide-only">"Export"</span>
+    }
+    <MenuItem on.click={copy_transcript()}>"Copy the aligned transcript"</MenuItem>
+    <MenuItem on.click={Window.print()}>"Print the transcript"</MenuItem>
+    <hr/>
+    <MenuItem on.click={download(" (aligned).txt", aligned())}>
+      "Aligned transcript (.txt)"
+    </MenuItem>
+    <MenuItem on.click={download(" (counts).csv", counts_csv(conversation.transcript))}>
+      "Counts (.csv)"
+    </MenuItem>
+    <MenuItem on.click={download(" (examples).csv", examples_csv(conversation.transcript))}>
+      "Examples (.csv)"
+    </MenuItem>
+    <MenuItem on.click={download(".txt", conversation.source)}>
+      "As typed, to open again (.txt)"
+    </MenuItem>
+  </Menu>
+}
+
+fn aligned() -> Text {
+  aligned_text(paper.systems, conversation.transcript.speakers)
+}
+
+fn download(ending: Str, contents: Str) {
+  Files.download(File([contents], "{library.open.name()}{ending}"))
+}
+
+action copy_transcript() {
+  skip if running
+
+  if await Clipboard.write(aligned()) {
+    toasts.show("Copied. Use a fixed-width font where you paste it.", kind: :success)
+  } else {
+    toasts.show(
+      "This browser wouldn't copy it. Download the aligned transcript instead.",
+      kind: :error,
+    )
+  }
+}

@@ -1,0 +1,54 @@
+import test_tabs { css, role, wait }
+import ../helpers { open_with }
+
+with test_tabs
+
+const typed = "A: so we went [down to the car\{R=r}]\nB: [oh]"
+const as_set = "1  A: so we went [down to\n2  B:            [oh]\n\n1  A: the car]\n"
+
+test "the transcript is copied at the width that's showing" {
+  tab = open_with(typed)
+  tab.type("Page width", "20")
+  tab.click("Export")
+  tab.click("Copy the aligned transcript")
+  wait(100ms)
+  expect tab.copied() == as_set
+}
+
+test "each download has its own name and contents" {
+  tab = open_with(typed)
+  tab.type("Title", "Ferry")
+  tab.type("Page width", "20")
+  for item in [
+    "Aligned transcript (.txt)",
+    "Counts (.csv)",
+    "Examples (.csv)",
+    "As typed, to open again (.txt)",
+  ] {
+    tab.click("Export")
+    tab.click(item)
+  }
+
+  wait(100ms)
+  files = tab.downloads()
+  expect files.map(file => file.name)
+    == ["Ferry (aligned).txt", "Ferry (counts).csv", "Ferry (examples).csv", "Ferry.txt"]
+  expect files[0].text() == as_set and files[3].text() == typed
+
+  // A CSV writer may put quotes round any cell.
+  sheets = files[1..3].map(file => file.text().replace("\"", ""))
+  expect sheets[0].contains("R,A,r,1") and sheets[1].contains("1,A,R,r,counted")
+}
+
+test "a printout is the whole transcript by itself, and fits the paper" {
+  tab = open_with("A: {"on and ".repeat(30)}[on]\nB: [oh]\n".repeat(20))
+  tab.type("Page width", "120")
+  tab.set_printing(true)
+  wait(100ms)
+  expect not tab.is_visible(role(:region, "Editor")) and not tab.is_visible(role(:region, "Counts"))
+  expect tab.count(css(".band")) == 20
+  sheet = tab.bounding_box(css("html"))
+  for box in tab.bounding_boxes(css(".system")) {
+    expect box.x + box.width <= sheet.width and box.y + box.height <= sheet.y + sheet.height
+  }
+}
