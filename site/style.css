@@ -38,7 +38,14 @@
   border-bottom: 1px solid var(--border);
 }
 
-.top-bar h1 { margin: 0; font-size: 1.375rem; white-space: nowrap }
+.top-bar h1 { display: flex; align-items: center; gap: 0.5rem; margin: 0 0.5rem 0 0; font-size: 1.375rem }
+.logo { width: 1.75rem; height: 1.75rem }
+
+@media (width < 760px) {
+  .top-bar { gap: 0.125rem; padding-inline: 0.5rem }
+  .top-bar h1 { margin: 0 }
+  .wordmark { position: absolute; clip-path: inset(50%) }
+}
 
 .panel { display: flex; flex-direction: column; height: 100%; min-width: 0; background: var(--paper) }
 
@@ -54,6 +61,11 @@
 
 .panel h2 { margin: 0; font-size: 1.0625rem }
 
+/* A phone's tabs already name the panels. */
+@media (width < 760px) {
+  .panel h2 { position: absolute; clip-path: inset(50%) }
+}
+
 .tools { display: flex; align-items: center; gap: 0.125rem; margin-left: auto }
 
 .speaker-name { font-weight: 700; color: var(--voice) }
@@ -62,13 +74,21 @@
 .panel-body { display: flex; flex-direction: column; flex: 1; min-height: 0; margin: 0; padding: 0 }
 .panel > header [role="tablist"] { flex: 1; min-width: 0; margin: 0; border: 0; box-shadow: none }
 
-.counts, .examples { --row-background: var(--paper); min-height: 0; max-height: 100%; border: 0; border-radius: 0 }
+.counts, .examples { margin: 0; --row-background: var(--paper); min-height: 0; max-height: 100%; border: 0; border-radius: 0 }
 .panel table { table-layout: auto; min-width: 0 !important }
 .panel :is(th, td) { height: auto; white-space: nowrap; padding: 0.25rem 0.5rem }
 .panel :is(th, td):first-child { padding-left: 1rem }
 .panel :is(th, td):last-child { padding-right: 1rem }
 .counts :is(th, td):last-child { width: 45% }
 .examples :is(th, td):nth-child(3) { width: 100% }
+
+/* On a phone, an example's context goes on a line of its own. */
+@media (width < 760px) {
+  .examples thead { display: none }
+  .examples tr:has(.context) { display: grid; grid-template-columns: auto 1fr auto; padding: 0.375rem 1rem; border-bottom: 1px solid var(--border) }
+  .panel .examples tr:has(.context) td { padding: 0 0.5rem 0 0; border: 0; box-shadow: none }
+  .examples td:has(.context) { grid-area: 2 / 1 / 3 / 4 }
+}
 
 /* Only the title and the transcript are printed, so the panes round the transcript are undone. */
 @media print {

@@ -3,6 +3,7 @@
 import browser
 import ./conversation
 import ./reading
+import ./screen
 import ../rules/edits { Command, Span, edit_for }
 
 fn field() -> HTMLTextAreaElement? {
@@ -20,8 +21,16 @@ pub fn follow() {
   reading.go_to(String.slice(source.value, 0, source.selection_start).count("\n") + 1)
 }
 
-// Selects some bytes of one line.
-pub fn select(line: Int, start: Int, end: Int) {
+// Goes to the editor from elsewhere on the page, and selects some bytes of one line.
+pub action jump_to(line: Int, start: Int, end: Int) {
+  restart if running
+
+  screen.show(:write)
+  await next_draw()
+  select(line, start, end)
+}
+
+fn select(line: Int, start: Int, end: Int) {
   source = field() else return
   above = conversation.transcript.lines.first_items(line - 1)
   offset = above.sum(earlier => earlier.typed_size() + 1)
@@ -35,7 +44,7 @@ pub fn select(line: Int, start: Int, end: Int) {
 
 pub fn move_to_end(line: Int) {
   end = conversation.transcript.lines.get(line - 1)?.typed_size() else return
-  select(line, end, end)
+  jump_to(line, end, end)
 }
 
 // Runs a command on the first line of the selection. Returns false if it had nothing to do.

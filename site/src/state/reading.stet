@@ -1,6 +1,7 @@
 // Where someone is in the conversation, which the editor and the transcript both show.
 import ./library
 import ./paper
+import ./screen
 import ../rules/systems { Row }
 
 // An example is shown with this much of the talk that led up to it.
@@ -29,6 +30,7 @@ pub fn go_to(line: Int) {
 // A long line has several rows, so this looks for the one that has the tagged word.
 pub fn go_to_example(line: Int, start: Size) {
   (@line, @example) = (line, some((line, start)))
+  screen.show(:transcript)
   number = system_with(row => row.line == line and row.has_tag_at(start)) else return
   Window.scroll_to_row("score", "{number}", -pixels_of_context)
   Window.scroll_into_view("typed-{line}")

@@ -16,7 +16,7 @@ button.count:hover { background: var(--tag-wash) }
 button.count[aria-pressed="true"] { color: var(--paper); background: var(--tag) }
 .zero { color: var(--muted-foreground) }
 
-.shares { display: flex; gap: 2px; min-width: 9rem; height: 1.25rem }
+.shares { display: flex; gap: 2px; min-width: 4rem; height: 1.25rem }
 
 .share {
   container-type: inline-size;

@@ -48,7 +48,7 @@ test "clicking a count shows its examples in context, and picks them out in the 
 
 test "uncertain examples have a list of their own, and a count leads back from it" {
   tab = open_with(talk)
-  tab.click("Uncertain, not counted (2)")
+  tab.click("Uncertain (2)")
   expect tab.texts(css("mark")) == ["doin'", "far"]
   expect tab.texts(css(".examples .tag")) == ["ING=in?", "R=r?"]
   expect tab.texts(css(".highlighted")) == ["doin'", "far"]
@@ -81,6 +81,6 @@ test "with nothing tagged, each panel says what would be there" {
   tab = open_with("A: hello")
   expect tab.has_text(role(:region, "Counts"), "Nothing is counted yet")
   expect tab.is_visible("Tagged words will be listed here.")
-  tab.click("Uncertain, not counted (0)")
+  tab.click("Uncertain (0)")
   expect tab.has_text(css(".examples"), "Nothing is in doubt")
 }

@@ -41,7 +41,7 @@ pub view ExamplesPanel() {
           match listing {
             :counted if findings.variables.is_empty() => "Counted (0)"
             :counted => "{describe(findings.cell)} ({findings.counted.size})"
-            :uncertain => "Uncertain, not counted ({findings.uncertain.size})"
+            :uncertain => "Uncertain ({findings.uncertain.size})"
           }
         }
       </tabs.Tabs>

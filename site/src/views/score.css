@@ -73,7 +73,7 @@
   color: var(--voice);
 }
 
-.continued .line-number, .continued .name { opacity: 0.5; font-weight: 400 }
+.continued .line-number, .continued .name { opacity: 0.7; font-weight: 400 }
 
 .run { position: absolute; isolation: isolate; left: calc(var(--gutter) + var(--column) * 1ch) }
 
@@ -116,6 +116,11 @@
 .width-control { display: flex; align-items: center; gap: 0.5rem; margin-left: auto }
 .width-control input { width: 7.5rem }
 .columns-shown { min-width: 5.2em; font-size: 0.8125rem; color: var(--muted-foreground); font-variant-numeric: tabular-nums }
+
+@media (width < 760px) {
+  .score { padding-right: 0.5rem; font-size: 0.8125rem }
+  .width-control input { width: 5rem }
+}
 
 /* The type shrinks until the chosen columns fit the paper. No fixed-width font is over 0.62em wide. */
 @media print {

@@ -141,7 +141,7 @@ view PieceView(piece: Piece, line: Int) {
     style.--width={piece.width}
     style.--advance={piece.advance()}
     data-variants={variants(piece)}
-    on.dblclick={caret.select(line, piece.start, piece.start + piece.typed_size())}
+    on.dblclick={caret.jump_to(line, piece.start, piece.start + piece.typed_size())}
   >
     {piece.spaced_text()}
   </span>

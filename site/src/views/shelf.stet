@@ -4,6 +4,7 @@ import uploads
 import widgets/menus { Menu, MenuItem, RadioItem }
 import widgets/toasts
 import ../state/library { Saved }
+import ../state/screen
 
 // This is several hours of talk. Much more would make the page too slow to use.
 const largest_file_kb = 500
@@ -48,6 +49,7 @@ pub view Shelf() {
 
 fn begin() {
   library.add(Saved { title: "", source: "" })
+  screen.show(:write)
   Window.focus("source")
 }
 

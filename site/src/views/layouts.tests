@@ -1,0 +1,46 @@
+import test_tabs { BrowserTab, css, role, wait }
+import ../helpers { editor, open_page }
+
+with test_tabs
+
+fn on_phone() -> BrowserTab {
+  tab = open_page()
+  tab.resize(360, 740)
+  wait(200ms)
+  tab
+}
+
+test "a phone shows one part at a time, and nothing runs off its screen" {
+  tab = on_phone()
+  expect tab.is_visible(css("#score")) and not tab.is_visible(css(editor))
+  expect not tab.overflows_horizontally(css("#score"))
+  for part in ["Write", "Counts", "Transcript"] {
+    tab.click(role(:tab, part))
+    expect not tab.overflows_horizontally(css("html"))
+  }
+}
+
+test "on a phone, an example leads to the transcript, and a line's number to the editor" {
+  tab = on_phone()
+  tab.click(role(:tab, "Counts"))
+  tab.click("June, ING = in: 1")
+  tab.click("Show sayin' in line 19")
+  wait(200ms)
+  expect tab.is_visible(css(".followed"))
+  expect tab.bounding_box(css(".followed")).overlaps(tab.bounding_box(css("#score")))
+  tab.click("Edit line 18")
+  wait(200ms)
+  expect tab.is_focused(css(editor))
+}
+
+test "a phone prints the transcript, whichever part is showing" {
+  tab = on_phone()
+  tab.click(role(:tab, "Write"))
+  tab.set_printing(true)
+  expect tab.is_visible(css("#score")) and not tab.is_visible(css(editor))
+}
+
+test "nothing breaks when someone pokes about at random" {
+  set_time_limit(120s)
+  open_page().run_random_steps(60)
+}
