@@ -75,3 +75,21 @@ test "an empty transcript says how to begin" {
   tab.type(css(editor), "")
   expect tab.has_text(css("#score"), "Type a line")
 }
+
+test "an hour of talk can be opened, counted and edited" {
+  set_time_limit(120s)
+  tab = open_page()
+  tab.add_file("hour.txt", "text/plain", "{tab.value(css(editor))}\n".repeat(60).bytes)
+  tab.type(css("input[type=file]"), "hour.txt")
+  wait(1s)
+  expect tab.is_visible("600 overlaps, and nothing to fix")
+  tab.click("Dee, ING = in: 480")
+  tab.click("Edit line 2")
+  expect tab.is_focused(css(editor))
+  tab.press("enter")
+  expect tab.is_visible("Edit line 4")
+  for key in ["h", "m", "m"] { tab.press(key) }
+
+  // The new line names nobody, and has come between two overlap marks.
+  expect tab.is_visible("3 things to fix")
+}

@@ -4,9 +4,8 @@ import browser
 import icons { Icon }
 import ./speaker { voice_class }
 import ./toolbar { Toolbar }
-import ../rules/lines { Line }
 import ../rules/problems { Problem }
-import ../rules/tokens { Kind, Token }
+import ../rules/tokens { Kind, tokenize }
 import ../state/caret
 import ../state/conversation
 import ../state/library
@@ -14,18 +13,12 @@ import ../state/reading
 
 const most_problems_listed = 50
 
-live problems_by_line = conversation.transcript.problems.group_by(problem => problem.line)
-
 pub view EditorPanel() {
   <section class="panel" aria-label="Editor">
     <header><h2>"Conversation"</h2><Toolbar/></header>
     <div class="scroller">
       <div class="sheet">
-        <div aria-hidden="true">
-          for line in conversation.transcript.lines key line.number {
-            <TypedLine line={line} problems={@problems_by_line.get(line.number) else []}/>
-          }
-        </div>
+        <Backdrop/>
         <textarea
           id="source"
           aria-label="Conversation"
@@ -44,28 +37,55 @@ pub view EditorPanel() {
   </section>
 }
 
-view TypedLine(line: Line, problems: [Problem]) {
-  <div
-    id="typed-{line.number}"
-    class="typed {voice_class(line.speaker)}"
-    class.current={reading.line == line.number}
-    class.flawed={not problems.is_empty()}
-    data-number={line.number}
-  >
-    for at, token in line.tokens key at {
-      if problems.any(problem => problem.start == token.start) {
-        <span class="flagged">{token.text}</span>
-      } else if token_class(token.kind) is some(name) {
-        <span class={name}>{token.text}</span>
-      } else {
-        {token.text}
-      }
+// A line is known by its text, and by how many like it are above it. So adding a line only
+// renumbers those below it, where a key that was its number would have them all drawn again.
+data TypedLine { text: Text, repeat: Int, number: Int, flawed_at: List<Size> }
+
+fn typed_lines(source: Str, problems: [Problem]) -> List<TypedLine> {
+  var lines = List<TypedLine>(), repeats = Map<Text, Int>()
+  for text in source.split('\n') {
+    edit repeat = repeats.get_or_insert(text, 0)
+    lines.push(TypedLine { text, repeat, number: lines.size + 1, flawed_at: [] })
+    repeat += 1
+  }
+
+  for problem in problems { lines[problem.line - 1].flawed_at.push(problem.start) }
+  lines
+}
+
+view Backdrop() {
+  live lines = typed_lines(conversation.source, conversation.transcript.problems)
+
+  <div aria-hidden="true">
+    for line in @lines key (line.text, line.repeat) {
+      <div
+        id="typed-{line.number}"
+        class="typed"
+        class.current={reading.line == line.number}
+        class.flawed={not line.flawed_at.is_empty()}
+        data-number={line.number}
+      >
+        <Colored text={line.text} flawed_at={line.flawed_at}/>
+      </div>
     }
   </div>
 }
 
+view Colored(text: Str, flawed_at: [Size]) {
+  for at, token in tokenize(text) key at {
+    if flawed_at.has(token.start) {
+      <span class="flagged">{token.text}</span>
+    } else if token.kind is :speaker(name) {
+      <span class="speaker {voice_class(name)}">{token.text}</span>
+    } else if token_class(token.kind) is some(name) {
+      <span class={name}>{token.text}</span>
+    } else {
+      {token.text}
+    }
+  }
+}
+
 table token_class(kind: Kind) -> Literal? {
-  :speaker(_)                       => "speaker"
   :overlap_start(_) or :overlap_end => "bracket"
   :pause(_)                         => "pause"
   :note_start or :note_end          => "note"

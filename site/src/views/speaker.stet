@@ -1,10 +1,13 @@
+import unicode
 import ../state/conversation
 
 const hues = 6
 
+live name_keys = conversation.transcript.speakers.map(name => unicode.name_key(name))
+
 // A class that sets --voice to the speaker's color.
 pub fn voice_class(speaker: Str) -> HtmlName {
-  at = conversation.transcript.speakers.find_where(name => name == speaker) else return "voice-none"
+  at = @name_keys.find(unicode.name_key(speaker)) else return "voice-none"
   "voice-{at % hues + 1}"
 }
 
