@@ -18,7 +18,7 @@ fn to_units(text: Str, bytes: Int) -> Int { text.first_bytes(bytes).utf16_size()
 pub fn follow() {
   source = field() else return
   if not source.matches(":focus") { return }
-  reading.go_to(String.slice(source.value, 0, source.selection_start).count("\n") + 1)
+  reading.follow(String.slice(source.value, 0, source.selection_start).count("\n") + 1)
 }
 
 // Goes to the editor from elsewhere on the page, and selects some bytes of one line.

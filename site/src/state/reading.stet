@@ -4,7 +4,7 @@ import ./paper
 import ./screen
 import ../rules/systems { Row }
 
-// An example is shown with this much of the talk that led up to it.
+// A jump shows this much of the talk that led up to it.
 const pixels_of_context = 90.0
 
 pub var line: Int? = none
@@ -18,8 +18,8 @@ task forget_place {
   (@line, @example) = (none, none)
 }
 
-// Marks a line, and brings it into view in the transcript.
-pub fn go_to(line: Int) {
+// Marks the caret's line, and scrolls the transcript just far enough to show it.
+pub fn follow(line: Int) {
   @example = none
   if @line == line { return }
   @line = line
@@ -27,11 +27,22 @@ pub fn go_to(line: Int) {
   Window.reveal_row("score", "{number}")
 }
 
+// Scrolls both the transcript and the editor to a line.
+pub fn jump_to(line: Int) {
+  @example = none
+  jump(line, row => row.line == line)
+}
+
 // A long line has several rows, so this looks for the one that has the tagged word.
-pub fn go_to_example(line: Int, start: Size) {
-  (@line, @example) = (line, some((line, start)))
+pub fn jump_to_example(line: Int, start: Size) {
+  @example = (line, start)
+  jump(line, row => row.line == line and row.has_tag_at(start))
+}
+
+fn jump(line: Int, is_wanted: fn(Row) -> Bool) {
+  @line = line
   screen.show(:transcript)
-  number = system_with(row => row.line == line and row.has_tag_at(start)) else return
+  number = system_with(is_wanted) else return
   Window.scroll_to_row("score", "{number}", -pixels_of_context)
   Window.scroll_into_view("typed-{line}")
 }

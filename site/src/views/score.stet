@@ -1,6 +1,7 @@
 // The panel that shows the transcript, and measures how many columns it has room for.
 import browser
 import unicode
+import ./overview { Overview }
 import ./system { SystemView }
 import ../rules/wrap { narrowest_page }
 import ../state/conversation
@@ -23,6 +24,7 @@ pub view ScorePanel() {
       <h2>"Transcript"</h2>
       <WidthControl/>
     </header>
+    <Overview/>
     <div
       id="score"
       class="score"

@@ -1,5 +1,5 @@
-// Draws one system. Each run is placed by its column, and each piece is given its width, so overlaps
-// line up even where the font has to borrow a character from another.
+// Draws one system. Each run is placed by its column, and each piece is given its width, so
+// overlaps line up even where the font has to borrow a character from another.
 import ./speaker { voice_class }
 import ../rules/pieces { Piece }
 import ../rules/systems { Band, Row, System }
