@@ -20,22 +20,36 @@ pub fn Line.read(number: Int, typed: Str) -> Line {
 
 pub fn Line.typed_size(self) -> Int { @tokens.sum(token => token.text.size) }
 
-pub fn Line.phrases(self) -> List<Phrase> {
+pub fn Line.phrases(self) -> List<Phrase> { cut_at_brackets(pieces_of(@tokens), @number, @speaker) }
+
+fn cut_at_brackets(pieces: [Piece], line: Int, speaker: Str) -> List<Phrase> {
+  claim result.flat_map(phrase => phrase.pieces) == pieces
+  claim every phrase in result {
+    phrase.line == line and phrase.speaker == speaker and is_marked_truly(phrase)
+  }
+
   var phrases = List<Phrase>()
-  for piece in pieces_of(@tokens) {
+  for at, piece in pieces {
+    invariant phrases.flat_map(phrase => phrase.pieces) == pieces[..at]
+    invariant every phrase in phrases {
+      phrase.line == line and phrase.speaker == speaker and is_marked_truly(phrase)
+    }
+
     if edit phrases.last() is some(phrase) and phrase.goes_on_with(piece) {
       phrase.pieces.push(piece)
     } else {
-      phrases.push(Phrase {
-        line: @number,
-        speaker: @speaker,
-        mark: mark_of(piece),
-        pieces: [piece],
-      })
+      phrases.push(Phrase { line, speaker, mark: mark_of(piece), pieces: [piece] })
     }
   }
 
   phrases
+}
+
+// Every opening bracket begins a marked phrase, and nothing else does.
+spec fn is_marked_truly(phrase: Phrase) -> Bool {
+  every at, piece in phrase.pieces {
+    (piece.style is :opening(_)) == (at == 0 and phrase.mark is not :solo)
+  }
 }
 
 fn mark_of(first: Piece) -> Mark {

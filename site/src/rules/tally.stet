@@ -11,6 +11,15 @@ pub fn examples_in(lines: [Line]) -> List<Example> {
   // There's an example for each tag, and no others.
   claim result.size == lines.sum(line => line.tokens.count(token => token.kind is :tag(_)))
 
+  // Each tag is credited to the speaker of its line.
+  claim every line in lines {
+    every token in line.tokens {
+      if token.kind is :tag(tag) {
+        result.has(Example { line: line.number, start: token.start, speaker: line.speaker, tag })
+      }
+    }
+  }
+
   lines.flat_map(line => line.tokens.filter_map(token => example_at(line, token)))
 }
 
