@@ -74,7 +74,7 @@
 .panel-body { display: flex; flex-direction: column; flex: 1; min-height: 0; margin: 0; padding: 0 }
 .panel > header [role="tablist"] { flex: 1; min-width: 0; margin: 0; border: 0; box-shadow: none }
 
-.counts, .examples { margin: 0; --row-background: var(--paper); min-height: 0; max-height: 100%; border: 0; border-radius: 0 }
+.counts, .examples { margin: 0; padding: 0; --row-background: var(--paper); min-height: 0; max-height: 100%; border: 0; border-radius: 0 }
 .panel table { table-layout: auto; min-width: 0 !important }
 .panel :is(th, td) { height: auto; white-space: nowrap; padding: 0.25rem 0.5rem }
 .panel :is(th, td):first-child { padding-left: 1rem }
@@ -102,5 +102,6 @@
   }
 
   main :has(#score) > :not(:has(#score), #score), .top-bar :is(h1, button) { display: none !important }
+  body { background: none }
   .top-bar { padding-inline: 0; margin-bottom: 1rem }
 }

@@ -1,4 +1,4 @@
-((The Alder Street bus stop. An invented conversation.))
+((An invented conversation. Edit it, and the transcript follows.))
 Dee: so I'm walkin'{ING=in} down by the harbor{R=ah} and it starts [pourin'{ING=in}, I mean really comin'{ING=in} down]
 Marco: [oh no, was this Tuesday morning{ING=ing}?]
 Dee: Tuesday (0.6) no coat, no hat, [#1 nothin'{ING=in} at all]

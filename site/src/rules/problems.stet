@@ -2,7 +2,7 @@
 import ./tokens { Kind, Token }
 
 pub table Flaw     | title: Str                     | advice: Str {
-  unanswered       | "This overlap has no partner"  | "Put [brackets] round what someone else said at that moment, on the next line."
+  unanswered       | "This overlap has no partner"  | "Bracket what someone else said just then, on the next line. For three voices, begin each with [#1."
   crossed          | "These overlaps cross"         | "Lining this one up would put someone's words out of order. Check its # number."
   unclosed_overlap | "This [ is never closed"       | "Add a ] where the overlap ends."
   unopened_overlap | "This ] closes nothing"        | "Add a [ where the overlap begins."

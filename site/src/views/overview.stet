@@ -25,6 +25,7 @@ pub view Overview() {
   >
     <svg
       id="overview"
+      role="presentation"
       viewBox="0 0 {@floor.length} {height}"
       preserveAspectRatio="none"
       on.click={go_to(event.client_x)}

@@ -6,8 +6,8 @@ import widgets/toasts
 import ../state/library { Saved }
 import ../state/screen
 
-// This is several hours of talk. Much more would make the page too slow to use.
-const largest_file_kb = 500
+// This is about three hours of talk. Much more would make the page too slow to use.
+const largest_file_kb = 250
 
 pub view Shelf() {
   <div class="shelf">

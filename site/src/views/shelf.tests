@@ -80,10 +80,10 @@ test "a file opens as a new conversation, whatever its line endings" {
 test "a file that's too large, or isn't text, is refused" {
   tab = open_with("A: mine")
   tab.add_file("photo.txt", "text/plain", [0xff, 0xd8, 0xff])
-  tab.add_file("huge.txt", "text/plain", "a".repeat(500_001).bytes)
+  tab.add_file("huge.txt", "text/plain", "a".repeat(250_001).bytes)
   for name in ["photo.txt", "huge.txt"] { tab.type(css("input[type=file]"), name) }
   wait(1s)
   expect tab.is_visible("photo.txt isn't plain text. Save it as UTF-8, and try again.")
-  expect tab.is_visible("huge.txt is over 500 KB. Split it into shorter conversations.")
+  expect tab.is_visible("huge.txt is over 250 KB. Split it into shorter conversations.")
   expect tab.value(css(editor)) == "A: mine"
 }

@@ -91,6 +91,9 @@
   color: var(--tag);
 }
 
+/* A short word's label may run on under the next word, if that has none of its own. */
+.tagged:not(:has(+ .tagged))::after { max-width: max(100%, 2.6em) }
+
 .flagged { color: var(--flag) }
 .flagged::before { content: ""; border-radius: 3px; outline: 2px solid var(--flag); background: var(--flag-wash) }
 
