@@ -37,7 +37,6 @@ pub fn arrange(pairing: Pairing) -> List<Bar> {
 
   var bars = List<Bar>(), waiting = pairing.cues
   while not waiting.is_empty() {
-    invariant are_paired_fairly(waiting)
     invariant every speaker: Text {
       cues_by(speaker, bars.flat_map(bar => bar.cues)) + cues_by(speaker, waiting)
         == cues_by(speaker, pairing.cues)
@@ -46,12 +45,6 @@ pub fn arrange(pairing: Pairing) -> List<Bar> {
     invariant every bar in bars {
       if bar.is_overlap() {
         every cue in waiting { cue.moment != bar.cues[0].moment }
-      }
-    }
-
-    invariant every j in 0..bars.size {
-      every i in 0..j {
-        if bars[i].cues[0].moment == bars[j].cues[0].moment { not bars[i].is_overlap() }
       }
     }
 

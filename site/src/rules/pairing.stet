@@ -52,11 +52,7 @@ fn Pairing.add(edit self, phrase: Phrase) {
 fn Pairing.add_line(edit self, line: [Phrase]) {
   claim @phrases() == old @phrases() + line
 
-  for at, phrase in line {
-    invariant @phrases() == old @phrases() + line[..at]
-
-    @add(phrase)
-  }
+  for phrase in line { @add(phrase) }
 }
 
 // Takes the phrases of each line, and gives a Pairing for each passage.

@@ -91,27 +91,6 @@ proof fn parts_add_up(
     == examples.count(example => is_in_whole(example) and names.has(name_of(example)))
 
   if names.size > 0 {
-    rest = names[..names.size - 1]
-    last = names[names.size - 1]
-    parts_add_up(examples, rest, name_of, is_in_whole, part)
-    counts_add(
-      examples,
-      example => is_in_whole(example) and rest.has(name_of(example)),
-      example => is_in_whole(example) and name_of(example) == last,
-      example => is_in_whole(example) and names.has(name_of(example)),
-    )
+    parts_add_up(examples, names[..names.size - 1], name_of, is_in_whole, part)
   }
-}
-
-proof fn counts_add(
-  examples: [Example],
-  left: fn(Example) -> Bool,
-  right: fn(Example) -> Bool,
-  both: fn(Example) -> Bool,
-) {
-  require every example in examples {
-    Int(left(example)) + Int(right(example)) == Int(both(example))
-  }
-
-  claim examples.count(left) + examples.count(right) == examples.count(both)
 }

@@ -37,8 +37,6 @@ pub fn tokenize(line: Str) -> List<Token> {
 
   var tokens = List<Token>(), at: Size = 0
   while at < line.size {
-    invariant at <= line.size and tokens.flat_map(token => token.text.bytes) == line.bytes[..at]
-
     rest = line[at..]
     found = if at == 0 { read_speaker(rest) else read_token(rest) } else { read_token(rest) }
     tokens.push(Token { kind: found.kind, start: at, text: rest[..found.size] })

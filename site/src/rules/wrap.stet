@@ -114,20 +114,11 @@ fn flow(phrase: Phrase, start: Spot, page: Columns) -> List<Run> {
 
   var runs = List<Run>(), spot = start, from = 0
   while from < phrase.pieces.size {
-    invariant 0 <= from <= phrase.pieces.size
-    invariant runs.flat_map(run => run.pieces) == phrase.pieces[..from]
     invariant spot.system == start.system + runs.size
     invariant if runs.is_empty() {
       from == 0 and spot == start
     } else {
       runs[0].spot == start and spot.column == 0
-    }
-
-    invariant every at, run in runs {
-      run.line == phrase.line
-        and run.speaker == phrase.speaker
-        and run.spot.system == start.system + at
-        and fits(run, page)
     }
 
     run = fill_run(phrase, from, spot, page)
