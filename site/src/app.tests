@@ -93,3 +93,11 @@ test "an hour of talk can be opened, counted and edited" {
   // The new line names nobody, and has come between two overlap marks.
   expect tab.is_visible("3 things to fix")
 }
+
+test "each word is drawn in its own column, whatever its characters" {
+  tab = open_with("A: ab 東京 c, [d]\nB: [e]")
+  lefts = tab.bounding_boxes(css(".staff[data-line='1'] .piece")).map(box => box.x)
+  column = tab.bounding_box(css(".ruler")).width / 100.0
+  expect lefts.map(left => ((left - lefts[0]) / column).round())
+    == [0.0, 3.0, 8.0, 11.0, 12.0, 13.0]
+}

@@ -45,3 +45,13 @@ test "a line's number and its words lead back to where they were typed" {
   tab.press("y")
   expect tab.value(css(editor)) == "A: oney\nB: car\{R=0} x"
 }
+
+test "a click lands on the line that's drawn there, below lines that have wrapped" {
+  tab = open_with("{"Dee: so-so [#1 ðə] car\{R=r} ".repeat(9)}\n\nAl: here\nJo: there")
+  (field, line) = (tab.bounding_box(css(editor)), tab.bounding_box(css("#typed-3")))
+  tab.point_at(css(editor), 200.0, line.y - field.y + line.height / 2.0)
+  tab.pointer_down()
+  tab.pointer_up()
+  tab.press("x")
+  expect tab.value(css(editor)).ends_with("\n\nAl: herex\nJo: there")
+}
