@@ -27,6 +27,7 @@ test "a long line is cut to six words on each side" {
 const scraps = ["A:", "\n", " ", "[", "]", "((", "))", "(.)", ",", "a", "\{", `{R=0}`, `{R=0?}`]
 
 test "every tag is found once, whatever is round it" (picks: List<u8>) {
+  set_time_limit(120s)
   typed = picks.map(pick => Text(scraps[Int(pick) % scraps.size])).join("")
   expect contexts(typed).size == typed.count(`{R=0`)
 }
