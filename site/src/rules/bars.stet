@@ -69,9 +69,9 @@ fn take_next_bar(edit waiting: List<Cue>) -> Bar {
     every cue in waiting { cue.moment != result.cues[0].moment }
   }
 
-  // If nothing can begin then some overlaps cross, and the earliest phrase has to go alone.
-  ready = waiting.find_where(cue => can_begin(cue.moment, waiting))
-    else return Bar { cues: [waiting.remove(0)] }
+  // If nothing can begin then some overlaps cross, and one of their phrases has to go alone.
+  ready = waiting.find_where(cue => awaited_by(cue.moment, waiting) is none)
+    else return Bar { cues: [waiting.remove(knotted_cue(waiting))] }
 
   moment = waiting[ready].moment
   prove every speaker: Text {
@@ -87,23 +87,50 @@ fn take_next_bar(edit waiting: List<Cue>) -> Bar {
   Bar { cues }
 }
 
-// A moment can begin once nobody who speaks in it has anything to say first.
-fn can_begin(moment: Int, waiting: [Cue]) -> Bool {
+// A moment can begin once nobody who speaks in it has anything to say first. Until then, this gives
+// the position of such a speaker's next phrase.
+fn awaited_by(moment: Int, waiting: [Cue]) -> Int? {
+  claim if result is some(at) { is_speakers_next(at, waiting) }
+  claim (result is none) == can_begin(moment, waiting)
+
   for at, cue in waiting {
     if cue.moment != moment { continue }
-    if waiting[..at].any(earlier => earlier.phrase.speaker == cue.phrase.speaker) { return false }
+    first = waiting[..at].find_where(earlier => earlier.phrase.speaker == cue.phrase.speaker)
+    if first is not none { return first }
   }
 
-  true
+  none
 }
 
-proof fn going_first_keeps_order(moment: Int, cues: [Cue], speaker: Str) {
-  require every j in 0..cues.size {
+spec fn can_begin(moment: Int, cues: [Cue]) -> Bool {
+  every j in 0..cues.size {
     every i in 0..j {
       cues[j].moment != moment or cues[i].phrase.speaker != cues[j].phrase.speaker
     }
   }
+}
 
+spec fn is_speakers_next(at: Int, waiting: [Cue]) -> Bool {
+  0 <= at < waiting.size and cues_by(waiting[at].phrase.speaker, waiting[..at]).is_empty()
+}
+
+// Follows who waits for whom until that comes round in a circle. An overlap that only waits for the
+// circle isn't in it, and can be lined up once the circle is broken.
+fn knotted_cue(waiting: [Cue]) -> Int {
+  proved require waiting.size > 0
+  claim is_speakers_next(result, waiting)
+
+  var at = 0, passed = Set<Int>()
+  while not passed.has(at) {
+    passed.add(at)
+    at = awaited_by(waiting[at].moment, waiting) else panic("every moment is waiting")
+  }
+
+  at
+}
+
+proof fn going_first_keeps_order(moment: Int, cues: [Cue], speaker: Str) {
+  require can_begin(moment, cues)
   claim cues_by(speaker, cues.filter(cue => cue.moment == moment))
       + cues_by(speaker, cues.filter(cue => cue.moment != moment))
     == cues_by(speaker, cues)

@@ -52,3 +52,9 @@ test "three people can tie a knot that no two of them do" {
   expect heard(typed) == "[a] [b]+[c] [d]+[e] [f]"
   expect flagged(typed) == [(1, 3, :crossed), (3, 10, :crossed)]
 }
+
+test "an overlap that only waits for two that cross is still lined up" {
+  typed = "A: [#1 a]\nB: [#2 b] [#3 c] [#1 d]\nC: [#3 e] [#2 f]"
+  expect heard(typed) == "[b] [c]+[e] [a]+[d] [f]"
+  expect flagged(typed) == [(2, 3, :crossed), (3, 10, :crossed)]
+}
