@@ -45,3 +45,15 @@ test "the examples have a row for every tag" {
 test "latched speech can't run as a formula in a spreadsheet" {
   expect examples_csv(Transcript.read(`A: =so car{R=r}`)).contains("'=so")
 }
+
+fn aligned(typed: Str) -> List<Text> {
+  transcript = Transcript.read(typed)
+  systems = transcript.passages.flat_map(passage => systems_of(passage.bars, 60))
+  aligned_text(systems, transcript.speakers).lines().map(line => Text(line))
+}
+
+test "a lone accent, a tab or a very wide character doesn't shift an overlap" {
+  expect aligned("A: ba\{V=a}\u{303} [x]\nB: [y]") == ["1  A: ba\u{303}  [x]", "2  B:     [y]"]
+  expect aligned("1\tA: \{a\tb} [x]\nB: [y]") == ["1  1 A: \{a b} [x]", "2  B:         [y]"]
+  expect aligned("A: {"\u{1100}".repeat(15)} [x]\nB: [y]")[1] == "2  B: {" ".repeat(31)}[y]"
+}

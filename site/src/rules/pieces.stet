@@ -1,6 +1,6 @@
 // A piece is what the transcript shows without a break in it, such as a word, a pause or a bracket.
 import unicode
-import ./tokens { Tag, Token }
+import ./tokens { Tag, Token, without_tabs }
 
 // Longer words are cut into several pieces, so that every piece fits on the narrowest page.
 pub const widest_piece = 20
@@ -51,7 +51,8 @@ pub fn pieces_of(tokens: [Token]) -> List<Piece> {
     match token.kind {
       :speaker(_) => {}
       :space => add_space(edit pieces)
-      :speech => pieces.append(cut_to_fit(if is_in_note { :note } else { :speech }, token))
+      :speech =>
+        pieces.append(cut_to_fit(if is_in_note { :note } else { :speech }, token.start, token.text))
       :pause(length) => pieces.push(piece(:pause(length), token.start, token.text))
       :overlap_start(number) => pieces.push(piece(:opening(number), token.start, "["))
       :overlap_end => pieces.push(piece(:closing, token.start, "]"))
@@ -60,7 +61,7 @@ pub fn pieces_of(tokens: [Token]) -> List<Piece> {
         pieces.push(piece(:note, token.start, token.text))
       }
       :tag(tag) => add_label(edit pieces, Label { start: token.start, tag })
-      :broken_tag => pieces.append(cut_to_fit(:broken, token))
+      :broken_tag => pieces.append(cut_to_fit(:broken, token.start, without_tabs(token.text)))
     }
   }
 
@@ -89,11 +90,11 @@ fn add_label(edit pieces: List<Piece>, label: Label) {
   }
 }
 
-fn cut_to_fit(style: Style, token: Token) -> List<Piece> {
+fn cut_to_fit(style: Style, start: Size, word: Str) -> List<Piece> {
   var pieces = List<Piece>(), at = 0
-  while at < token.text.size {
-    text = fitting_prefix(token.text[at..])
-    pieces.push(piece(style, token.start + at, text))
+  while at < word.size {
+    text = fitting_prefix(word[at..])
+    pieces.push(piece(style, start + at, text))
     at += text.size
   }
 
@@ -107,9 +108,10 @@ fn fitting_prefix(text: Str) -> Str {
   var size = 0, width = 0
   for grapheme in unicode.graphemes(text) {
     width += unicode.display_width(grapheme)
-    if width > widest_piece and size > 0 { break }
+    if width > widest_piece { break }
     size += grapheme.size
   }
 
-  text[..size]
+  // Some scripts can join any number of letters into one character, which then has to be cut.
+  if size == 0 { text.first_bytes(widest_piece) } else { text[..size] }
 }

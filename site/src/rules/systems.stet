@@ -1,4 +1,5 @@
 // Sorts the runs of a wrapped passage into the rows that are drawn.
+import unicode
 import ./bars { Bar }
 import ./wrap { Columns, Run, SetBar, wrap }
 
@@ -50,13 +51,13 @@ fn band_round(runs: [Run]) -> Band {
   }
 }
 
-// The row as plain text, with spaces to bring each run to its column.
+// The row as plain text, with spaces to bring each run to its column. The text so far is
+// measured, since a piece such as a lone accent takes up a column on the page but none here.
 pub fn Row.text(self) -> Text {
-  var text = "", column = 0
+  var text = ""
   for run in @runs {
-    text.add(" ".repeat(run.spot.column - column))
+    text = unicode.pad_end(text, run.spot.column)
     for piece in run.pieces { text.add(piece.spaced_text()) }
-    column = run.end().column
   }
 
   text.trim_end()

@@ -48,11 +48,14 @@ pub fn tokenize(line: Str) -> List<Token> {
 
 fn read_speaker(line: Str) -> Found? {
   (before, some(_)) = line.cut(':') else return none
-  name = unicode.trim(before)
+  name = without_tabs(unicode.trim(before))
   if name.is_empty() or name.char_count() > longest_name { return none }
   if name.bytes.find_in(marks) is not none { return none }
   Found { kind: :speaker(name), size: before.size + 1 }
 }
+
+// A tab has no set width, so it would push what follows out of its column.
+pub fn without_tabs(text: Str) -> Text { text.replace("\t", " ") }
 
 fn read_token(rest: Str) -> Found {
   match rest[0] {
