@@ -1,5 +1,6 @@
 // Shows an example among the words on either side of it.
-import ./pieces { Piece, pieces_of }
+import ./lines { Line }
+import ./pieces { Piece }
 import ./tally { Example }
 import ./transcript { Transcript }
 
@@ -9,9 +10,9 @@ const words_shown = 6
 pub data Context { before: Text, word: Text, after: Text }
 
 pub fn context_of(example: Example, transcript: Transcript) -> Context {
-  pieces = pieces_of(transcript.lines[example.line - 1].tokens)
-  tagged = pieces.find_where(piece => piece.labels.any(label => label.start == example.start))
-    else panic("every tag is on some piece")
+  line = transcript.lines[example.line - 1]
+  pieces = line.pieces
+  tagged = tagged_piece(line, example.start) else panic("the example is from this transcript")
   (from, to) = whole_word(pieces, tagged)
   before = last_words(spelled(pieces[..from]))
   after = first_words(spelled(pieces[to..]))
@@ -22,9 +23,22 @@ pub fn context_of(example: Example, transcript: Transcript) -> Context {
   }
 }
 
+// The position of the piece that carries the tag which was typed at `start`.
+fn tagged_piece(line: Line, start: Size) -> Int? {
+  // Every tag that's counted can be shown in context.
+  claim every token in line.tokens {
+    if token.kind is :tag(_) and token.start == start { result is not none }
+  }
+
+  line.pieces.find_where(piece => piece.labels.any(label => label.start == start))
+}
+
 // A tag or a bracket may cut a word into pieces. This finds them all, without the punctuation
 // that's round the word.
 fn whole_word(pieces: [Piece], at: Int) -> (Int, Int) {
+  proved require 0 <= at < pieces.size and not pieces[at].labels.is_empty()
+  claim 0 <= result.0 <= at < result.1 <= pieces.size
+
   var from = at, to = at + 1
   while from > 0 and not pieces[from - 1].has_space_after { from -= 1 }
   while to < pieces.size and not pieces[to - 1].has_space_after { to += 1 }

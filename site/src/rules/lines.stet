@@ -1,5 +1,5 @@
 // Reads one typed line into phrases, each of which is spoken either alone or in one overlap.
-import ./pieces { Piece, pieces_of }
+import ./pieces { Piece, pieces_of, shows }
 import ./problems { Problem, problems_within }
 import ./tokens { Token, tokenize }
 
@@ -9,18 +9,25 @@ pub type Mark = solo | plain | numbered(Int)
 // A marked phrase begins with its bracket. `speaker` is empty on a line that names nobody.
 pub data Phrase { line: Int, speaker: Text, mark: Mark, pieces: List<Piece> } where pieces.size > 0
 
-pub data Line { number: Int, speaker: Text, tokens: List<Token> }
+pub type Line {
+  pub readonly number: Int,
+  pub speaker: Text,
+  pub readonly tokens: List<Token>,
+  pub readonly pieces: List<Piece>,
+}
+  // Tags are counted from the tokens and drawn from the pieces, so the two have to agree.
+  claim shows(@pieces, @tokens)
 
 // `number` counts from 1.
 pub fn Line.read(number: Int, typed: Str) -> Line {
   tokens = tokenize(typed)
   speaker = if tokens.first()?.kind is some(:speaker(name)) { name } else { "" }
-  Line { number, speaker, tokens }
+  Line { number, speaker, tokens, pieces: pieces_of(tokens) }
 }
 
 pub fn Line.typed_size(self) -> Int { @tokens.sum(token => token.text.size) }
 
-pub fn Line.phrases(self) -> List<Phrase> { cut_at_brackets(pieces_of(@tokens), @number, @speaker) }
+pub fn Line.phrases(self) -> List<Phrase> { cut_at_brackets(@pieces, @number, @speaker) }
 
 fn cut_at_brackets(pieces: [Piece], line: Int, speaker: Str) -> List<Phrase> {
   claim result.flat_map(phrase => phrase.pieces) == pieces
@@ -70,7 +77,7 @@ fn Phrase.goes_on_with(self, next: Piece) -> Bool {
 
 pub fn Line.problems(self) -> List<Problem> {
   var problems = problems_within(@number, @tokens)
-  if @speaker.is_empty() and pieces_of(@tokens).first_where(is_spoken) is some(word) {
+  if @speaker.is_empty() and @pieces.first_where(is_spoken) is some(word) {
     end = word.start + word.typed_size()
     problems.push(Problem { line: @number, start: word.start, end, flaw: :no_speaker })
   }

@@ -45,9 +45,47 @@ pub fn Piece.is_punctuation(self) -> Bool {
   @labels.is_empty() and not @text.chars.any(c => unicode.is_letter(c) or unicode.is_digit(c))
 }
 
+// The pieces have the tokens' text, tags and opening brackets, in order, and no others.
+pub spec fn shows(pieces: [Piece], tokens: [Token]) -> Bool {
+  pieces.flat_map(text_on) == tokens.flat_map(text_in)
+    and pieces.flat_map(piece => piece.labels) == tokens.flat_map(labels_in)
+    and pieces.flat_map(openings_on) == tokens.flat_map(openings_in)
+}
+
+pub spec fn text_on(piece: Piece) -> [u8] {
+  if piece.style is :silent { [] } else { piece.text.bytes }
+}
+
+pub spec fn text_in(token: Token) -> [u8] {
+  match token.kind {
+    :speaker(_) | :space | :tag(_) => []
+    :overlap_start(_) => "[".bytes
+    :overlap_end => "]".bytes
+    :broken_tag => token.text.replace("\t", " ")
+    :speech | :pause(_) | :note_start | :note_end => token.text.bytes
+  }
+}
+
+pub spec fn labels_in(token: Token) -> [Label] {
+  if token.kind is :tag(tag) { [Label { start: token.start, tag }] } else { [] }
+}
+
+// Where an opening bracket was typed, and its number.
+pub spec fn openings_on(piece: Piece) -> [(Size, Int?)] {
+  if piece.style is :opening(number) { [(piece.start, number)] } else { [] }
+}
+
+pub spec fn openings_in(token: Token) -> [(Size, Int?)] {
+  if token.kind is :overlap_start(number) { [(token.start, number)] } else { [] }
+}
+
 pub fn pieces_of(tokens: [Token]) -> List<Piece> {
+  claim shows(result, tokens)
+
   var pieces = List<Piece>(), is_in_note = false
-  for token in tokens {
+  for at, token in tokens {
+    invariant shows(pieces, tokens[..at])
+
     match token.kind {
       :speaker(_) => {}
       :space => add_space(edit pieces)
@@ -75,6 +113,10 @@ fn piece(style: Style, start: Size, text: Str) -> Piece {
 
 // A space after an opening bracket is dropped, so that the overlapping words line up too.
 fn add_space(edit pieces: List<Piece>) {
+  claim pieces.flat_map(text_on) == (old pieces).flat_map(text_on)
+  claim pieces.flat_map(piece => piece.labels) == (old pieces).flat_map(piece => piece.labels)
+  claim pieces.flat_map(openings_on) == (old pieces).flat_map(openings_on)
+
   if edit pieces.last() is some(last) and last.style is not :opening(_) {
     last.has_space_after = true
   }
@@ -82,6 +124,11 @@ fn add_space(edit pieces: List<Piece>) {
 
 // A tag belongs to the word that it touches, even from behind a bracket or a comma.
 fn add_label(edit pieces: List<Piece>, label: Label) {
+  claim pieces.flat_map(text_on) == (old pieces).flat_map(text_on)
+  claim pieces.flat_map(piece => piece.labels)
+    == (old pieces).flat_map(piece => piece.labels) + [label]
+  claim pieces.flat_map(openings_on) == (old pieces).flat_map(openings_on)
+
   found = pieces.find_last_where(piece => piece.has_space_after or not piece.is_punctuation())
   if found is some(at) and not pieces[at].has_space_after {
     pieces[at].labels.push(label)
@@ -91,6 +138,11 @@ fn add_label(edit pieces: List<Piece>, label: Label) {
 }
 
 fn cut_to_fit(style: Style, start: Size, word: Str) -> List<Piece> {
+  proved require style is :speech | :note | :broken
+  claim result.flat_map(text_on) == word.bytes
+  claim result.flat_map(piece => piece.labels).is_empty()
+    and result.flat_map(openings_on).is_empty()
+
   var pieces = List<Piece>(), at = 0
   while at < word.size {
     text = fitting_prefix(word[at..])
@@ -102,6 +154,8 @@ fn cut_to_fit(style: Style, start: Size, word: Str) -> List<Piece> {
 }
 
 fn fitting_prefix(text: Str) -> Str {
+  claim result.bytes.is_prefix_of(text.bytes)
+
   // No character takes more columns than it has bytes.
   if text.size <= widest_piece { return text }
 
