@@ -1,7 +1,7 @@
 // Reads one typed line into phrases, each of which is spoken either alone or in one overlap.
 import ./pieces { Piece, pieces_of, shows }
-import ./problems { Problem, problems_within }
-import ./tokens { Token, tokenize }
+import ./problems { Problem, flags_strays, is_stray, problems_within }
+import ./tokens { Token, reads, tokenize }
 
 // How a phrase was marked: with no brackets, as [this], or as [#2 this].
 pub type Mark = solo | plain | numbered(Int)
@@ -18,8 +18,16 @@ pub type Line {
   // Tags are counted from the tokens and drawn from the pieces, so the two have to agree.
   claim shows(@pieces, @tokens)
 
+// A line's speaker, as it was typed.
+pub spec fn name_on(tokens: [Token]) -> Str {
+  if tokens.size > 0 and tokens[0].kind is :speaker(name) { name } else { "" }
+}
+
 // `number` counts from 1.
 pub fn Line.read(number: Int, typed: Str) -> Line {
+  claim result.number == number and reads(result.tokens, typed)
+  claim result.speaker == name_on(result.tokens)
+
   tokens = tokenize(typed)
   speaker = if tokens.first()?.kind is some(:speaker(name)) { name } else { "" }
   Line { number, speaker, tokens, pieces: pieces_of(tokens) }
@@ -75,7 +83,15 @@ fn Phrase.goes_on_with(self, next: Piece) -> Bool {
   not last.has_space_after and next.style is :speech and next.is_punctuation()
 }
 
+// The problem is one that shows on this line by itself.
+pub spec fn Line.has(self, problem: Problem) -> Bool {
+  is_stray(problem, @number, @tokens)
+    or (problem.line == @number and problem.flaw is :no_speaker and @speaker.is_empty())
+}
+
 pub fn Line.problems(self) -> List<Problem> {
+  claim flags_strays(result, @number, @tokens) and every problem in result { @has(problem) }
+
   var problems = problems_within(@number, @tokens)
   if @speaker.is_empty() and @pieces.first_where(is_spoken) is some(word) {
     end = word.start + word.typed_size()

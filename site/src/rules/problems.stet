@@ -19,8 +19,55 @@ pub fn problem_at(line: Int, token: Token, flaw: Flaw) -> Problem {
   Problem { line, start: token.start, end: token.end(), flaw }
 }
 
+// Whether the token at `at` has this flaw. Each [ or (( needs the next mark of its kind to close
+// it, and each ] or )) needs the previous one to open it.
+pub spec fn has_flaw(tokens: [Token], at: Int, flaw: Flaw) -> Bool {
+  require 0 <= at < tokens.size
+
+  (kind, before, after) = (tokens[at].kind, tokens[..at], tokens[at + 1..])
+  match flaw {
+    :unclosed_overlap =>
+      kind is :overlap_start(_) and after.first_where(is_bracket)?.kind is not some(:overlap_end)
+    :unopened_overlap =>
+      kind is :overlap_end and before.last_where(is_bracket)?.kind is not some(:overlap_start(_))
+    :unclosed_note =>
+      kind is :note_start and after.first_where(is_note_mark)?.kind is not some(:note_end)
+    :unopened_note =>
+      kind is :note_end and before.last_where(is_note_mark)?.kind is not some(:note_start)
+    :broken_tag => kind is :broken_tag
+    :unanswered | :crossed | :no_speaker => false
+  }
+}
+
+spec fn is_bracket(token: Token) -> Bool { token.kind is :overlap_start(_) | :overlap_end }
+
+spec fn is_note_mark(token: Token) -> Bool { token.kind is :note_start | :note_end }
+
+pub spec fn has_flag(problems: [Problem], line: Int, start: Size, flaw: Flaw) -> Bool {
+  any problem in problems {
+    problem.line == line and problem.start == start and problem.flaw == flaw
+  }
+}
+
+pub spec fn flags_strays(problems: [Problem], line: Int, tokens: [Token]) -> Bool {
+  every at, token in tokens {
+    every flaw: Flaw {
+      if has_flaw(tokens, at, flaw) { has_flag(problems, line, token.start, flaw) }
+    }
+  }
+}
+
+pub spec fn is_stray(problem: Problem, line: Int, tokens: [Token]) -> Bool {
+  problem.line == line and any at, token in tokens {
+    token.start == problem.start and has_flaw(tokens, at, problem.flaw)
+  }
+}
+
 // The problems that show without looking at any other line.
 pub fn problems_within(line: Int, tokens: [Token]) -> List<Problem> {
+  claim flags_strays(result, line, tokens)
+  claim every problem in result { is_stray(problem, line, tokens) }
+
   var problems = unbalanced(line, tokens, :overlap) + unbalanced(line, tokens, :note)
   for token in tokens {
     if token.kind is :broken_tag { problems.push(problem_at(line, token, :broken_tag)) }
@@ -46,17 +93,34 @@ table side(brackets: Brackets, kind: Kind) -> Side? {
 
 // Brackets don't nest, so a start has to be followed by an end, and an end has to follow a start.
 fn unbalanced(line: Int, tokens: [Token], brackets: Brackets) -> List<Problem> {
-  marks = tokens.filter(token => side(brackets, token.kind) is not none)
-  sides = marks.filter_map(mark => side(brackets, mark.kind))
+  claim every at, token in tokens {
+    every flaw in [brackets.unclosed, brackets.unopened] {
+      if has_flaw(tokens, at, flaw) { has_flag(result, line, token.start, flaw) }
+    }
+  }
+
+  claim every problem in result { is_stray(problem, line, tokens) }
 
   var problems = List<Problem>()
-  for at, mark in marks {
-    if sides[at] is :start and sides.get(at + 1) != :end {
-      problems.push(problem_at(line, mark, brackets.unclosed))
-    } else if sides[at] is :end and sides.get(at - 1) != :start {
-      problems.push(problem_at(line, mark, brackets.unopened))
+  for at, token in tokens {
+    match side(brackets, token.kind) {
+      some(:start) if first_side(brackets, tokens[at + 1..]) != :end =>
+        problems.push(problem_at(line, token, brackets.unclosed))
+      some(:end) if last_side(brackets, tokens[..at]) != :start =>
+        problems.push(problem_at(line, token, brackets.unopened))
+      else => {}
     }
   }
 
   problems
+}
+
+fn first_side(brackets: Brackets, tokens: [Token]) -> Side? {
+  mark = try tokens.first_where(token => side(brackets, token.kind) is not none)
+  side(brackets, mark.kind)
+}
+
+fn last_side(brackets: Brackets, tokens: [Token]) -> Side? {
+  mark = try tokens.last_where(token => side(brackets, token.kind) is not none)
+  side(brackets, mark.kind)
 }

@@ -31,12 +31,41 @@ pub fn Token.end(self) -> Int { @start + @text.size }
 // A token that the text begins with, and its size in bytes.
 data Found { kind: Kind, size: Int }
 
+// Every character is in just one token, which says where it starts, and is read as what it is.
+pub spec fn reads(tokens: [Token], line: [u8]) -> Bool {
+  tokens.flat_map(token => token.text.bytes) == line
+    and (every token in tokens { token.text.size > 0 and is_spelled(token.kind, token.text) })
+    and every at, token in tokens {
+      token.start == if at == 0 { 0 } else { tokens[at - 1].start + tokens[at - 1].text.size }
+    }
+}
+
+// No bracket or brace hides in a word, a name or a pause, and no word hides in a space or a
+// bracket.
+spec fn is_spelled(kind: Kind, text: [u8]) -> Bool {
+  match kind {
+    :speaker(_) | :speech | :pause(_) => every byte in text { byte is not '[' | ']' | '{' | '}' }
+    :space => every byte in text { byte is ' ' | '\t' }
+    :overlap_start(_) => text.first() == '['
+      and every byte in text[1..] { byte is '#' | '0'..='9' | ' ' | '\t' }
+    :overlap_end => text == "]"
+    :note_start => text == "(("
+    :note_end => text == "))"
+    :tag(tag) => is_one_tag(text) and text.last() == '}' and tag.is_uncertain == text.has('?')
+    :broken_tag => is_one_tag(text) or text == "}"
+  }
+}
+
+spec fn is_one_tag(text: [u8]) -> Bool { text.first() == '{' and not text[1..].has('{') }
+
 pub fn tokenize(line: Str) -> List<Token> {
-  // Every character is in just one token, so nothing that was typed goes unread.
-  claim result.flat_map(token => token.text.bytes) == line.bytes
+  claim reads(result, line)
 
   var tokens = List<Token>(), at: Size = 0
   while at < line.size {
+    invariant at <= line.size and reads(tokens, line.bytes[..at])
+    invariant at == if tokens.last() is some(last) { last.start + last.text.size } else { 0 }
+
     rest = line[at..]
     found = if at == 0 { read_speaker(rest) else read_token(rest) } else { read_token(rest) }
     tokens.push(Token { kind: found.kind, start: at, text: rest[..found.size] })
@@ -46,11 +75,17 @@ pub fn tokenize(line: Str) -> List<Token> {
   tokens
 }
 
+spec fn begins(found: Found, rest: Str) -> Bool {
+  0 < found.size <= rest.size and is_spelled(found.kind, rest.bytes[..found.size])
+}
+
 fn read_speaker(line: Str) -> Found? {
+  claim if result is some(found) { begins(found, line) }
+
   (before, some(_)) = line.cut(':') else return none
   name = without_tabs(unicode.trim(before))
   if name.is_empty() or name.char_count() > longest_name { return none }
-  if name.bytes.find_in(marks) is not none { return none }
+  if before.bytes.find_in(marks) is not none { return none }
   Found { kind: :speaker(name), size: before.size + 1 }
 }
 
@@ -58,6 +93,8 @@ fn read_speaker(line: Str) -> Found? {
 pub fn without_tabs(text: Str) -> Text { text.replace("\t", " ") }
 
 fn read_token(rest: Str) -> Found {
+  claim begins(result, rest)
+
   match rest[0] {
     ' ' | '\t' => Found { kind: :space, size: rest.bytes.skip(0, blanks) }
     '[' => read_numbered_start(rest) else Found { kind: :overlap_start(none), size: 1 }
@@ -74,6 +111,8 @@ fn read_token(rest: Str) -> Found {
 
 // Reads "[#2 ". The # keeps a number that was spoken, as in "[3 dollars]", from being swallowed.
 fn read_numbered_start(rest: Str) -> Found? {
+  claim if result is some(found) { begins(found, rest) }
+
   if not rest.starts_with("[#") { return none }
   end = rest.bytes.skip(2, digits)
   number = try rest[2..end].to_int()
@@ -82,6 +121,9 @@ fn read_numbered_start(rest: Str) -> Found? {
 
 // Reads "(0.8)", or "(.)" for a pause that's too short to time.
 fn read_pause(rest: Str) -> Found? {
+  proved require rest.starts_with("(")
+  claim if result is some(found) { begins(found, rest) }
+
   (inside, some(_)) = rest[1..].first_bytes(longest_pause_label + 1).cut(')') else return none
   if not inside.bytes.all(byte => byte.is_digit() or byte is '.' | ',') { return none }
   seconds = if inside == "." { 0.0 } else { try inside.replace(",", ".").to_float() }
@@ -89,6 +131,9 @@ fn read_pause(rest: Str) -> Found? {
 }
 
 fn read_tag(rest: Str) -> Found {
+  proved require rest.starts_with("\{")
+  claim begins(result, rest)
+
   (up_to_next_tag, _) = rest[1..].cut('{')
   (inside, some(_)) = up_to_next_tag.cut('}') else return Found { kind: :broken_tag, size: 1 }
   tag = parse_tag(inside) else return Found { kind: :broken_tag, size: inside.size + 2 }
@@ -98,6 +143,8 @@ fn read_tag(rest: Str) -> Found {
 // A question mark anywhere in a tag makes it uncertain, so a misplaced one can't inflate a count.
 // A variant keeps its case, since phonetic alphabets tell N from n.
 fn parse_tag(inside: Str) -> Tag? {
+  claim if result is some(tag) { tag.is_uncertain == inside.has('?') }
+
   is_uncertain = inside.has('?')
   plain = unicode.nfc(inside.replace("?", ""))
   (before, some(after)) = plain.cut('=') else return none
