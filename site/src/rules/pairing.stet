@@ -4,12 +4,49 @@
 // Marks only pair within a passage, so one that's forgotten can't shift all the pairs below it.
 import ./lines { Phrase }
 
+part pairing_proofs
+
 // Phrases that have the same `moment` begin together.
 pub data Cue { phrase: Phrase, moment: Int }
 
 // Whether two phrases are marked as the same kind of overlap, by different people.
 pub fn may_overlap(a: Phrase, b: Phrase) -> Bool {
   a.mark is not :solo and a.mark == b.mark and a.speaker != b.speaker
+}
+
+pub spec fn is_alone(at: Int, cues: [Cue]) -> Bool {
+  require 0 <= at < cues.size
+
+  every other in 0..cues.size { other == at or cues[other].moment != cues[at].moment }
+}
+
+// A plain mark can answer a plain one that's still waiting, and a numbered mark the latest one with
+// that number. Neither can if its speaker is already in that overlap.
+pub spec fn can_answer(phrase: Phrase, at: Int, cues: [Cue]) -> Bool {
+  require 0 <= at < cues.size
+
+  phrase.mark == cues[at].phrase.mark
+    and (every cue in cues {
+      cue.moment != cues[at].moment or cue.phrase.speaker != phrase.speaker
+    })
+    and match phrase.mark {
+      :solo => false
+      :plain => is_alone(at, cues)
+      :numbered(_) => every later in at + 1..cues.size { cues[later].phrase.mark != phrase.mark }
+    }
+}
+
+// The moment of the earliest cue that the phrase can answer.
+pub spec fn answered_moment(phrase: Phrase, cues: [Cue]) -> Int? {
+  claim if result is none {
+    every at in 0..cues.size { not can_answer(phrase, at, cues) }
+  }
+
+  for at, cue in cues {
+    if can_answer(phrase, at, cues) { return cue.moment }
+  }
+
+  none
 }
 
 // The cues of one passage, in the order that they were typed.
@@ -21,14 +58,27 @@ pub type Pairing { pub readonly cues: List<Cue> = [], shared_moments: Set<Int> =
       if @cues[i].moment == @cues[j].moment { may_overlap(@cues[i].phrase, @cues[j].phrase) }
     }
   }
+  // Every mark that can answer one above it does so. Any other phrase has a new moment.
+  claim every at, cue in @cues {
+    cue.moment == (answered_moment(cue.phrase, @cues[..at]) else at)
+  }
+  claim every at, cue in @cues { @shared_moments.has(cue.moment) == not is_alone(at, @cues) }
+  claim every moment in @shared_moments { moment < @cues.size }
 
 pub fn Pairing.phrases(self) -> List<Phrase> { @cues.map(cue => cue.phrase) }
 
 pub fn Pairing.is_shared(self, moment: Int) -> Bool { @shared_moments.has(moment) }
 
-// A plain mark answers the earliest plain one of someone else's that's still waiting. A numbered
-// mark joins the latest overlap with that number, unless its speaker is already in it.
 fn Pairing.moment_to_join(self, phrase: Phrase) -> Int? {
+  claim result == answered_moment(phrase, @cues)
+
+  prove every at, cue in @cues {
+    if phrase.mark is :plain {
+      can_answer(phrase, at, @cues)
+        == (may_overlap(cue.phrase, phrase) and not @is_shared(cue.moment))
+    }
+  }
+
   partner = try match phrase.mark {
     :solo => none
     :plain =>
@@ -37,12 +87,17 @@ fn Pairing.moment_to_join(self, phrase: Phrase) -> Int? {
   }
 
   moment = @cues[partner].moment
+  prove every at in 0..partner { not can_answer(phrase, at, @cues) }
+  prove phrase.mark is :plain
+    or every at in partner + 1..@cues.size { not can_answer(phrase, at, @cues) }
+  prove can_answer(phrase, partner, @cues)
+    == every cue in @cues { cue.moment != moment or may_overlap(cue.phrase, phrase) }
   if @cues.any(cue => cue.moment == moment and not may_overlap(cue.phrase, phrase)) { return none }
   moment
 }
 
 fn Pairing.add(edit self, phrase: Phrase) {
-  claim @phrases() == old @phrases() + [phrase]
+  claim @phrases() == old @phrases() + [phrase] and (old @cues).is_prefix_of(@cues)
 
   joined = @moment_to_join(phrase)
   if joined is some(moment) { @shared_moments.add(moment) }
@@ -50,19 +105,58 @@ fn Pairing.add(edit self, phrase: Phrase) {
 }
 
 fn Pairing.add_line(edit self, line: [Phrase]) {
-  claim @phrases() == old @phrases() + line
+  claim @phrases() == old @phrases() + line and (old @cues).is_prefix_of(@cues)
 
   for phrase in line { @add(phrase) }
 }
 
+// Each line after the passage's first has a mark that answers one on a line above it.
+pub spec fn hangs_together(cues: [Cue]) -> Bool {
+  cues.size > 0 and every start in 1..cues.size {
+    cues[start].phrase.line == cues[start - 1].phrase.line or any at in start..cues.size {
+      cues[at].phrase.line == cues[start].phrase.line
+        and answered_moment(cues[at].phrase, cues[..start]) is not none
+    }
+  }
+}
+
+// The passage `below` begins on a new line, where no mark can answer one that's `above`.
+pub spec fn are_apart(above: [Cue], below: [Cue]) -> Bool {
+  below.size > 0
+    and (every cue in above { cue.phrase.line < below[0].phrase.line })
+    and every cue in below {
+      cue.phrase.line > below[0].phrase.line or answered_moment(cue.phrase, above) is none
+    }
+}
+
+// Passages end where they have to, and nowhere else.
+pub spec fn are_passages(passages: [Pairing]) -> Bool {
+  (every passage in passages { hangs_together(passage.cues) })
+    and every at in 1..passages.size { are_apart(passages[at - 1].cues, passages[at].cues) }
+}
+
 // Takes the phrases of each line, and gives a Pairing for each passage.
 pub fn pair_up(lines: [List<Phrase>]) -> List<Pairing> {
+  proved require every at, line in lines {
+    every phrase in line { phrase.line == at + 1 }
+  }
+
+  claim are_passages(result)
   claim result.flat_map(passage => passage.phrases()) == lines.flat_map(line => line)
 
   var passages = List<Pairing>(), current = Pairing {}
   for at, line in lines {
     invariant passages.flat_map(passage => passage.phrases()) + current.phrases()
       == lines[..at].flat_map(line => line)
+    invariant every cue in current.cues { cue.phrase.line <= at }
+    invariant are_passages(passages)
+    invariant if current.cues.is_empty() {
+      passages.is_empty()
+    } else {
+      hangs_together(current.cues)
+    }
+
+    invariant if passages.size > 0 { are_apart(passages[passages.size - 1].cues, current.cues) }
 
     if line.is_empty() { continue }
     joins = line.any(phrase => current.moment_to_join(phrase) is not none)

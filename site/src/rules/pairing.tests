@@ -2,7 +2,9 @@ import ./lines { Line }
 
 // Each passage is written as its overlaps, with a + between the phrases that were paired.
 fn overlaps(typed: Str) -> List<Text> {
-  pair_up(typed.lines().map(line => Line.read(1, line).phrases())).map(passage => {
+  var lines = List<List<Phrase>>()
+  for index, line in typed.lines() { lines.push(Line.read(index + 1, line).phrases()) }
+  pair_up(lines).map(passage => {
     marked = passage.cues.filter(cue => cue.phrase.mark is not :solo)
     moments = marked.group_by(cue => cue.moment).values()
     moments.map(cues => cues.map(cue => cue.phrase.pieces[1].text).join("+")).join(" ")

@@ -39,6 +39,8 @@ fn unify_speakers(edit lines: List<Line>) -> List<Text> {
 }
 
 fn passages_of(lines: [Line]) -> List<Passage> {
+  proved require every at, line in lines { line.number == at + 1 }
+
   pair_up(lines.map(line => line.phrases())).map(pairing => {
     bars = arrange(pairing)
     Passage { bars, problems: unmatched(bars, pairing) }
