@@ -1,7 +1,9 @@
 // Puts the phrases of a passage in the order that they were heard. As in a musical score, all that
 // begins at one moment is in one bar.
-import ./pairing { Cue, Pairing, may_overlap }
-import ./problems { Problem }
+import ./pairing { Cue, Pairing, is_alone, may_overlap }
+import ./problems { Problem, has_flag }
+
+part bars_proofs
 
 // One phrase that's spoken alone, or the phrases of one overlap.
 pub type Bar { pub readonly cues: List<Cue> } where cues.size > 0
@@ -22,18 +24,40 @@ pub spec fn cues_by(speaker: Str, cues: [Cue]) -> [Cue] {
   cues.filter(cue => cue.phrase.speaker == speaker)
 }
 
-pub fn arrange(pairing: Pairing) -> List<Bar> {
-  // Each speaker says the same phrases, in the same order.
-  claim every speaker: Text {
-    cues_by(speaker, result.flat_map(bar => bar.cues)) == cues_by(speaker, pairing.cues)
-  }
-
-  // A phrase is only parted from a later partner by being left alone, which `unmatched` flags.
-  claim every j in 0..result.size {
+// `times` gives each moment a time, and everyone's phrases then come in the order they were typed.
+spec fn is_timed_by(times: [Int], cues: [Cue]) -> Bool {
+  every j in 0..cues.size {
     every i in 0..j {
-      if result[i].cues[0].moment == result[j].cues[0].moment { not result[i].is_overlap() }
+      cues[i].phrase.speaker != cues[j].phrase.speaker
+        or time_of(cues[i], times) < time_of(cues[j], times)
     }
   }
+}
+
+spec fn time_of(cue: Cue, times: [Int]) -> Int { times.get(cue.moment) else 0 }
+
+// Overlaps cross if there's no way that they could all have happened as they're marked.
+pub spec fn do_cross(cues: [Cue]) -> Bool {
+  every times: List<Int> { not is_timed_by(times, cues) }
+}
+
+pub spec fn arranges(bars: [Bar], cues: [Cue]) -> Bool {
+  // Each speaker says the same phrases, in the same order.
+  (every speaker: Text {
+    cues_by(speaker, bars.flat_map(bar => bar.cues)) == cues_by(speaker, cues)
+  })
+    // Partners are only parted if overlaps cross, and then by leaving one alone, to be flagged.
+    and every j in 0..bars.size {
+      every i in 0..j {
+        if bars[i].cues[0].moment == bars[j].cues[0].moment {
+          bars[i].cues.size == 1 and do_cross(cues)
+        }
+      }
+    }
+}
+
+pub fn arrange(pairing: Pairing) -> List<Bar> {
+  claim arranges(result, pairing.cues)
 
   var bars = List<Bar>(), waiting = pairing.cues
   while not waiting.is_empty() {
@@ -42,8 +66,9 @@ pub fn arrange(pairing: Pairing) -> List<Bar> {
         == cues_by(speaker, pairing.cues)
     }
 
+    invariant do_cross(pairing.cues) or not do_cross(waiting)
     invariant every bar in bars {
-      if bar.is_overlap() {
+      if bar.is_overlap() or not do_cross(pairing.cues) {
         every cue in waiting { cue.moment != bar.cues[0].moment }
       }
     }
@@ -65,8 +90,20 @@ fn take_next_bar(edit waiting: List<Cue>) -> Bar {
     any before in old waiting { before.moment == cue.moment }
   }
 
-  claim if result.is_overlap() {
+  claim every times: List<Int> {
+    if is_timed_by(times, old waiting) { is_timed_by(times, waiting) }
+  }
+
+  claim if result.is_overlap() or not do_cross(old waiting) {
     every cue in waiting { cue.moment != result.cues[0].moment }
+  }
+
+  prove every times: List<Int> {
+    if is_timed_by(times, waiting) {
+      any cue in waiting { can_begin(cue.moment, waiting) }
+    }
+  } by {
+    prove can_begin(waiting[earliest(times, waiting)].moment, waiting)
   }
 
   // If nothing can begin then some overlaps cross, and one of their phrases has to go alone.
@@ -129,31 +166,46 @@ fn knotted_cue(waiting: [Cue]) -> Int {
   at
 }
 
-proof fn going_first_keeps_order(moment: Int, cues: [Cue], speaker: Str) {
-  require can_begin(moment, cues)
-  claim cues_by(speaker, cues.filter(cue => cue.moment == moment))
-      + cues_by(speaker, cues.filter(cue => cue.moment != moment))
-    == cues_by(speaker, cues)
+pub fn Bar.is_unmatched(self) -> Bool { not @is_overlap() and @cues[0].phrase.mark is not :solo }
 
-  if cues.size > 0 {
-    going_first_keeps_order(moment, cues[..cues.size - 1], speaker)
+// Every marked phrase is either in an overlap or flagged.
+pub spec fn flags_lone_marks(problems: [Problem], bars: [Bar]) -> Bool {
+  every bar in bars {
+    phrase = bar.cues[0].phrase
+    phrase.mark is :solo
+      or bar.cues.size > 1
+      or has_flag(problems, phrase.line, phrase.pieces[0].start, :unanswered)
+      or has_flag(problems, phrase.line, phrase.pieces[0].start, :crossed)
   }
 }
 
-pub fn Bar.is_unmatched(self) -> Bool { not @is_overlap() and @cues[0].phrase.mark is not :solo }
+// The problem is at a mark that nobody answered, or at one whose passage has overlaps that cross.
+pub spec fn is_deserved(problem: Problem, cues: [Cue]) -> Bool {
+  any at, cue in cues {
+    cue.phrase.mark is not :solo
+      and (problem.line, problem.start) == (cue.phrase.line, cue.phrase.pieces[0].start)
+      and if is_alone(at, cues) {
+        problem.flaw is :unanswered
+      } else {
+        problem.flaw is :crossed and do_cross(cues)
+      }
+  }
+}
 
 // A problem for each overlap mark that has ended up alone in its bar.
 pub fn unmatched(bars: [Bar], pairing: Pairing) -> List<Problem> {
-  claim every bar in bars {
-    every cue in bar.cues {
-      cue.phrase.mark is :solo or bar.cues.size > 1 or any problem in result {
-        problem.line == cue.phrase.line and problem.start == cue.phrase.pieces[0].start
-      }
-    }
-  }
-
+  proved require arranges(bars, pairing.cues)
+  claim flags_lone_marks(result, bars)
+  claim every problem in result { is_deserved(problem, pairing.cues) }
   claim result.size
     == bars.count(bar => bar.cues.size == 1 and bar.cues[0].phrase.mark is not :solo)
+
+  prove every lone, bar in bars {
+    if bar.is_unmatched() { is_deserved(flag(bar.cues[0], pairing), pairing.cues) }
+  } by {
+    has_same_cues(bars, pairing.cues, bar.cues[0])
+    if pairing.cues.find(bar.cues[0]) is some(at) { lone_partner_crosses(bars, pairing, lone, at) }
+  }
 
   bars.filter(bar => bar.is_unmatched()).map(bar => flag(bar.cues[0], pairing))
 }

@@ -1,0 +1,46 @@
+// Lemmas about the order of bars.
+part of bars
+
+proof fn going_first_keeps_order(moment: Int, cues: [Cue], speaker: Str) {
+  require can_begin(moment, cues)
+  claim cues_by(speaker, cues.filter(cue => cue.moment == moment))
+      + cues_by(speaker, cues.filter(cue => cue.moment != moment))
+    == cues_by(speaker, cues)
+
+  if cues.size > 0 {
+    going_first_keeps_order(moment, cues[..cues.size - 1], speaker)
+  }
+}
+
+spec fn earliest(times: [Int], cues: [Cue]) -> Int {
+  require cues.size > 0
+  claim 0 <= result < cues.size
+  claim every cue in cues { time_of(cues[result], times) <= time_of(cue, times) }
+
+  last = cues.size - 1
+  if last == 0 { return 0 }
+  before = earliest(times, cues[..last])
+  if time_of(cues[before], times) <= time_of(cues[last], times) { before } else { last }
+}
+
+pub proof fn has_same_cues(bars: [Bar], cues: [Cue], cue: Cue) {
+  require arranges(bars, cues)
+  claim cues.has(cue) == any bar in bars { bar.cues.has(cue) }
+
+  prove cues_by(cue.phrase.speaker, cues).has(cue) == cues.has(cue)
+  prove cues_by(cue.phrase.speaker, bars.flat_map(bar => bar.cues)).has(cue)
+    == bars.flat_map(bar => bar.cues).has(cue)
+}
+
+proof fn lone_partner_crosses(bars: [Bar], pairing: Pairing, lone: Int, at: Int) {
+  require arranges(bars, pairing.cues) and 0 <= lone < bars.size and 0 <= at < pairing.cues.size
+  require bars[lone].cues == [pairing.cues[at]]
+  claim is_alone(at, pairing.cues) or do_cross(pairing.cues)
+
+  prove every other, cue in pairing.cues {
+    if other != at and cue.moment == pairing.cues[at].moment { do_cross(pairing.cues) }
+  } by {
+    has_same_cues(bars, pairing.cues, cue)
+    prove cue.phrase.speaker != pairing.cues[at].phrase.speaker
+  }
+}
