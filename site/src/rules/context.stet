@@ -1,7 +1,7 @@
 // Shows an example among the words on either side of it.
 import ./lines { Line }
 import ./pieces { Piece }
-import ./tally { Example }
+import ./tally { Example, examples_in }
 import ./transcript { Transcript }
 
 const words_shown = 6
@@ -31,6 +31,14 @@ fn tagged_piece(line: Line, start: Size) -> Int? {
   }
 
   line.pieces.find_where(piece => piece.labels.any(label => label.start == start))
+}
+
+// Each example of a transcript is on a piece of its own line, so `context_of` always finds it.
+pub proof fn examples_have_a_context(transcript: Transcript) {
+  claim every example in examples_in(transcript.lines) {
+    1 <= example.line <= transcript.lines.size
+      and tagged_piece(transcript.lines[example.line - 1], example.start) is not none
+  }
 }
 
 // A tag or a bracket may cut a word into pieces. This finds them all, without the punctuation

@@ -35,7 +35,38 @@ pub fn Line.read(number: Int, typed: Str) -> Line {
 
 pub fn Line.typed_size(self) -> Int { @tokens.sum(token => token.text.size) }
 
-pub fn Line.phrases(self) -> List<Phrase> { cut_at_brackets(@pieces, @number, @speaker) }
+// A piece, with who says it and on which line. Claims follow these from the text to the page.
+pub spec data Said { line: Int, speaker: Text, piece: Piece }
+
+pub spec fn said(line: Int, speaker: Text, pieces: [Piece]) -> [Said] {
+  pieces.map(piece => Said { line, speaker, piece })
+}
+
+pub spec fn Line.said(self) -> [Said] { said(@number, @speaker, @pieces) }
+
+pub spec fn Phrase.said(self) -> [Said] { said(@line, @speaker, @pieces) }
+
+pub spec fn Line.is_cut_into(self, phrases: [Phrase]) -> Bool {
+  phrases.flat_map(phrase => phrase.said()) == @said() and every phrase in phrases {
+    phrase.line == @number and phrase.speaker == @speaker and is_marked_truly(phrase)
+  }
+}
+
+pub fn Line.phrases(self) -> List<Phrase> {
+  claim @is_cut_into(result)
+
+  phrases = cut_at_brackets(@pieces, @number, @speaker)
+  proof phrases_say(phrases, @number, @speaker)
+  phrases
+}
+
+proof fn phrases_say(phrases: [Phrase], line: Int, speaker: Text) {
+  require every phrase in phrases { phrase.line == line and phrase.speaker == speaker }
+  claim phrases.flat_map(phrase => phrase.said())
+    == said(line, speaker, phrases.flat_map(phrase => phrase.pieces))
+
+  if phrases.size > 0 { phrases_say(phrases[..phrases.size - 1], line, speaker) }
+}
 
 fn cut_at_brackets(pieces: [Piece], line: Int, speaker: Str) -> List<Phrase> {
   claim result.flat_map(phrase => phrase.pieces) == pieces
@@ -60,10 +91,12 @@ fn cut_at_brackets(pieces: [Piece], line: Int, speaker: Str) -> List<Phrase> {
   phrases
 }
 
-// Every opening bracket begins a marked phrase, and nothing else does.
-spec fn is_marked_truly(phrase: Phrase) -> Bool {
-  every at, piece in phrase.pieces {
-    (piece.style is :opening(_)) == (at == 0 and phrase.mark is not :solo)
+// Every opening bracket begins a phrase that's marked with its number, and nothing else does.
+pub spec fn is_marked_truly(phrase: Phrase) -> Bool {
+  (every piece in phrase.pieces[1..] { piece.style is not :opening(_) }) and match phrase.mark {
+    :solo => phrase.pieces[0].style is not :opening(_)
+    :plain => phrase.pieces[0].style == :opening(none)
+    :numbered(number) => phrase.pieces[0].style == :opening(number)
   }
 }
 

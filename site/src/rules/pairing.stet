@@ -65,7 +65,7 @@ pub type Pairing { pub readonly cues: List<Cue> = [], shared_moments: Set<Int> =
   claim every at, cue in @cues { @shared_moments.has(cue.moment) == not is_alone(at, @cues) }
   claim every moment in @shared_moments { moment < @cues.size }
 
-pub fn Pairing.phrases(self) -> List<Phrase> { @cues.map(cue => cue.phrase) }
+pub spec fn Pairing.phrases(self) -> [Phrase] { @cues.map(cue => cue.phrase) }
 
 pub fn Pairing.is_shared(self, moment: Int) -> Bool { @shared_moments.has(moment) }
 

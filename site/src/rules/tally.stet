@@ -20,6 +20,14 @@ pub fn examples_in(lines: [Line]) -> List<Example> {
     }
   }
 
+  claim every example in result {
+    any line in lines {
+      (example.line, example.speaker) == (line.number, line.speaker) and any token in line.tokens {
+        token.kind == :tag(example.tag) and token.start == example.start
+      }
+    }
+  }
+
   lines.flat_map(line => line.tokens.filter_map(token => example_at(line, token)))
 }
 

@@ -1,36 +1,130 @@
 // Everything that can be worked out from a typed conversation, before the page's width is known.
 import unicode
-import ./bars { Bar, arrange, unmatched }
-import ./lines { Line }
-import ./pairing { pair_up }
-import ./problems { Problem }
+import ./bars { Bar, arrange, arranges, flags_lone_marks, is_deserved, unmatched }
+import ./lines { Line, Phrase, is_marked_truly, name_on }
+import ./pairing { Pairing, are_passages, pair_up }
+import ./problems { Problem, flags_strays }
+import ./tokens { reads }
 
-pub data Passage { bars: List<Bar>, problems: List<Problem> }
+part transcript_proofs
+
+pub type Passage {
+  pub readonly bars: List<Bar>,
+  pub readonly problems: List<Problem>,
+  pub readonly pairing: ProofOnly<Pairing>,
+}
+  claim arranges(@bars, @pairing.cues) and flags_lone_marks(@problems, @bars)
+  claim every problem in @problems { is_deserved(problem, @pairing.cues) }
+
+fn Passage.new(pairing: Pairing) -> Passage {
+  claim identical(result.pairing, pairing)
+
+  bars = arrange(pairing)
+  Passage { bars, problems: unmatched(bars, pairing), pairing: proof_only(pairing) }
+}
 
 // Every typed line is in `lines`, even a blank one. `speakers` are in the order they first speak.
-pub data Transcript {
-  lines: List<Line>,
-  speakers: List<Text>,
-  passages: List<Passage>,
-  problems: List<Problem>,
+pub type Transcript {
+  pub readonly lines: List<Line>,
+  pub readonly speakers: List<Text>,
+  pub readonly passages: List<Passage>,
+  pub readonly problems: List<Problem>,
+}
+  claim are_numbered(@lines) and are_passages_of(@passages, @lines)
+  claim are_problems_of(@problems, @lines, @passages)
+
+spec fn are_numbered(lines: [Line]) -> Bool {
+  every at, line in lines { line.number == at + 1 }
+}
+
+// The passages have all that's said on the lines, in order, and nothing else.
+spec fn are_passages_of(passages: [Passage], lines: [Line]) -> Bool {
+  pairings = passages.map(passage => passage.pairing)
+  are_passages(pairings) and are_phrases_of(pairings.flat_map(pairing => pairing.phrases()), lines)
+}
+
+spec fn are_phrases_of(phrases: [Phrase], lines: [Line]) -> Bool {
+  phrases.flat_map(phrase => phrase.said()) == lines.flat_map(line => line.said())
+    and (every phrase in phrases {
+      1 <= phrase.line <= lines.size
+        and phrase.speaker == lines[phrase.line - 1].speaker
+        and is_marked_truly(phrase)
+    })
+    and every j in 0..phrases.size {
+      every i in 0..j { phrases[i].line <= phrases[j].line }
+    }
+}
+
+// No flag is lost, and none is made up.
+spec fn are_problems_of(problems: [Problem], lines: [Line], passages: [Passage]) -> Bool {
+  (every line in lines { flags_strays(problems, line.number, line.tokens) })
+    and (every passage in passages {
+      every problem in passage.problems { problems.has(problem) }
+    })
+    and every problem in problems {
+      (any line in lines { line.has(problem) })
+        or any passage in passages { passage.problems.has(problem) }
+    }
 }
 
 pub fn Transcript.read(source: Str) -> Transcript {
+  // There's a line for each one that was typed, with all of its characters.
+  claim result.lines.size == source.parts('\n').size
+  claim every at, line in result.lines { reads(line.tokens, source.parts('\n')[at]) }
+  claim are_credited(result.lines)
+
   var lines = List<Line>()
-  for typed in source.split('\n') { lines.push(Line.read(lines.size + 1, typed)) }
+  for typed in source.split('\n') {
+    invariant lines.size <= source.parts('\n').size
+      and _rest.remaining() == source.parts('\n')[lines.size..]
+    invariant every at, line in lines {
+      line.number == at + 1
+        and line.speaker == name_on(line.tokens)
+        and reads(line.tokens, source.parts('\n')[at])
+    }
+
+    lines.push(Line.read(lines.size + 1, typed))
+  }
+
   speakers = unify_speakers(edit lines)
   passages = passages_of(lines)
-
-  var problems =
-    lines.flat_map(line => line.problems()) + passages.flat_map(passage => passage.problems)
-  problems.sort_by(problem => (problem.line, problem.start))
+  problems = problems_of(lines, passages)
   Transcript { lines, speakers, passages, problems }
+}
+
+// Each line goes to whoever it names, and two lines to one person just if their names match.
+spec fn are_credited(lines: [Line]) -> Bool {
+  every line in lines {
+    unicode.name_key(line.speaker) == unicode.name_key(name_on(line.tokens))
+      and line.speaker.is_empty() == name_on(line.tokens).is_empty()
+      and every other in lines {
+        line.speaker == other.speaker
+          or line.speaker.is_empty()
+          or other.speaker.is_empty()
+          or unicode.name_key(line.speaker) != unicode.name_key(other.speaker)
+      }
+  }
 }
 
 // DEE and Dee are one person, who goes by whichever was typed first.
 fn unify_speakers(edit lines: List<Line>) -> List<Text> {
+  proved require every line in lines { line.speaker == name_on(line.tokens) }
+  claim are_credited(lines) and lines.size == (old lines).size
+  claim every at, line in lines {
+    line.number == (old lines)[at].number and line.tokens == (old lines)[at].tokens
+  }
+
   var names = Map<Text, Text>()
-  for edit line in lines {
+  for at, edit line in lines {
+    invariant every key, name in names { not name.is_empty() and unicode.name_key(name) == key }
+    invariant every done in lines[..at] {
+      if name_on(done.tokens).is_empty() {
+        done.speaker.is_empty()
+      } else {
+        names.get(unicode.name_key(name_on(done.tokens))) == done.speaker
+      }
+    }
+
     if line.speaker.is_empty() { continue }
     line.speaker = names.get_or_insert(unicode.name_key(line.speaker), line.speaker)
   }
@@ -39,12 +133,28 @@ fn unify_speakers(edit lines: List<Line>) -> List<Text> {
 }
 
 fn passages_of(lines: [Line]) -> List<Passage> {
-  proved require every at, line in lines { line.number == at + 1 }
+  proved require are_numbered(lines)
+  claim are_passages_of(result, lines)
 
-  pair_up(lines.map(line => line.phrases())).map(pairing => {
-    bars = arrange(pairing)
-    Passage { bars, problems: unmatched(bars, pairing) }
-  })
+  phrases = lines.map(line => line.phrases())
+  proof lines_join_up(lines, phrases)
+  pairings = pair_up(phrases)
+  passages = pairings.map(pairing => Passage(pairing))
+  prove identical(passages.map(passage => passage.pairing), pairings)
+  passages
+}
+
+fn problems_of(lines: [Line], passages: [Passage]) -> List<Problem> {
+  claim are_problems_of(result, lines, passages)
+
+  var problems =
+    lines.flat_map(line => line.problems()) + passages.flat_map(passage => passage.problems)
+  problems.sort_by(problem => (problem.line, problem.start))
+  prove every line in lines { flags_strays(problems, line.number, line.tokens) } by {
+    prove every problem in line.problems() { problems.has(problem) }
+  }
+
+  problems
 }
 
 pub fn Transcript.overlap_count(self) -> Int {
