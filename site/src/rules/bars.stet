@@ -1,5 +1,6 @@
 // Puts the phrases of a passage in the order that they were heard. As in a musical score, all that
 // begins at one moment is in one bar.
+import ./lines { Phrase }
 import ./pairing { Cue, Pairing, is_alone, may_overlap }
 import ./problems { Problem, has_flag }
 
@@ -22,6 +23,21 @@ pub fn Bar.is_overlap(self) -> Bool { @cues.size > 1 }
 
 pub spec fn cues_by(speaker: Str, cues: [Cue]) -> [Cue] {
   cues.filter(cue => cue.phrase.speaker == speaker)
+}
+
+// A line has one speaker, and a speaker's phrases go on through the lines.
+pub spec fn are_in_line_order(cues: [Cue]) -> Bool {
+  every j in 0..cues.size {
+    every i in 0..j { is_in_line_order(cues[i].phrase, cues[j].phrase) }
+  }
+}
+
+pub spec fn is_in_line_order(earlier: Phrase, later: Phrase) -> Bool {
+  if earlier.speaker == later.speaker {
+    earlier.line <= later.line
+  } else {
+    earlier.line != later.line
+  }
 }
 
 // `times` gives each moment a time, and everyone's phrases then come in the order they were typed.

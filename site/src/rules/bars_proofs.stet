@@ -44,3 +44,33 @@ proof fn lone_partner_crosses(bars: [Bar], pairing: Pairing, lone: Int, at: Int)
     prove cue.phrase.speaker != pairing.cues[at].phrase.speaker
   }
 }
+
+pub proof fn arranging_keeps_line_order(bars: [Bar], cues: [Cue]) {
+  require arranges(bars, cues) and are_in_line_order(cues)
+  claim are_in_line_order(bars.flat_map(bar => bar.cues))
+
+  heard = bars.flat_map(bar => bar.cues)
+  prove every j in 0..heard.size {
+    every i in 0..j { is_in_line_order(heard[i].phrase, heard[j].phrase) }
+  } by {
+    has_same_cues(bars, cues, heard[i])
+    has_same_cues(bars, cues, heard[j])
+    prove cues.has(heard[i]) and cues.has(heard[j])
+    speaker = heard[i].phrase.speaker
+    prove are_in_line_order(cues_by(speaker, cues))
+    own_order_holds(heard, speaker)
+  }
+}
+
+proof fn own_order_holds(cues: [Cue], speaker: Str) {
+  require are_in_line_order(cues_by(speaker, cues))
+  claim every j in 0..cues.size {
+    every i in 0..j {
+      if cues[i].phrase.speaker == speaker and cues[j].phrase.speaker == speaker {
+        cues[i].phrase.line <= cues[j].phrase.line
+      }
+    }
+  }
+
+  if cues.size > 0 { own_order_holds(cues[..cues.size - 1], speaker) }
+}

@@ -1,6 +1,9 @@
 // Everything that can be worked out from a typed conversation, before the page's width is known.
 import unicode
-import ./bars { Bar, arrange, arranges, flags_lone_marks, is_deserved, unmatched }
+import ./bars {
+  Bar, are_in_line_order, arrange, arranges, arranging_keeps_line_order, flags_lone_marks,
+  is_deserved, unmatched,
+}
 import ./lines { Line, Phrase, is_marked_truly, name_on }
 import ./pairing { Pairing, are_passages, pair_up }
 import ./problems { Problem, flags_strays }
@@ -14,12 +17,15 @@ pub type Passage {
   pub readonly pairing: ProofOnly<Pairing>,
 }
   claim arranges(@bars, @pairing.cues) and flags_lone_marks(@problems, @bars)
+  claim are_in_line_order(@bars.flat_map(bar => bar.cues))
   claim every problem in @problems { is_deserved(problem, @pairing.cues) }
 
 fn Passage.new(pairing: Pairing) -> Passage {
+  proved require are_in_line_order(pairing.cues)
   claim identical(result.pairing, pairing)
 
   bars = arrange(pairing)
+  proof arranging_keeps_line_order(bars, pairing.cues)
   Passage { bars, problems: unmatched(bars, pairing), pairing: proof_only(pairing) }
 }
 
@@ -139,6 +145,10 @@ fn passages_of(lines: [Line]) -> List<Passage> {
   phrases = lines.map(line => line.phrases())
   proof lines_join_up(lines, phrases)
   pairings = pair_up(phrases)
+  prove every at, pairing in pairings { are_in_line_order(pairing.cues) } by {
+    passage_is_in_line_order(pairings, lines, at)
+  }
+
   passages = pairings.map(pairing => Passage(pairing))
   prove identical(passages.map(passage => passage.pairing), pairings)
   passages

@@ -10,3 +10,15 @@ proof fn lines_join_up(lines: [Line], phrases: [List<Phrase>]) {
     lines_join_up(lines[..lines.size - 1], phrases[..lines.size - 1])
   }
 }
+
+proof fn passage_is_in_line_order(pairings: [Pairing], lines: [Line], at: Int) {
+  require 0 <= at < pairings.size
+  require are_phrases_of(pairings.flat_map(pairing => pairing.phrases()), lines)
+  claim are_in_line_order(pairings[at].cues)
+
+  all = pairings.flat_map(pairing => pairing.phrases())
+  before = pairings[..at].flat_map(pairing => pairing.phrases())
+  prove all
+    == before + pairings[at].phrases() + pairings[at + 1..].flat_map(pairing => pairing.phrases())
+  prove every i, cue in pairings[at].cues { all[before.size + i] == cue.phrase }
+}

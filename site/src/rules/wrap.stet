@@ -24,7 +24,7 @@ pub fn Run.end(self) -> Spot { Spot { system: @spot.system, column: @spot.column
 pub data SetBar { start: Spot, end: Spot, voices: List<List<Run>> }
 
 // The run is as wide as its pieces, and only a final space may hang over the page's edge.
-spec fn fits(run: Run, page: Columns) -> Bool {
+pub spec fn fits(run: Run, page: Columns) -> Bool {
   run.pieces.size > 0
     and run.width == run.pieces.sum(piece => piece.advance())
     and 0 <= run.spot.column
@@ -32,7 +32,7 @@ spec fn fits(run: Run, page: Columns) -> Bool {
 }
 
 // The runs have all of the phrase's pieces in order, from `start` down through the next systems.
-spec fn spells(runs: [Run], phrase: Phrase, start: Spot, page: Columns) -> Bool {
+pub spec fn spells(runs: [Run], phrase: Phrase, start: Spot, page: Columns) -> Bool {
   runs.size > 0
     and runs[0].spot == start
     and runs.flat_map(run => run.pieces) == phrase.pieces
@@ -45,7 +45,7 @@ spec fn spells(runs: [Run], phrase: Phrase, start: Spot, page: Columns) -> Bool 
 }
 
 // Every phrase of the bar begins at the same spot, and is over by the bar's end.
-spec fn sets(set: SetBar, bar: Bar, page: Columns) -> Bool {
+pub spec fn sets(set: SetBar, bar: Bar, page: Columns) -> Bool {
   set.voices.size == bar.cues.size
     and set.start.is_at_or_before(set.end)
     and every at, runs in set.voices {
@@ -53,24 +53,29 @@ spec fn sets(set: SetBar, bar: Bar, page: Columns) -> Bool {
     }
 }
 
-spec fn ends_by(runs: [Run], end: Spot) -> Bool {
+pub spec fn ends_by(runs: [Run], end: Spot) -> Bool {
   every run in runs {
     run.spot.system < end.system
       or (run.spot.system == end.system and run.spot.column + run.width <= end.column)
   }
 }
 
-pub fn wrap(bars: [Bar], page: Columns) -> List<SetBar> {
-  claim result.size == bars.size and every at, set in result { sets(set, bars[at], page) }
+// Bars follow one another, so words are never above each other unless they overlap.
+pub spec fn wraps(score: [SetBar], bars: [Bar], page: Columns) -> Bool {
+  score.size == bars.size
+    and (every at, set in score { set.start.system >= 0 and sets(set, bars[at], page) })
+    and every j in 0..score.size {
+      every i in 0..j { score[i].end.is_at_or_before(score[j].start) }
+    }
+}
 
-  // Bars follow one another, so words are never above each other unless they overlap.
-  claim every j in 0..result.size {
-    every i in 0..j { result[i].end.is_at_or_before(result[j].start) }
-  }
+pub fn wrap(bars: [Bar], page: Columns) -> List<SetBar> {
+  claim wraps(result, bars, page)
 
   var score = List<SetBar>(), next = Spot { system: 0, column: 0 }
   for bar in bars {
-    invariant next.column >= 0 and every set in score { set.end.is_at_or_before(next) }
+    invariant next.system >= 0 and next.column >= 0
+    invariant every set in score { set.end.is_at_or_before(next) }
 
     set = set_bar(bar, next, page)
     next = set.end
