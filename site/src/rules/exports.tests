@@ -1,4 +1,4 @@
-import ./systems { systems_of }
+import ./score { score_of }
 
 const talk = """
   Zoë: so we were [walkin'\{ING=in} to the car\{R=ah?}]
@@ -9,7 +9,7 @@ const talk = """
 
 test "the aligned text keeps its columns under names of any length" {
   transcript = Transcript.read(talk + "\n".repeat(6) + "東京: ten")
-  systems = transcript.passages.flat_map(passage => systems_of(passage.bars, 30))
+  systems = score_of(transcript, 30)
   expect aligned_text(systems, transcript.speakers) == """
      1  Zoë:  so we were    [walkin' to the
      2  Al:              oh [going, were
@@ -48,7 +48,7 @@ test "latched speech can't run as a formula in a spreadsheet" {
 
 fn aligned(typed: Str) -> List<Text> {
   transcript = Transcript.read(typed)
-  systems = transcript.passages.flat_map(passage => systems_of(passage.bars, 60))
+  systems = score_of(transcript, 60)
   aligned_text(systems, transcript.speakers).lines().map(line => Text(line))
 }
 

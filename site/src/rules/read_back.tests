@@ -2,7 +2,8 @@
 // exported transcript back as a person would.
 import ./context { context_of }
 import ./exports { aligned_text }
-import ./systems { System, systems_of }
+import ./score { score_of }
+import ./systems { System }
 import ./tally { examples_in }
 import ./transcript { Transcript }
 import ./wrap { Columns }
@@ -223,7 +224,7 @@ fn shows_tags(lines: [Typed], systems: [System], transcript: Transcript) {
 fn reads_back(turns: [Turn], page: Columns) {
   lines = turns.map(type_out)
   transcript = Transcript.read(lines.map(line => line.text).join("\n"))
-  systems = transcript.passages.flat_map(passage => systems_of(passage.bars, page))
+  systems = score_of(transcript, page)
   rows = read_off(systems, transcript.speakers)
   expect rows.all(row => width_of(row.text) <= page and row.margin == rows[0].margin)
   keeps_words(lines, rows)

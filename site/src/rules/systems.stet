@@ -36,12 +36,12 @@ spec fn is_filed(system: System, number: Int) -> Bool {
     }
 }
 
-spec fn are_filed(systems: [System]) -> Bool {
+pub spec fn are_filed(systems: [System]) -> Bool {
   every number, system in systems { is_filed(system, number) }
 }
 
 // A line has one speaker, and a speaker's runs go on through the lines and the systems.
-spec fn may_follow(earlier: Run, later: Run) -> Bool {
+pub spec fn may_follow(earlier: Run, later: Run) -> Bool {
   if earlier.speaker == later.speaker {
     earlier.line <= later.line and ends_by([earlier], later.spot)
   } else {
@@ -49,18 +49,18 @@ spec fn may_follow(earlier: Run, later: Run) -> Bool {
   }
 }
 
-spec fn are_in_order(runs: [Run]) -> Bool {
+pub spec fn are_in_order(runs: [Run]) -> Bool {
   every j in 0..runs.size {
     every i in 0..j { may_follow(runs[i], runs[j]) }
   }
 }
 
 // Each speaker has the same runs in both, in the same order.
-spec fn have_same_runs(a: [Run], b: [Run]) -> Bool {
+pub spec fn have_same_runs(a: [Run], b: [Run]) -> Bool {
   every speaker: Text { runs_by(speaker, a) == runs_by(speaker, b) }
 }
 
-spec fn runs_of(score: [SetBar]) -> [Run] {
+pub spec fn runs_of(score: [SetBar]) -> [Run] {
   score.flat_map(set => set.voices.flat_map(runs => runs))
 }
 

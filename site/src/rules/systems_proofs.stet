@@ -1,7 +1,7 @@
 // Lemmas about sorting runs into rows.
 part of systems
 
-proof fn has_same_runs(a: [Run], b: [Run], run: Run) {
+pub proof fn has_same_runs(a: [Run], b: [Run], run: Run) {
   require have_same_runs(a, b)
   claim a.has(run) == b.has(run)
 
@@ -44,7 +44,7 @@ spec fn is_from(run: Run, phrase: Phrase) -> Bool {
   run.line == phrase.line and run.speaker == phrase.speaker
 }
 
-proof fn comes_from_a_bar(score: [SetBar], bars: [Bar], page: Columns, run: Run) {
+pub proof fn comes_from_a_bar(score: [SetBar], bars: [Bar], page: Columns, run: Run) {
   require wraps(score, bars, page) and runs_of(score).has(run)
   claim fits(run, page) and any set in score { ends_by([run], set.end) }
   claim any cue in bars.flat_map(bar => bar.cues) { is_from(run, cue.phrase) }
@@ -58,7 +58,7 @@ proof fn comes_from_a_bar(score: [SetBar], bars: [Bar], page: Columns, run: Run)
   }
 }
 
-proof fn wrapping_keeps_order(score: [SetBar], bars: [Bar], page: Columns) {
+pub proof fn wrapping_keeps_order(score: [SetBar], bars: [Bar], page: Columns) {
   require wraps(score, bars, page) and are_in_line_order(bars.flat_map(bar => bar.cues))
   claim are_in_order(runs_of(score))
 

@@ -1,5 +1,6 @@
 import ./problems { Flaw }
-import ./systems { System, systems_of }
+import ./score { score_of }
+import ./systems { System }
 import ./wrap { Columns }
 
 test "a speaker is the same person however their name is capitalized" {
@@ -29,10 +30,6 @@ fn make_words(voice: Voice, lengths: [Length], edit said: List<Text>) -> Text {
   }
 
   said[first..].join(" ")
-}
-
-fn drawn(transcript: Transcript, page: Columns) -> List<System> {
-  transcript.passages.flat_map(passage => systems_of(passage.bars, page))
 }
 
 // The system and column of each word, in the order that a reader comes to them.
@@ -77,7 +74,7 @@ test "however marks are scattered, no word is lost or moved, and no mark is igno
   }
 
   transcript = Transcript.read(source)
-  systems = drawn(transcript, page)
+  systems = score_of(transcript, page)
   words = read_off(systems)
   for initial in ["a", "b", "c"] {
     own = words.filter(word => word.0.starts_with(initial))
@@ -127,7 +124,7 @@ test "overlaps that really happened are all lined up" (clashes: List<Clash>, pag
   transcript = Transcript.read(lines.join("\n"))
   expect transcript.problems.is_empty() and transcript.overlap_count() == clashes.size
 
-  spots = Map.of(read_off(drawn(transcript, page)), word => (word.0, (word.1, word.2)))
+  spots = Map.of(read_off(score_of(transcript, page)), word => (word.0, (word.1, word.2)))
   for first_words in overlaps {
     expect first_words.all(word => spots.has(word) and spots.get(word) == spots.get(first_words[0]))
   }
@@ -137,7 +134,7 @@ const scraps = ["A:", "B:", "\n", " ", "[", "[#1", "]", "((", "))", "(.)", `{R=0
 
 test "no jumble of marks stops the page from being drawn" (picks: List<u8>, page: Columns) {
   source = picks.map(pick => Text(scraps[Int(pick) % scraps.size])).join("")
-  rows = drawn(Transcript.read(source), page).flat_map(system => system.rows)
+  rows = score_of(Transcript.read(source), page).flat_map(system => system.rows)
   expect rows.sum(row => row.text().count("é")) == source.count("é") - in_names(source)
 }
 

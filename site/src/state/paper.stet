@@ -1,6 +1,6 @@
 // How wide the transcript is set, and the systems that result.
 import ./conversation
-import ../rules/systems { systems_of }
+import ../rules/score { score_of }
 import ../rules/wrap { Columns, narrowest_page, widest_page }
 
 var fitting_columns: Columns = 60
@@ -9,8 +9,7 @@ var chosen_columns: Columns? = none
 pub live is_fitted = @chosen_columns is none
 pub live columns: Columns = @chosen_columns else @fitting_columns
 
-pub live systems =
-  conversation.transcript.passages.flat_map(passage => { systems_of(passage.bars, @columns) })
+pub live systems = score_of(conversation.transcript, @columns)
 
 pub fn report_room(columns: Int) {
   @fitting_columns = columns.clamp(narrowest_page, widest_page)

@@ -2,7 +2,7 @@
 import icons { Icon }
 import widgets/dialog
 import ../rules/exports { aligned_text }
-import ../rules/systems { systems_of }
+import ../rules/score { score_of }
 import ../rules/tally { examples_in }
 import ../rules/transcript { Transcript }
 
@@ -59,7 +59,7 @@ fn outcome(typed: Str) -> Text {
   transcript = Transcript.read(typed)
   examples = examples_in(transcript.lines)
   if examples.is_empty() {
-    systems = transcript.passages.flat_map(passage => systems_of(passage.bars, excerpt_columns))
+    systems = score_of(transcript, excerpt_columns)
     return aligned_text(systems, transcript.speakers).trim_end()
   }
 

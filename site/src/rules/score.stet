@@ -1,0 +1,88 @@
+// A whole transcript at one page width, as it's drawn and exported. The claims here join those of
+// each step, and are about the rows that someone reads.
+import ./bars { Bar, are_in_line_order, cues_by }
+import ./lines { Said, said }
+import ./pairing { Cue }
+import ./pieces { Piece }
+import ./systems {
+  System, are_filed, are_in_order, comes_from_a_bar, has_same_runs, may_follow,
+  wrapping_keeps_order, have_same_runs, runs_by, runs_in, runs_of, systems_of,
+}
+import ./transcript { Passage, Transcript }
+import ./wrap { Columns, Run, SetBar, Spot, fits, spells, wrap, wraps }
+
+part score_proofs
+
+pub fn score_of(transcript: Transcript, page: Columns) -> List<System> {
+  // Each speaker's words are all there, once each and in order, beside their own line's number.
+  claim every speaker: Text {
+    said_by(speaker, said_in(result))
+      == said_by(speaker, transcript.lines.flat_map(line => line.said()))
+  }
+
+  // The phrases of an overlap begin in one column of one system.
+  claim every passage in transcript.passages {
+    every bar in passage.bars { lines_up(result, bar) }
+  }
+
+  claim every system in result { is_legible(system, page) }
+
+  var score = List<System>()
+  for at, passage in transcript.passages {
+    invariant draws(score, bars_in(transcript.passages[..at]), page)
+
+    systems = passage_systems(passage, page)
+    proof drawings_join(score, bars_in(transcript.passages[..at]), systems, passage.bars, page)
+    score.append(systems)
+  }
+
+  proof passages_say_it_all(transcript)
+  score
+}
+
+fn passage_systems(passage: Passage, page: Columns) -> List<System> {
+  claim draws(result, passage.bars, page)
+
+  systems = systems_of(passage.bars, page)
+  proof rows_draw_bars(systems, wrap(passage.bars, page), passage.bars, page)
+  systems
+}
+
+spec fn said_by(speaker: Text, all: [Said]) -> [Said] { all.filter(it => it.speaker == speaker) }
+
+spec fn said_in(systems: [System]) -> [Said] {
+  runs_in(systems).flat_map(run => said(run.line, run.speaker, run.pieces))
+}
+
+spec fn lines_up(systems: [System], bar: Bar) -> Bool {
+  any system in systems {
+    any column: Int {
+      every cue in bar.cues {
+        has_at(system, column, cue.phrase.line, cue.phrase.pieces[0])
+      }
+    }
+  }
+}
+
+// The piece is drawn at this column, in the row for that line.
+spec fn has_at(system: System, column: Int, line: Int, piece: Piece) -> Bool {
+  any run in system.runs() {
+    run.line == line and run.spot.column == column and run.pieces.first() == piece
+  }
+}
+
+// Each run is in its own line's row and within the page, and a speaker's go from left to right.
+spec fn is_legible(system: System, page: Columns) -> Bool {
+  runs = system.runs()
+  (every row in system.rows {
+    every run in row.runs {
+      run.line == row.line and run.speaker == row.speaker and fits(run, page)
+    }
+  })
+    and every j in 0..runs.size {
+      every i in 0..j {
+        runs[i].speaker != runs[j].speaker
+          or runs[i].spot.column + runs[i].width <= runs[j].spot.column
+      }
+    }
+}
