@@ -1,9 +1,11 @@
 // A whole transcript at one page width, as it's drawn and exported. The claims here join those of
 // each step, and are about the rows that someone reads.
 import ./bars { Bar, are_in_line_order, cues_by }
-import ./lines { Said, said }
+import ./flag_proofs { bracket_is_level_or_flagged }
+import ./lines { Line, Said, said }
 import ./pairing { Cue }
 import ./pieces { Piece }
+import ./problems { Problem, has_flag }
 import ./systems {
   System, are_filed, are_in_order, comes_from_a_bar, has_same_runs, may_follow,
   wrapping_keeps_order, have_same_runs, runs_by, runs_in, runs_of, systems_of,
@@ -23,6 +25,17 @@ pub fn score_of(transcript: Transcript, page: Columns) -> List<System> {
   // The phrases of an overlap begin in one column of one system.
   claim every passage in transcript.passages {
     every bar in passage.bars { lines_up(result, bar) }
+  }
+
+  // Every bracket that's typed to open an overlap is flagged, or is level with another line's.
+  claim every line in transcript.lines {
+    every token in line.tokens {
+      if token.kind is :overlap_start(_) {
+        is_flagged(transcript.problems, line, token.start) or is_level(result, line, token.start)
+      }
+    }
+  } by {
+    bracket_is_level_or_flagged(transcript, result, line, token)
   }
 
   claim every system in result { is_legible(system, page) }
@@ -54,7 +67,7 @@ spec fn said_in(systems: [System]) -> [Said] {
   runs_in(systems).flat_map(run => said(run.line, run.speaker, run.pieces))
 }
 
-spec fn lines_up(systems: [System], bar: Bar) -> Bool {
+pub spec fn lines_up(systems: [System], bar: Bar) -> Bool {
   any system in systems {
     any column: Int {
       every cue in bar.cues {
@@ -69,6 +82,31 @@ spec fn has_at(system: System, column: Int, line: Int, piece: Piece) -> Bool {
   any run in system.runs() {
     run.line == line and run.spot.column == column and run.pieces.first() == piece
   }
+}
+
+pub spec fn is_flagged(problems: [Problem], line: Line, start: Size) -> Bool {
+  has_flag(problems, line.number, start, :unanswered)
+    or has_flag(problems, line.number, start, :crossed)
+}
+
+// The bracket at `start` is drawn in the same column of the same system as one on another line.
+pub spec fn is_level(score: [System], line: Line, start: Size) -> Bool {
+  any system in score {
+    any own in system.runs() {
+      own.line == line.number
+        and opens_with(own.pieces)
+        and own.pieces[0].start == start
+        and any other in system.runs() {
+          other.line != own.line
+            and opens_with(other.pieces)
+            and other.spot.column == own.spot.column
+        }
+    }
+  }
+}
+
+pub spec fn opens_with(pieces: [Piece]) -> Bool {
+  pieces.size > 0 and pieces[0].style is :opening(_)
 }
 
 // Each run is in its own line's row and within the page, and a speaker's go from left to right.

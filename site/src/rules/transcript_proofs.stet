@@ -11,10 +11,15 @@ proof fn lines_join_up(lines: [Line], phrases: [List<Phrase>]) {
   }
 }
 
-proof fn passage_is_in_line_order(pairings: [Pairing], lines: [Line], at: Int) {
+pub proof fn passage_is_in_line_order(pairings: [Pairing], lines: [Line], at: Int) {
   require 0 <= at < pairings.size
   require are_phrases_of(pairings.flat_map(pairing => pairing.phrases()), lines)
-  claim are_in_line_order(pairings[at].cues)
+
+  spec cues = pairings[at].cues
+  claim are_in_line_order(cues)
+  claim every j in 0..cues.size {
+    every i in 0..j { cues[i].phrase.line <= cues[j].phrase.line }
+  }
 
   all = pairings.flat_map(pairing => pairing.phrases())
   before = pairings[..at].flat_map(pairing => pairing.phrases())
