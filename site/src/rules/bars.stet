@@ -170,11 +170,13 @@ spec fn is_speakers_next(at: Int, waiting: [Cue]) -> Bool {
 // Follows who waits for whom until that comes round in a circle. An overlap that only waits for the
 // circle isn't in it, and can be lined up once the circle is broken.
 fn knotted_cue(waiting: [Cue]) -> Int {
-  proved require waiting.size > 0
+  proved require waiting.size > 0 and every cue in waiting { not can_begin(cue.moment, waiting) }
   claim is_speakers_next(result, waiting)
+  claim never panics
 
   var at = 0, passed = Set<Int>()
-  while not passed.has(at) {
+  for _ in 0..waiting.size {
+    if passed.has(at) { break }
     passed.add(at)
     at = awaited_by(waiting[at].moment, waiting) else panic("every moment is waiting")
   }

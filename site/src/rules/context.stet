@@ -45,6 +45,7 @@ pub proof fn examples_have_a_context(transcript: Transcript) {
 // that's round the word.
 fn whole_word(pieces: [Piece], at: Int) -> (Int, Int) {
   proved require 0 <= at < pieces.size and not pieces[at].labels.is_empty()
+  claim never panics
   claim 0 <= result.0 <= at < result.1 <= pieces.size
 
   var from = at, to = at + 1

@@ -39,6 +39,7 @@ pub fn score_of(transcript: Transcript, page: Columns) -> List<System> {
   }
 
   claim every system in result { is_legible(system, page) }
+  claim terminates
 
   var score = List<System>()
   for at, passage in transcript.passages {

@@ -78,6 +78,7 @@ pub fn Transcript.read(source: Str) -> Transcript {
   claim result.lines.size == source.parts('\n').size
   claim every at, line in result.lines { reads(line.tokens, source.parts('\n')[at]) }
   claim are_credited(result.lines)
+  claim terminates
 
   var lines = List<Line>()
   for typed in source.split('\n') {
