@@ -101,3 +101,25 @@ test "each word is drawn in its own column, whatever its characters" {
   expect lefts.map(left => ((left - lefts[0]) / column).round())
     == [0.0, 3.0, 8.0, 11.0, 12.0, 13.0]
 }
+
+const untidy = """
+  Zoë: wal[#1 kin'\{ING=in} ((sniffs)) to 東京] (0.5) [#2 supercalifragilisticexpialidocious] x]
+
+  Al: [#1 e\u{301}h \{BE=zero} so] [#2 no] ((hm car\{R} [alone]
+  """
+
+test "an untidy conversation is drawn whole, with its pairs level and its mistakes flagged" {
+  tab = open_with(untidy)
+  for columns in [20, 33, 120] {
+    tab.type("Page width", "{columns}")
+    drawn = [1, 3].map(line => tab.texts(css(".staff[data-line='{line}'] .piece")).join(""))
+    expect drawn == [
+      "wal[kin'((sniffs))to東京](0.5)[supercalifragilisticexpialidocious]x]",
+      "[e\u{301}h∅so][no]((hmcar\{R}[alone]",
+    ]
+    expect bracket_positions(tab, 1) == bracket_positions(tab, 3)[..2]
+    expect tab.texts(css(".piece.tagged")) == ["kin'", "∅"]
+    expect tab.texts(css(".staff[data-line='1'] .flagged")) == ["]"]
+    expect tab.texts(css(".staff[data-line='3'] .flagged")) == ["((", `{R}`, "["]
+  }
+}

@@ -141,3 +141,23 @@ test "no jumble of marks stops the page from being drawn" (picks: List<u8>, page
 fn in_names(source: Str) -> Int {
   Transcript.read(source).lines.sum(line => line.speaker.count("é"))
 }
+
+fn unanswered(typed: Str) -> List<Text> {
+  found = Transcript.read(typed).problems.filter(problem => problem.flaw is :unanswered)
+  found.map(problem => Text(typed.lines()[problem.line - 1][problem.start..].cut(']').0))
+}
+
+// The text can't say which partner was forgotten. README.md gives this limit.
+test "a forgotten partner shifts plain pairs to the end of its run, but not numbered ones" {
+  shifted = "A: I [never] said that\nB: you did [so]\nA: [no] I was at [home]\nB: [sure]"
+  expect unanswered(shifted) == ["[home"]
+
+  numbered =
+    "A: I [#1 never] said that\nB: you did [#2 so]\nA: [#2 no] I was at [#3 home]\nB: [#3 sure]"
+  expect unanswered(numbered) == ["[#1 never"]
+}
+
+test "a pause ends a run, but a blank line or a bare name doesn't" {
+  expect unanswered("A: [a]\n(0.5)\nB: [b]") == ["[a", "[b"]
+  expect unanswered("A: [a]\n\nC:\nB: [b]").is_empty()
+}
