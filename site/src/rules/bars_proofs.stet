@@ -1,4 +1,4 @@
-// Lemmas about the order of bars.
+// Lemmas about the order of bars, and about which phrases end up alone.
 part of bars
 
 proof fn going_first_keeps_order(moment: Int, cues: [Cue], speaker: Str) {
@@ -27,7 +27,6 @@ pub proof fn has_same_cues(bars: [Bar], cues: [Cue], cue: Cue) {
   require arranges(bars, cues)
   claim cues.has(cue) == any bar in bars { bar.cues.has(cue) }
 
-  prove cues_by(cue.phrase.speaker, cues).has(cue) == cues.has(cue)
   prove cues_by(cue.phrase.speaker, bars.flat_map(bar => bar.cues)).has(cue)
     == bars.flat_map(bar => bar.cues).has(cue)
 }
@@ -41,7 +40,6 @@ proof fn lone_partner_crosses(bars: [Bar], pairing: Pairing, lone: Int, at: Int)
     if other != at and cue.moment == pairing.cues[at].moment { do_cross(pairing.cues) }
   } by {
     has_same_cues(bars, pairing.cues, cue)
-    prove cue.phrase.speaker != pairing.cues[at].phrase.speaker
   }
 }
 
@@ -55,7 +53,6 @@ pub proof fn arranging_keeps_line_order(bars: [Bar], cues: [Cue]) {
   } by {
     has_same_cues(bars, cues, heard[i])
     has_same_cues(bars, cues, heard[j])
-    prove cues.has(heard[i]) and cues.has(heard[j])
     speaker = heard[i].phrase.speaker
     prove are_in_line_order(cues_by(speaker, cues))
     own_order_holds(heard, speaker)

@@ -1,9 +1,7 @@
 // Proofs about the flags that someone sees, stated of the brackets that they typed.
 import ./bars { has_same_cues }
 import ./lines { Line, Phrase, Said, is_marked_truly }
-import ./pairing {
-  Cue, Pairing, are_apart, are_passages, can_answer, is_alone, partners_are_not_both_left,
-}
+import ./pairing { Cue, are_apart, is_alone, partners_are_not_both_left }
 import ./pieces { openings_in, openings_on }
 import ./problems { Problem }
 import ./score { is_flagged, is_level, lines_up, opens_with }
@@ -80,7 +78,6 @@ proof fn cue_is_from_its_line(transcript: Transcript, passage: Passage, cue: Cue
   claim cue.phrase.speaker == transcript.lines[cue.phrase.line - 1].speaker
   claim transcript.lines[cue.phrase.line - 1].pieces.has(cue.phrase.pieces[0])
 
-  prove passage.pairing.phrases().has(cue.phrase)
   prove phrases_in(transcript).has(cue.phrase)
 
   first = Said { line: cue.phrase.line, speaker: cue.phrase.speaker, piece: cue.phrase.pieces[0] }
@@ -107,7 +104,6 @@ pub proof fn neighbors_are_not_both_unanswered(
 
   if above.flaw is :unanswered and below.flaw is :unanswered {
     prove any passage in transcript.passages { passage.problems.has(above) }
-    prove any passage in transcript.passages { passage.problems.has(below) }
     prove every p, first in transcript.passages {
       every q, second in transcript.passages {
         every i, a in first.pairing.cues {
@@ -164,25 +160,8 @@ proof fn neighbors_are_not_both_alone(transcript: Transcript, p: Int, i: Int, q:
   pairings = transcript.passages.map(passage => passage.pairing)
   passage_is_in_line_order(pairings, transcript.lines, p)
   passage_is_in_line_order(pairings, transcript.lines, q)
-  if p == q {
-    partners_are_not_both_left(upper, i, j)
-  } else if p < q {
-    later_passages_are_below(pairings, p, q)
-    if q > p + 1 { later_passages_are_below(pairings, p + 1, q) }
-    prove are_apart(pairings[p].cues, pairings[p + 1].cues)
-    prove q == p + 1
-    prove not can_answer(b, i, upper.cues)
-  } else {
-    later_passages_are_below(pairings, q, p)
-  }
-}
 
-proof fn later_passages_are_below(pairings: [Pairing], p: Int, q: Int) {
-  require 0 <= p < q < pairings.size and are_passages(pairings)
-  claim pairings[q].cues.size > 0
-    and every cue in pairings[p].cues { cue.phrase.line < pairings[q].cues[0].phrase.line }
-
-  prove are_apart(pairings[q - 1].cues, pairings[q].cues)
-
-  if q > p + 1 { later_passages_are_below(pairings, p, q - 1) }
+  // In one passage the second would answer the first, and a passage can't end where it could.
+  if p == q { partners_are_not_both_left(upper, i, j) }
+  if p < q { prove are_apart(pairings[p].cues, pairings[p + 1].cues) }
 }

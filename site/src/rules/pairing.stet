@@ -87,11 +87,6 @@ fn Pairing.moment_to_join(self, phrase: Phrase) -> Int? {
   }
 
   moment = @cues[partner].moment
-  prove every at in 0..partner { not can_answer(phrase, at, @cues) }
-  prove phrase.mark is :plain
-    or every at in partner + 1..@cues.size { not can_answer(phrase, at, @cues) }
-  prove can_answer(phrase, partner, @cues)
-    == every cue in @cues { cue.moment != moment or may_overlap(cue.phrase, phrase) }
   if @cues.any(cue => cue.moment == moment and not may_overlap(cue.phrase, phrase)) { return none }
   moment
 }

@@ -13,6 +13,4 @@ pub proof fn partners_are_not_both_left(pairing: Pairing, first: Int, second: In
     or every at in first + 1..second { pairing.cues[at].phrase.mark != a.mark }
 
   claim not (is_alone(first, pairing.cues) and is_alone(second, pairing.cues))
-
-  if is_alone(first, pairing.cues) { prove can_answer(b, first, pairing.cues[..second]) }
 }

@@ -7,8 +7,8 @@ import ./pairing { Cue }
 import ./pieces { Piece }
 import ./problems { Problem, has_flag }
 import ./systems {
-  System, are_filed, are_in_order, comes_from_a_bar, has_same_runs, may_follow,
-  wrapping_keeps_order, have_same_runs, runs_by, runs_in, runs_of, systems_of,
+  System, are_filed, are_in_order, comes_from_a_bar, has_same_runs, have_same_runs, may_follow,
+  runs_by, runs_in, runs_of, systems_of, wrapping_keeps_order,
 }
 import ./transcript { Passage, Transcript }
 import ./wrap { Columns, Run, SetBar, Spot, fits, spells, wrap, wraps }

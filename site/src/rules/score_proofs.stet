@@ -24,9 +24,6 @@ spec fn draws(systems: [System], bars: [Bar], page: Columns) -> Bool {
 proof fn drawings_join(a: [System], a_bars: [Bar], b: [System], b_bars: [Bar], page: Columns) {
   require draws(a, a_bars, page) and draws(b, b_bars, page)
   claim draws(a + b, a_bars + b_bars, page)
-
-  prove said_in(a + b) == said_in(a) + said_in(b)
-  prove said_of(cues_in(a_bars + b_bars)) == said_of(cues_in(a_bars)) + said_of(cues_in(b_bars))
 }
 
 proof fn runs_by_say(speaker: Text, runs: [Run]) {
@@ -90,9 +87,6 @@ proof fn bar_lines_up(systems: [System], score: [SetBar], bars: [Bar], page: Col
     first = runs[0]
     prove spells(runs, cue.phrase, start, page) and fits(first, page)
     prove cue.phrase.pieces == first.pieces + runs[1..].flat_map(run => run.pieces)
-    prove first.spot == start
-      and first.line == cue.phrase.line
-      and first.pieces.first() == cue.phrase.pieces[0]
     prove runs_of(score).has(first)
     has_same_runs(runs_in(systems), runs_of(score), first)
     run_is_in_its_system(systems, first)
@@ -150,7 +144,6 @@ proof fn rows_draw_bars(systems: [System], score: [SetBar], bars: [Bar], page: C
     said_by(speaker, said_in(systems)) == said_by(speaker, said_on(runs_of(score)))
   } by {
     runs_by_say(speaker, runs_in(systems))
-    runs_by_say(speaker, runs_of(score))
   }
 
   wrapping_keeps_order(score, bars, page)

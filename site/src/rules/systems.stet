@@ -101,8 +101,8 @@ fn add_rows(edit systems: List<System>, runs: [Run]) {
 
   var begun_lines = Set<Int>()
   for at, run in runs {
-    invariant are_filed(systems)
-    invariant have_same_runs(runs_in(systems), runs[..at])
+    // The rows have the runs so far, so this one may follow each that's in them.
+    invariant are_filed(systems) and have_same_runs(runs_in(systems), runs[..at])
 
     prove every placed in runs_in(systems) { runs[..at].has(placed) } by {
       has_same_runs(runs_in(systems), runs[..at], placed)

@@ -6,7 +6,6 @@ pub proof fn has_same_runs(a: [Run], b: [Run], run: Run) {
   claim a.has(run) == b.has(run)
 
   prove runs_by(run.speaker, a).has(run) == a.has(run)
-  prove runs_by(run.speaker, b).has(run) == b.has(run)
 }
 
 // Putting a run ahead of other people's doesn't change anyone's order.
@@ -54,7 +53,6 @@ pub proof fn comes_from_a_bar(score: [SetBar], bars: [Bar], page: Columns, run: 
     comes_from_a_bar(score[..last], bars[..last], page, run)
   } else {
     prove any runs in score[last].voices { runs.has(run) }
-    prove any cue in bars[last].cues { is_from(run, cue.phrase) }
   }
 }
 
@@ -67,7 +65,6 @@ pub proof fn wrapping_keeps_order(score: [SetBar], bars: [Bar], page: Columns) {
     (earlier, set, bar) = (runs_of(score[..last]), score[last], bars[last])
     runs = set.voices.flat_map(runs => runs)
     cues = bars[..last].flat_map(each => each.cues)
-    prove bars.flat_map(each => each.cues) == cues + bar.cues
     line_order_splits(cues, bar.cues)
     wrapping_keeps_order(score[..last], bars[..last], page)
     bar_keeps_order(set.voices, bar.cues, set.start, page)
@@ -75,10 +72,6 @@ pub proof fn wrapping_keeps_order(score: [SetBar], bars: [Bar], page: Columns) {
       ends_by([run], set.start) and any cue in cues { is_from(run, cue.phrase) }
     } by {
       comes_from_a_bar(score[..last], bars[..last], page, run)
-    }
-
-    prove every run in runs {
-      set.start.is_at_or_before(run.spot) and any cue in bar.cues { is_from(run, cue.phrase) }
     }
 
     order_joins(earlier, runs)
@@ -91,9 +84,6 @@ proof fn line_order_splits(a: [Cue], b: [Cue]) {
   claim every early in a {
     every late in b { is_in_line_order(early.phrase, late.phrase) }
   }
-
-  prove every at, cue in a { (a + b)[at] == cue }
-  prove every at, cue in b { (a + b)[a.size + at] == cue }
 }
 
 proof fn order_joins(a: [Run], b: [Run]) {

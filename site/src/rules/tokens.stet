@@ -63,7 +63,6 @@ pub fn tokenize(line: Str) -> List<Token> {
 
   var tokens = List<Token>(), at: Size = 0
   while at < line.size {
-    invariant at <= line.size and reads(tokens, line.bytes[..at])
     invariant at == if tokens.last() is some(last) { last.start + last.text.size } else { 0 }
 
     rest = line[at..]

@@ -150,9 +150,7 @@ fn passages_of(lines: [Line]) -> List<Passage> {
     passage_is_in_line_order(pairings, lines, at)
   }
 
-  passages = pairings.map(pairing => Passage(pairing))
-  prove identical(passages.map(passage => passage.pairing), pairings)
-  passages
+  pairings.map(pairing => Passage(pairing))
 }
 
 fn problems_of(lines: [Line], passages: [Passage]) -> List<Problem> {
