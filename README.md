@@ -33,45 +33,73 @@ conversation as it was typed, which is the way to back one up or share it.
 
 ## The rules that it keeps
 
-**Paired overlaps begin in the same column at every page width.** It's proved that all the phrases of
-an overlap begin at one spot, at any width from 20 to 240 columns, that no word passes the page's
-edge, and that words are never above each other unless they overlap. It's also proved that only
-marked phrases of different speakers are paired. Choosing the right partner is only tested.
+The proofs go from the typed text to the rows that the page is given to draw and export, at any width
+from 20 to 240 columns. Most are stated on `Transcript`, `Transcript.read` and `score_of`.
 
-**An unmatched mark is flagged.** It's proved that every `[` that's been read begins a marked phrase,
-and that each of those is either lined up with a partner or flagged. It's only tested that good
-pairs aren't flagged, and that a `[` with no `]`, a stray `]`, `((` or `))`, and a broken tag are.
+**Paired overlaps begin in the same column at every page width.** It's proved that marks are paired
+just as the next section says, and that partners begin in one column of one system. The exception is
+a run of lines whose overlaps cross, where it's proved that any mark which isn't lined up is flagged.
+It's only tested that the run's other overlaps are spared. It's also proved that no word passes the
+page's edge, and that words are never above each other unless they overlap. Reading a mark's number
+and finding where its overlap ends are only tested, and so is how many columns a word takes.
 
-**Each speaker's words stay in order.** It's proved that cutting a line into phrases, pairing them,
-ordering them and wrapping them each keep every speaker's words, once each and in order. Turning
-typed characters into words is only tested, and so is passing each step's result to the next.
+**An unmatched mark is flagged.** It's proved that every `[` outside a tag's braces is either flagged
+or level with one on another line. It's only flagged as having no partner if it has none, and as
+crossing if its run's overlaps can't all have happened as they're marked. If two people's lines are
+next to each other and use no numbers, they're never both told that a partner is missing. It's also
+proved that a `[` with no `]`, a stray `]`, `((` or `))`, and a broken tag are flagged, and that sound
+ones aren't. Telling a broken tag from a good one and `((` from speech are only tested, as is
+flagging a line that names nobody.
+
+**Each speaker's words stay in order.** It's proved that the rows have all that each speaker says,
+once and in order, from left to right and beside its own line's number. Names that differ only in
+case are one speaker. Where a name ends and where the spaces between words go are only tested.
 
 **Every tagged example counts once, and uncertain ones are listed separately.** It's proved that each
 tag that's been read is one example, credited to its line's speaker, and that it's in just one cell
-of one table or else in the uncertain list. The rows, columns and tables add up to their totals, and
-a count leads to as many examples as it says. Reading a tag's text and a speaker's name is only
-tested, as are the percentages and the words shown round an example.
+of one table or else in the uncertain list. It's uncertain just if it has a `?` in it. The rows,
+columns and tables add up to their totals, and a count leads to as many examples as it says. The tags
+that are counted are the ones in the transcript's rows, and each example is found on its own line.
+Reading a tag's variable and variant and choosing its word are only tested, as are the percentages
+and the words shown round an example.
 
-Nothing is proved about sorting wrapped words into rows, or about what's drawn, saved or exported.
-Tests make up conversations and read the rows back at random widths. Page tests in Chromium read
-back the tables and lists, and measure that paired brackets are at the same pixel.
+**Where the proofs stop.** It's proved that reading and setting a conversation always end, but not
+that they never panic. Indexes and sums that aren't proved safe are checked as the page runs. Nothing
+is proved about the bands behind overlaps, the strip, the editor's buttons, or what's drawn, saved or
+exported. Tests cover those:
+
+- rules/read_back.tests makes up conversations with every kind of mark, and with wide, accented and
+  very long words, and reads the exported text back at random widths.
+- rules/model.tests compares what's paired and flagged with a slow model of the rules below.
+- Page tests in Chromium read back the transcript, the tables and the lists, and measure that paired
+  brackets are at the same pixel.
 
 ## What the brief left open
 
 - Lines are numbered as they were typed, so a number can be cited at any width. A row that continues
   a line repeats its number faintly, and a blank line uses up a number.
-- Marks only pair within a run of lines in which each joins an overlap above it. So a forgotten
-  partner is flagged where it is, and doesn't shift the pairs below. Any other line that isn't blank,
-  even a pause or a note, ends the run.
+- Marks only pair within a run of lines in which each joins an overlap above it. Any other line ends
+  the run, even a pause or a note, unless it's blank or has only a name.
+- A forgotten partner can't disturb a later run, but it can shift the plain pairs below it in its
+  own, and the flag then lands on the wrong mark. If "never" was left unanswered here, the page pairs
+  it with "so" and "no" with "sure", and flags "home". Two such slips can cancel out, and leave no
+  flag. The text can't settle what was meant, so give each overlap its own number where it matters.
+
+      A: I [never] said that
+      B: you did [so]
+      A: [no] I was at [home]
+      B: [sure]
+
 - A plain `[` answers the earliest one of someone else's that's still waiting. A numbered one joins
   the latest overlap with that number, unless its speaker is already in it.
 - If overlaps cross, lining them all up would reorder someone's words. The words keep their order,
-  and the marks that couldn't be lined up are flagged.
+  and the marks that couldn't be lined up are flagged. An overlap that's only near them is kept.
 - If two people both go on after an overlap without brackets, the earlier line goes first.
 - Speakers and variables ignore case. Variants don't, since phonetic alphabets tell N from n.
 - Each tag is one example, so a word can have several. One that touches no word is shown as ∅, and
   one on a line with no name is counted under "Unnamed". A broken tag is flagged and isn't counted.
 - A word that's wider than 20 columns may be split when it wraps.
+- A tab in a name or a broken tag is shown as a space.
 - The strip above the transcript estimates time from the words' lengths and the timed pauses.
 - If two tabs edit one conversation at the same moment, the later save wins.
 
@@ -82,7 +110,8 @@ modest machine. A file over 250 KB is refused.
 ## The code
 
 site/src/rules has no vars or views. Text goes through `tokens`, `pieces`, `lines`, `pairing`, `bars`,
-`wrap` and `systems`, in that order, and `tally` does the counting. site/src/state has the vars, and
+`wrap` and `systems`, in that order. `transcript` and `score` join those steps, `tally` does the
+counting, and the files that end in `_proofs` have the lemmas. site/src/state has the vars, and
 site/src/views draws them.
 
 It uses Stet's look, panes, data tables, tabs, menus, dialog, toasts, tooltips, icons and file

@@ -1,7 +1,8 @@
 // Works out which overlap marks belong together.
 //
 // A passage is a run of lines in which each one after the first joins an overlap that's above it.
-// Marks only pair within a passage, so one that's forgotten can't shift all the pairs below it.
+// Marks only pair within a passage, so a forgotten one can shift the later pairs there, but no
+// more.
 import ./lines { Phrase }
 
 part pairing_proofs

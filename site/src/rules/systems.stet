@@ -1,9 +1,9 @@
 // Sorts the runs of a wrapped passage into the rows that are drawn.
 import unicode
 import ./bars { Bar, are_in_line_order, is_in_line_order }
+import ./lines { Phrase }
 import ./pairing { Cue }
-import ./lines { Phrase, Said, said }
-import ./wrap { Columns, Run, SetBar, Spot, ends_by, fits, sets, spells, wrap, wraps }
+import ./wrap { Columns, Run, SetBar, Spot, ends_by, fits, spells, wrap, wraps }
 
 part systems_proofs
 

@@ -151,6 +151,7 @@ fn unanswered(typed: Str) -> List<Text> {
 test "a forgotten partner shifts plain pairs to the end of its run, but not numbered ones" {
   shifted = "A: I [never] said that\nB: you did [so]\nA: [no] I was at [home]\nB: [sure]"
   expect unanswered(shifted) == ["[home"]
+  expect unanswered("{shifted} and [then]").is_empty()
 
   numbered =
     "A: I [#1 never] said that\nB: you did [#2 so]\nA: [#2 no] I was at [#3 home]\nB: [#3 sure]"
