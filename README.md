@@ -33,40 +33,41 @@ conversation as it was typed, which is the way to back one up or share it.
 
 ## The rules that it keeps
 
-The proofs go from the typed text to the rows that the page is given to draw and export, at any width
-from 20 to 240 columns. Most are stated on `Transcript`, `Transcript.read` and `score_of`.
+The proofs go from the typed text to the rows that the page is given to draw and export, at any
+width from 20 to 240 columns. Most are stated on `Transcript`, `Transcript.read` and `score_of`.
 
 **Paired overlaps begin in the same column at every page width.** It's proved that marks are paired
 just as the next section says, and that partners begin in one column of one system. The exception is
-a run of lines whose overlaps cross, where it's proved that any mark which isn't lined up is flagged.
-It's only tested that the run's other overlaps are spared. It's also proved that no word passes the
-page's edge, and that words are never above each other unless they overlap. Reading a mark's number
-and finding where its overlap ends are only tested, and so is how many columns a word takes.
+a run of lines whose overlaps cross, where it's proved that any mark which isn't lined up is
+flagged. It's only tested that the run's other overlaps are spared. It's also proved that no word
+passes the page's edge, and that words are never above each other unless they overlap. Reading a
+mark's number and finding where its overlap ends are only tested, and so is how many columns a word
+takes.
 
-**An unmatched mark is flagged.** It's proved that every `[` outside a tag's braces is either flagged
-or level with one on another line. It's only flagged as having no partner if it has none, and as
-crossing if its run's overlaps can't all have happened as they're marked. If two people's lines are
-next to each other and use no numbers, they're never both told that a partner is missing. It's also
-proved that a `[` with no `]`, a stray `]`, `((` or `))`, and a broken tag are flagged, and that sound
-ones aren't. Telling a broken tag from a good one and `((` from speech are only tested, as is
-flagging a line that names nobody.
+**An unmatched mark is flagged.** It's proved that every `[` outside a tag's braces is either
+flagged or level with one on another line. It's only flagged as having no partner if it has none,
+and as crossing if its run's overlaps can't all have happened as they're marked. If two people's
+lines are next to each other and use no numbers, they're never both told that a partner is missing.
+It's also proved that a `[` with no `]`, a stray `]`, `((` or `))`, and a broken tag are flagged,
+and that sound ones aren't. Telling a broken tag from a good one and `((` from speech are only
+tested, as is flagging a line that names nobody.
 
 **Each speaker's words stay in order.** It's proved that the rows have all that each speaker says,
 once and in order, from left to right and beside its own line's number. Names that differ only in
 case are one speaker. Where a name ends and where the spaces between words go are only tested.
 
-**Every tagged example counts once, and uncertain ones are listed separately.** It's proved that each
-tag that's been read is one example, credited to its line's speaker, and that it's in just one cell
-of one table or else in the uncertain list. It's uncertain just if it has a `?` in it. The rows,
-columns and tables add up to their totals, and a count leads to as many examples as it says. The tags
-that are counted are the ones in the transcript's rows, and each example is found on its own line.
-Reading a tag's variable and variant and choosing its word are only tested, as are the percentages
-and the words shown round an example.
+**Every tagged example counts once, and uncertain ones are listed separately.** It's proved that
+each tag that's been read is one example, credited to its line's speaker, and that it's in just one
+cell of one table or else in the uncertain list. It's uncertain just if it has a `?` in it. The
+rows, columns and tables add up to their totals, and a count leads to as many examples as it says.
+The tags that are counted are the ones in the transcript's rows, and each example is found on its
+own line. Reading a tag's variable and variant and choosing its word are only tested, as are the
+percentages and the words shown round an example.
 
 **Where the proofs stop.** It's proved that reading and setting a conversation always end, but not
-that they never panic. Indexes and sums that aren't proved safe are checked as the page runs. Nothing
-is proved about the bands behind overlaps, the strip, the editor's buttons, or what's drawn, saved or
-exported. Tests cover those:
+that they never panic. Indexes and sums that aren't proved safe are checked as the page runs.
+Nothing is proved about the bands behind overlaps, the strip, the editor's buttons, or what's drawn,
+saved or exported. Tests cover those:
 
 - rules/read_back.tests makes up conversations with every kind of mark, and with wide, accented and
   very long words, and reads the exported text back at random widths.

@@ -1,8 +1,7 @@
 // Works out which overlap marks belong together.
 //
 // A passage is a run of lines in which each one after the first joins an overlap that's above it.
-// Marks only pair within a passage, so a forgotten one can shift the later pairs there, but no
-// more.
+// Marks only pair within a passage, so a forgotten one can't shift the pairs of a later passage.
 import ./lines { Phrase }
 
 part pairing_proofs
