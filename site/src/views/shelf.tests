@@ -43,6 +43,18 @@ test "undo in one conversation can't bring in the text of another" {
   expect tab.value(css(editor)) == "A: apples"
 }
 
+test "undo doesn't garble what another tab has written" {
+  first = open_with("A: one")
+  wait(1s)
+  second = open_page()
+  second.paste(css(editor), "B: two\n")
+  wait(1s)
+  written = second.value(css(editor))
+  first.press_in(css(editor), "ctrl+z")
+  wait(1s)
+  expect second.value(css(editor)) == written
+}
+
 test "a deletion can be undone, even after the sample has been edited in its place" {
   tab = open_with("A: mine")
   pick(tab, "Delete this conversation")
