@@ -55,6 +55,41 @@ test "undo doesn't garble what another tab has written" {
   expect second.value(css(editor)) == written
 }
 
+// The ways that a field's text is replaced without anyone typing in it.
+type Upheaval = edited_elsewhere | deleted_elsewhere | deleted_here | another_opened
+
+test "undo and redo leave alone any text that wasn't typed in this field" {
+  set_time_limit(120s)
+  field = each(css(editor), "Title")
+  tab = open_page()
+  tab.press_in(field, "ctrl+a")
+  tab.paste(field, "mine")
+  wait(1s)
+  match each(Upheaval.all) {
+    :edited_elsewhere => open_page().type(field, "all theirs")
+    :deleted_elsewhere => pick(open_page(), "Delete this conversation")
+    :deleted_here => pick(tab, "Delete this conversation")
+    :another_opened => pick(tab, "Add a copy of the sample")
+  }
+
+  wait(1s)
+  replaced = tab.value(field)
+  expect replaced != "mine"
+  for keys in ["ctrl+z", "ctrl+shift+z"] {
+    tab.press_in(field, keys)
+    expect tab.value(field) == replaced
+  }
+}
+
+test "undo still works after another tab has saved a different conversation" {
+  tab = open_with("A: mine")
+  tab.press("ctrl+a")
+  tab.press("x")
+  write(open_page(), "Ferry", "B: tickets")
+  tab.press_in(css(editor), "ctrl+z")
+  expect tab.value(css(editor)) == "A: mine"
+}
+
 test "a deletion can be undone, even after the sample has been edited in its place" {
   tab = open_with("A: mine")
   pick(tab, "Delete this conversation")
