@@ -41,6 +41,19 @@ pub live open_id: Text = if @records.all.has(@chosen_id) {
 pub live open: Saved = @records.all.get(@open_id) else sample()
 pub live is_open_saved = @records.all.has(@open_id)
 
+// The open conversation, as this tab last saved it or found it.
+var seen: Saved? = none
+
+// This goes up when the text is replaced other than by typing here. A field takes it as its key,
+// since the browser's undo would replay that field's old edits on the new text.
+pub var edition = 0
+
+task count_editions {
+  restart on @open
+
+  if @seen != @open { (@seen, @edition) = (@open, @edition + 1) }
+}
+
 pub fn choose(id: Str) {
   @chosen_id = id
   @last_opened.set(id)
@@ -53,7 +66,9 @@ pub fn set_source(source: Str) { save(@open_id, Saved { ..@open, source }) }
 pub fn set_title(title: Str) { save(@open_id, Saved { ..@open, title }) }
 
 fn save(id: Str, saved: Saved) {
-  @records.set(id, Saved { ..saved, edited_at_ms: Clock.now().ms() })
+  stamped = Saved { ..saved, edited_at_ms: Clock.now().ms() }
+  @records.set(id, stamped)
+  @seen = stamped
   if id != @chosen_id { choose(id) }
 }
 

@@ -21,6 +21,7 @@ pub view EditorPanel() {
         <Backdrop/>
         <textarea
           id="source"
+          key={library.edition}
           aria-label="Conversation"
           spellcheck="false"
           autocapitalize="off"

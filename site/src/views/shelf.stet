@@ -16,7 +16,7 @@ pub view Shelf() {
       aria-label="Title"
       placeholder="Untitled"
       maxlength="80"
-      key={library.open_id}
+      key={(library.open_id, library.edition)}
       value={library.open.title}
       on.input={library.set_title(value)}
     />
