@@ -115,6 +115,16 @@ test "two tabs each keep to their own conversation, and see each other's edits" 
   expect second.texts(css(".run")) == ["plums"] and first.texts(css(".run")) == ["fares"]
 }
 
+test "after a deletion, a tab isn't dragged to the conversation that another is editing" {
+  first = open_page()
+  write(first, "Market", "A: apples")
+  write(first, "Mistake", "A: oops")
+  pick(first, "Delete this conversation")
+  wait(1s)
+  write(open_page(), "Ferry", "B: tickets")
+  expect first.value("Title") == "Market"
+}
+
 test "a file opens as a new conversation, whatever its line endings" {
   tab = open_with("A: mine")
   tab.add_file("Ferry.txt", "text/plain", "\u{feff}A: [a]\r\nB: [b]\rC: c".bytes)
