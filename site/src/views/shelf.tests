@@ -125,6 +125,32 @@ test "after a deletion, a tab isn't dragged to the conversation that another is 
   expect first.value("Title") == "Market"
 }
 
+// The ways that a tab comes to show a conversation.
+type Arrival = picked | deleted_here | deleted_elsewhere | reopened_after_deletion
+
+test "however a tab came to a conversation, it stays there while others are edited" {
+  set_time_limit(120s)
+  tab = open_page()
+  write(tab, "Market", "A: apples")
+  write(tab, "Mistake", "A: oops")
+  other = open_page()
+  match each(Arrival.all) {
+    :picked => pick(tab, "Market")
+    :deleted_here => pick(tab, "Delete this conversation")
+    :deleted_elsewhere => pick(other, "Delete this conversation")
+    :reopened_after_deletion => {
+      pick(tab, "Delete this conversation")
+      wait(1s)
+      tab.reload()
+    }
+  }
+
+  wait(1s)
+  expect tab.value("Title") == "Market"
+  write(other, "Ferry", "B: tickets")
+  expect tab.value("Title") == "Market"
+}
+
 test "a file opens as a new conversation, whatever its line endings" {
   tab = open_with("A: mine")
   tab.add_file("Ferry.txt", "text/plain", "\u{feff}A: [a]\r\nB: [b]\rC: c".bytes)
