@@ -41,6 +41,14 @@ pub live open_id: Text = if @records.all.has(@chosen_id) {
 pub live open: Saved = @records.all.get(@open_id) else sample()
 pub live is_open_saved = @records.all.has(@open_id)
 
+// A tab whose choice has been deleted falls back on the latest conversation. That becomes its
+// choice, or it would move again at each save in another tab.
+task keep_to_fallback {
+  restart on @open_id, @is_open_saved
+
+  if @is_open_saved { @chosen_id = @open_id }
+}
+
 // The open conversation, as this tab last saved it or found it.
 var seen: Saved? = none
 
