@@ -170,3 +170,19 @@ test "a file that's too large, or isn't text, is refused" {
   expect tab.is_visible("huge.txt is over 250 KB. Split it into shorter conversations.")
   expect tab.value(css(editor)) == "A: mine"
 }
+
+test "a backup can be opened again, even if it's large" {
+  set_time_limit(120s)
+  typed = "A: so{" ".repeat(250_000)}on"
+  tab = open_with(typed)
+  tab.click("Export")
+  tab.click("As typed, to open again (.txt)")
+  pick(tab, "Delete this conversation")
+  wait(1s)
+  tab.add_file("Backup.txt", "text/plain", tab.downloads()[0].body)
+  tab.type(css("input[type=file]"), "Backup.txt")
+  wait(1s)
+  tab.click("Open anyway")
+  wait(1s)
+  expect tab.value("Title") == "Backup" and tab.value(css(editor)) == typed
+}
