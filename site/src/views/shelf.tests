@@ -171,10 +171,12 @@ test "a file that's too large, or isn't text, is refused" {
   expect tab.value(css(editor)) == "A: mine"
 }
 
-test "a backup can be opened again, even if it's large" {
-  set_time_limit(120s)
-  typed = "A: so{" ".repeat(250_000)}on"
-  tab = open_with(typed)
+// Exports a conversation as it was typed, deletes it, and opens the file.
+fn restore(typed: Str) -> BrowserTab {
+  tab = open_with("A: start")
+  tab.press("ctrl+a")
+  tab.press("backspace")
+  tab.paste(css(editor), typed)
   tab.click("Export")
   tab.click("As typed, to open again (.txt)")
   pick(tab, "Delete this conversation")
@@ -182,7 +184,19 @@ test "a backup can be opened again, even if it's large" {
   tab.add_file("Backup.txt", "text/plain", tab.downloads()[0].body)
   tab.type(css("input[type=file]"), "Backup.txt")
   wait(1s)
-  tab.click("Open anyway")
+  tab
+}
+
+test "whatever can be typed can be backed up and opened again" {
+  set_time_limit(120s)
+  typed = each(
+    "",
+    "\n \tZoë: [#1 ðə\{R=ɐ?}] 😀\u{a0}\n\n",
+    "A:{" ".repeat(249_997)}a",
+    "A:{" ".repeat(249_997)}é",
+  )
+  tab = restore(typed)
+  if typed.size > 250_000 { tab.click("Open anyway") }
   wait(1s)
   expect tab.value("Title") == "Backup" and tab.value(css(editor)) == typed
 }
