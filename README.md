@@ -106,7 +106,7 @@ saved or exported. Tests cover those:
 
 Words always run left to right, so it doesn't suit Arabic or Hebrew script. Each key press reads the
 whole conversation again, which took over a tenth of a second for an hour of talk (1,500 lines) on a
-modest machine. A file over 250 KB is refused.
+modest machine. A file over 250 KB is only opened if you insist.
 
 ## The code
 

@@ -60,16 +60,24 @@ action delete() {
   if await toasts.show_with_button("Deleted “{removed.name()}”", "Undo") { library.add(removed) }
 }
 
+// A large file may be a mistake, but it may be someone's only backup, so they can insist.
 action open_file(file: File) {
+  overlap if running
+
+  if Files.size(file) > largest_file_kb * 1000 {
+    warning =
+      "{Files.name(file)} is over {largest_file_kb} KB. Split it into shorter conversations."
+    if not await toasts.show_with_button(warning, "Open anyway", kind: :warning) { return }
+  }
+
+  read_file(file)
+}
+
+action read_file(file: File) {
   queue if running
 
   name = Files.name(file)
-  if Files.size(file) > largest_file_kb * 1000 {
-    toasts.show(
-      "{name} is over {largest_file_kb} KB. Split it into shorter conversations.",
-      kind: :error,
-    )
-  } else if await Files.read_text(file) is some(text) {
+  if await Files.read_text(file) is some(text) {
     library.add(Saved { title: name.trim_suffix(".txt"), source: as_typed(text) })
   } else {
     toasts.show("{name} isn't plain text. Save it as UTF-8, and try again.", kind: :error)
