@@ -52,3 +52,9 @@ test "a printout is the whole transcript by itself, and fits the paper" {
     expect box.x + box.width <= sheet.width and box.y + box.height <= sheet.y + sheet.height
   }
 }
+
+test "a printout tells Participant 1 from Participant 2" {
+  tab = open_with("Participant 1: [so]\nParticipant 2: [oh]")
+  tab.set_printing(true)
+  expect not tab.overflows_horizontally(css(".name", text: "Participant 1"))
+}
