@@ -58,3 +58,28 @@ test "a printout tells Participant 1 from Participant 2" {
   tab.set_printing(true)
   expect not tab.overflows_horizontally(css(".name", text: "Participant 1"))
 }
+
+test "no name is cut off, on a screen or on paper" {
+  set_time_limit(120s)
+  name = each("W".repeat(24), "東".repeat(24), "Interviewer 2")
+  tab = open_with("{name}: [so]\nB: [oh]")
+  for (width, is_printing) in [(1440, false), (360, false), (794, true)] {
+    tab.resize(width, 900)
+    tab.set_printing(is_printing)
+    wait(200ms)
+    drawn = css(".name", text: name)
+    expect not tab.overflows_horizontally(drawn)
+    expect not tab.bounding_box(drawn).overlaps(tab.bounding_box(css(".run", text: "[so]")))
+  }
+}
+
+test "a printout has the whole of the longest title" {
+  title = each("W".repeat(80), "An interview ".repeat(6).trim())
+  tab = open_with("A: so")
+  tab.type("Title", title)
+  expect not tab.is_visible(title)
+  tab.resize(794, 900)
+  tab.set_printing(true)
+  expect tab.is_visible(title) and not tab.is_visible("Title")
+  expect not tab.overflows_horizontally(css("html"))
+}
