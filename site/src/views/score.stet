@@ -7,16 +7,13 @@ import ../rules/wrap { narrowest_page }
 import ../state/conversation
 import ../state/paper
 
-const widest_name = 10
 const widest_choice = 120
 
 // The ruler in score.css is this many columns wide.
 const ruler_columns = 100.0
 
-live name_width = min(
-  widest_name,
-  conversation.transcript.speakers.map(name => unicode.display_width(name)).max() else 1,
-)
+live name_width =
+  conversation.transcript.speakers.map(name => unicode.display_width(name)).max() else 1
 
 pub view ScorePanel() {
   <section class="panel" aria-label="Transcript">

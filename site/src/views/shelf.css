@@ -7,7 +7,16 @@ input {
   margin-right: auto;
   field-sizing: content;
   text-overflow: ellipsis;
-  font: italic 1.125rem var(--font-heading);
 }
 
+input, .printed-title { font: italic 1.125rem var(--font-heading) }
+
 input:not(:hover, :focus) { border-color: transparent; background: none; box-shadow: none }
+
+/* A field can't wrap, so a printout has a copy of the title that can. */
+.printed-title { display: none; margin: 0; overflow-wrap: anywhere }
+
+@media print {
+  input { display: none }
+  .printed-title { display: block }
+}

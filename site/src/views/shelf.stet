@@ -20,6 +20,7 @@ pub view Shelf() {
       value={library.open.title}
       on.input={library.set_title(value)}
     />
+    <p class="printed-title">{library.open.title}</p>
     <Menu class="ghost" aria-label="Conversations">
       view label() {
         <Icon name={icons.library}/>

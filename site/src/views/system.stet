@@ -50,7 +50,7 @@ view RowView(row: Row) {
     >
       "{row.line}"
     </button>
-    <span class="name" title={row.speaker}>{row.speaker}</span>
+    <span class="name">{row.speaker}</span>
     for at, run in row.runs key at { <RunView run={run}/> }
   </div>
 }
