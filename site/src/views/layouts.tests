@@ -1,5 +1,5 @@
 import test_tabs { BrowserTab, css, role, wait }
-import ../helpers { editor, open_page }
+import ../helpers { editor, open_page, open_with }
 
 with test_tabs
 
@@ -38,6 +38,23 @@ test "a phone prints the transcript, whichever part is showing" {
   tab.click(role(:tab, "Write"))
   tab.set_printing(true)
   expect tab.is_visible(css("#score")) and not tab.is_visible(css(editor))
+}
+
+fn with_editor_shut() -> BrowserTab {
+  tab = open_with("A: one\nB: two")
+  tab.press_in(css("[role=separator][aria-label='Conversation']"), "enter")
+  wait(200ms)
+  expect not tab.is_visible(css(editor))
+  tab
+}
+
+test "a line's number opens the editor, if its pane has been shut" {
+  tab = with_editor_shut()
+  tab.click("Edit line 1")
+  wait(200ms)
+  expect tab.is_focused(css(editor))
+  tab.press("x")
+  expect tab.value(css(editor)) == "A: onex\nB: two"
 }
 
 test "nothing breaks when someone pokes about at random" {
