@@ -57,6 +57,24 @@ test "a line's number opens the editor, if its pane has been shut" {
   expect tab.value(css(editor)) == "A: onex\nB: two"
 }
 
+type WayIn = line_number | word | new_conversation
+
+test "every way into the editor ends there, however it was hidden" {
+  set_time_limit(120s)
+  tab = if each(true, false) { with_editor_shut() } else { on_phone() }
+  match each(WayIn.all) {
+    :line_number => tab.click("Edit line 1")
+    :word => tab.double_click(css(".staff[data-line='1'] .piece:first-child"))
+    :new_conversation => {
+      tab.click("Conversations")
+      tab.click("New conversation")
+    }
+  }
+
+  wait(200ms)
+  expect tab.is_visible(css(editor)) and tab.is_focused(css(editor))
+}
+
 test "nothing breaks when someone pokes about at random" {
   set_time_limit(120s)
   open_page().run_random_steps(60)
