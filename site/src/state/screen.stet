@@ -11,6 +11,9 @@ pub table Part | label: Str {
 pub var is_narrow = Window.matches_media(narrow)
 pub var part = Part.transcript
 
+// A wide window hides the editor by shutting its pane, which opens again when this goes up.
+pub var calls_for_editor = 0
+
 task watch_width {
   loop {
     await Window.wait_for(["resize"])
@@ -18,4 +21,7 @@ task watch_width {
   }
 }
 
-pub fn show(part: Part) { @part = part }
+pub fn show(part: Part) {
+  @part = part
+  if part is :write { @calls_for_editor += 1 }
+}

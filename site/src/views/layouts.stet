@@ -31,7 +31,15 @@ pub view Desk() {
 }
 
 view Writing() {
-  <Panes panes={writing_panes}>
+  var sizes = List<Int>()
+
+  task reopen_editor {
+    restart on screen.calls_for_editor
+
+    if @sizes.first() == 0 { @sizes = [] }
+  }
+
+  <Panes panes={writing_panes} sizes={edit @sizes}>
     view pane(side) {
       if side == 0 {
         <EditorPanel/>

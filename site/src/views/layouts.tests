@@ -61,7 +61,11 @@ type WayIn = line_number | word | new_conversation
 
 test "every way into the editor ends there, however it was hidden" {
   set_time_limit(120s)
-  tab = if each(true, false) { with_editor_shut() } else { on_phone() }
+  is_phone = each(false, true)
+  tab = if is_phone { open_with("A: one\nB: two") } else { with_editor_shut() }
+  if is_phone { tab.resize(360, 740) }
+  wait(200ms)
+  expect not tab.is_visible(css(editor))
   match each(WayIn.all) {
     :line_number => tab.click("Edit line 1")
     :word => tab.double_click(css(".staff[data-line='1'] .piece:first-child"))
