@@ -162,3 +162,7 @@ test "a pause ends a run, but a blank line or a bare name doesn't" {
   expect unanswered("A: [a]\n(0.5)\nB: [b]") == ["[a", "[b"]
   expect unanswered("A: [a]\n\nC:\nB: [b]").is_empty()
 }
+
+test "a line that has only a no-break space is blank" {
+  expect Transcript.read("A: [a]\n\u{a0}\nB: [b]").problems.is_empty()
+}
