@@ -57,3 +57,28 @@ test "a lone accent, a tab or a very wide character doesn't shift an overlap" {
   expect aligned("1\tA: \{a\tb} [x]\nB: [y]") == ["1  1 A: \{a b} [x]", "2  B:         [y]"]
   expect aligned("A: {"\u{1100}".repeat(15)} [x]\nB: [y]")[1] == "2  B: {" ".repeat(31)}[y]"
 }
+
+const spaced = """
+  Mrs. Ruiz: so wal[#1 kin'\{ING FORM=in} to the] (0.5) car\{R=long ah} \{BE=zero} ((a b))
+  {" "}
+  Al:{" "}
+   Al : [#1 oh no\{R=long ah?}] [ alone]
+  """
+
+fn exported(typed: Str) -> List<Text> {
+  transcript = Transcript.read(typed)
+  aligned(typed)
+    + [counts_csv(transcript), examples_csv(transcript)]
+    + transcript.problems.map(problem => "{problem.line} {problem.flaw.name}")
+}
+
+test "it makes no difference which of Unicode's spaces is typed, or how many" {
+  expected = exported(spaced)
+  for code in 0..=0xffff {
+    space = Char.of(code) else continue
+    if not space.is_space() or space == '\n' { continue }
+    for gap in ["{space}", "{space} ", " {space}{space}"] {
+      expect exported(spaced.replace(" ", gap)) == expected
+    }
+  }
+}
