@@ -1,6 +1,6 @@
 // A piece is what the transcript shows without a break in it, such as a word, a pause or a bracket.
 import unicode
-import ./tokens { Tag, Token, without_tabs }
+import ./tokens { Tag, Token }
 
 // Longer words are cut into several pieces, so that every piece fits on the narrowest page.
 pub const widest_piece = 20
@@ -106,6 +106,9 @@ pub fn pieces_of(tokens: [Token]) -> List<Piece> {
   add_space(edit pieces)
   pieces
 }
+
+// A tab has no set width, so it would push what follows out of its column.
+fn without_tabs(text: Str) -> Text { text.replace("\t", " ") }
 
 fn piece(style: Style, start: Size, text: Str) -> Piece {
   Piece { style, start, text, width: unicode.display_width(text).clamp(1, widest_piece) }

@@ -4,9 +4,7 @@ import unicode
 const longest_name = 24
 const longest_pause_label = 6
 const marks = ascii_set("[]\{\}()")
-const blanks = ascii_set(" \t")
 const digits = ascii_set("0123456789")
-const word_enders = ascii_set("[]\{\}() \t")
 
 // In walkin'{ING=in}, the variable is ING and the variant is "in".
 pub data Tag { variable: Text, variant: Text, is_uncertain: Bool = false }
@@ -45,14 +43,20 @@ pub spec fn reads(tokens: [Token], line: [u8]) -> Bool {
 spec fn is_spelled(kind: Kind, text: [u8]) -> Bool {
   match kind {
     :speaker(_) | :speech | :pause(_) => every byte in text { byte is not '[' | ']' | '{' | '}' }
-    :space => every byte in text { byte is ' ' | '\t' }
-    :overlap_start(_) => text.first() == '['
-      and every byte in text[1..] { byte is '#' | '0'..='9' | ' ' | '\t' }
+    :space => is_spaces(text)
+    :overlap_start(_) =>
+      text == "[" or (text.starts_with("[#") and is_spaces(text[text.skip(2, digits)..]))
     :overlap_end => text == "]"
     :note_start => text == "(("
     :note_end => text == "))"
     :tag(tag) => is_one_tag(text) and text.last() == '}' and tag.is_uncertain == text.has('?')
     :broken_tag => is_one_tag(text) or text == "}"
+  }
+}
+
+spec fn is_spaces(text: [u8]) -> Bool {
+  is_utf8(text) and every code in utf8_chars(text) {
+    any c: Char { Int(c) == code and c.is_space() }
   }
 }
 
@@ -82,20 +86,48 @@ fn read_speaker(line: Str) -> Found? {
   claim if result is some(found) { begins(found, line) }
 
   (before, some(_)) = line.cut(':') else return none
-  name = without_tabs(unicode.trim(before))
+  name = singly_spaced(before)
   if name.is_empty() or name.char_count() > longest_name { return none }
   if before.bytes.find_in(marks) is not none { return none }
   Found { kind: :speaker(name), size: before.size + 1 }
 }
 
-// A tab has no set width, so it would push what follows out of its column.
-pub fn without_tabs(text: Str) -> Text { text.replace("\t", " ") }
+// Names that look the same have to be the same, whichever spaces were typed in them.
+fn singly_spaced(name: Str) -> Text { unicode.words(name).join(" ") }
+
+// The bytes of the spaces that the text begins with. Pasted text often has no-break ones.
+fn spaces_size(text: Str) -> Size {
+  claim result <= text.size and is_spaces(text.bytes[..result])
+
+  var spaces = ""
+  for c in text.chars {
+    invariant spaces.bytes + _rest.bytes == text.bytes and is_spaces(spaces)
+
+    if not c.is_space() { break }
+    proof utf8_push(spaces, Int(c))
+    spaces.push_char(c)
+  }
+
+  spaces.size
+}
+
+// A word goes on until a space or a mark.
+fn word_size(text: Str) -> Int {
+  var end = 1
+  while end < text.size and not marks.has(text[end]) {
+    if text.is_boundary(end) and spaces_size(text[end..]) > 0 { break }
+    end += 1
+  }
+
+  end
+}
 
 fn read_token(rest: Str) -> Found {
   claim begins(result, rest)
 
+  spaces = spaces_size(rest)
+  if spaces > 0 { return Found { kind: :space, size: spaces } }
   match rest[0] {
-    ' ' | '\t' => Found { kind: :space, size: rest.bytes.skip(0, blanks) }
     '[' => read_numbered_start(rest) else Found { kind: :overlap_start(none), size: 1 }
     ']' => Found { kind: :overlap_end, size: 1 }
     '{' => read_tag(rest)
@@ -104,7 +136,7 @@ fn read_token(rest: Str) -> Found {
     ')' if rest.starts_with("))") => Found { kind: :note_end, size: 2 }
     '(' => read_pause(rest) else Found { kind: :speech, size: 1 }
     ')' => Found { kind: :speech, size: 1 }
-    else => Found { kind: :speech, size: rest.bytes.find_in_or_end(word_enders) }
+    else => Found { kind: :speech, size: word_size(rest) }
   }
 }
 
@@ -115,7 +147,7 @@ fn read_numbered_start(rest: Str) -> Found? {
   if not rest.starts_with("[#") { return none }
   end = rest.bytes.skip(2, digits)
   number = try rest[2..end].to_int()
-  Found { kind: :overlap_start(number), size: rest.bytes.skip(end, blanks) }
+  Found { kind: :overlap_start(number), size: end + spaces_size(rest[end..]) }
 }
 
 // Reads "(0.8)", or "(.)" for a pause that's too short to time.
@@ -147,7 +179,7 @@ fn parse_tag(inside: Str) -> Tag? {
   is_uncertain = inside.has('?')
   plain = unicode.nfc(inside.replace("?", ""))
   (before, some(after)) = plain.cut('=') else return none
-  (variable, variant) = (unicode.trim(before), unicode.trim(after))
+  (variable, variant) = (singly_spaced(before), singly_spaced(after))
   if variable.is_empty() or variant.has('=') { return none }
   if variant.is_empty() and not is_uncertain { return none }
   Tag { variable: unicode.upper(variable), variant, is_uncertain }
