@@ -37,3 +37,8 @@ test "speech needs a speaker, but a pause or a note doesn't" {
   expect flaws("(0.5) [((a bus passes))]").is_empty()
   expect flaws("").is_empty()
 }
+
+test "a drawn-out word or a time isn't taken for a name" {
+  expect flaws("no:: I was walking") == [(:no_speaker, "no::")]
+  expect flaws("at 5:30 I was walking") == [(:no_speaker, "at")]
+}
