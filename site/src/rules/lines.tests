@@ -42,3 +42,21 @@ test "a drawn-out word or a time isn't taken for a name" {
   expect flaws("no:: I was walking") == [(:no_speaker, "no::")]
   expect flaws("at 5:30 I was walking") == [(:no_speaker, "at")]
 }
+
+table Word  | typed: Str {
+  plain     | "so"
+  drawn_out | "no::"
+  stretched | "we:::ll"
+  time      | "5:30"
+  stamp     | "00:12:45"
+}
+
+type Words = List<Word> where 1 <= it.size <= 4
+
+test "a line goes to whoever it names, or is flagged, and keeps all of its words" (words: Words) {
+  speech = words.map(word => word.typed).join(" ")
+  (label, name) = each(("", ""), ("Dee: ", "Dee"), ("Dee:", "Dee"), ("S1: ", "S1"), ("2:\t", "2"))
+  line = Line.read(1, "{label}{speech}")
+  expect line.speaker == name and line.pieces.map(piece => piece.text).join(" ") == speech
+  expect line.problems().count(found => found.flaw is :no_speaker) == Int(name.is_empty())
+}
