@@ -85,11 +85,18 @@ spec fn begins(found: Found, rest: Str) -> Bool {
 fn read_speaker(line: Str) -> Found? {
   claim if result is some(found) { begins(found, line) }
 
-  (before, some(_)) = line.cut(':') else return none
+  (before, some(after)) = line.cut(':') else return none
+  if is_spoken_colon(before, after) { return none }
   name = singly_spaced(before)
   if name.is_empty() or name.char_count() > longest_name { return none }
   if before.bytes.find_in(marks) is not none { return none }
   Found { kind: :speaker(name), size: before.size + 1 }
+}
+
+// A colon also draws out a sound, as in "no::", and is part of a time such as 5:30.
+fn is_spoken_colon(before: [u8], after: [u8]) -> Bool {
+  after.starts_with(":")
+    or (before.last() is some('0'..='9') and after is ['0'..='9', '0'..='9', ..])
 }
 
 // Names that look the same have to be the same, whichever spaces were typed in them.
