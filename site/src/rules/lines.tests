@@ -60,3 +60,5 @@ test "a line goes to whoever it names, or is flagged, and keeps all of its words
   expect line.speaker == name and line.pieces.map(piece => piece.text).join(" ") == speech
   expect line.problems().count(found => found.flaw is :no_speaker) == Int(name.is_empty())
 }
+
+test "a note can end in a parenthesis" { expect flaws("((Dee laughs (softly)))").is_empty() }
