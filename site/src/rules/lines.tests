@@ -62,3 +62,15 @@ test "a line goes to whoever it names, or is flagged, and keeps all of its words
 }
 
 test "a note can end in a parenthesis" { expect flaws("((Dee laughs (softly)))").is_empty() }
+
+table Aside | typed: Str {
+  word      | "so"
+  bracketed | "(softly)"
+  pause     | "(0.5)"
+  empty     | "()"
+}
+
+test "all that's between a note's marks is in the note" (asides: List<Aside>) {
+  line = Line.read(1, "(({asides.map(aside => aside.typed).join(" ")}))")
+  expect line.pieces.all(piece => piece.style is :note | :pause(_)) and line.problems().is_empty()
+}
