@@ -61,7 +61,10 @@ test "a line goes to whoever it names, or is flagged, and keeps all of its words
   expect line.problems().count(found => found.flaw is :no_speaker) == Int(name.is_empty())
 }
 
-test "a note can end in a parenthesis" { expect flaws("((Dee laughs (softly)))").is_empty() }
+test "a note can end in a parenthesis, but can't be closed twice" {
+  expect flaws("((Dee laughs (softly)))").is_empty()
+  expect flaws("((Dee laughs))))") == [(:unopened_note, "))")]
+}
 
 table Aside | typed: Str {
   word      | "so"

@@ -140,6 +140,11 @@ fn read_token(rest: Str) -> Found {
     '{' => read_tag(rest)
     '}' => Found { kind: :broken_tag, size: 1 }
     '(' if rest.starts_with("((") => Found { kind: :note_start, size: 2 }
+    // Of just three, the first is inside the note, as in "((laughs (softly)))".
+    ')' if rest.starts_with(")))") and not rest.starts_with("))))") => Found {
+      kind: :speech,
+      size: 1,
+    }
     ')' if rest.starts_with("))") => Found { kind: :note_end, size: 2 }
     '(' => read_pause(rest) else Found { kind: :speech, size: 1 }
     ')' => Found { kind: :speech, size: 1 }
