@@ -40,6 +40,11 @@ test "tagging a word again changes its variant, and leaves its other variables a
   expect after(tag("R", "r"), `A: har{R=0}bo<>r{R=0}`) == `A: har{R=0}bor{R=r}<>`
 }
 
+test "tagging a word leaves the tag of the word before it alone" {
+  expect after(tag("R", "0"), `A: car{R=r}(.)f<>ar`) == `A: car{R=r}(.)far{R=0}<>`
+  expect after(tag("R", "0"), `A: [car{R=r}][f<>ar]`) == `A: [car{R=r}][far{R=0}<>]`
+}
+
 test "doubt is added to a tag, and taken off again" {
   expect after(:toggle_doubt, `A: c<>ar{R=0}`) == `A: car{R=0?}<>`
   expect after(:toggle_doubt, `A: car{R=0?}<>`) == `A: car{R=0}<>`
