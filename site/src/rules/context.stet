@@ -1,6 +1,6 @@
 // Shows an example among the words on either side of it.
 import ./lines { Line }
-import ./pieces { Piece }
+import ./pieces { Piece, begins_word }
 import ./tally { Example, examples_in }
 import ./transcript { Transcript }
 
@@ -49,8 +49,8 @@ fn whole_word(pieces: [Piece], at: Int) -> (Int, Int) {
   claim 0 <= result.0 <= at < result.1 <= pieces.size
 
   var from = at, to = at + 1
-  while from > 0 and not pieces[from - 1].has_space_after { from -= 1 }
-  while to < pieces.size and not pieces[to - 1].has_space_after { to += 1 }
+  while not begins_word(pieces, from) { from -= 1 }
+  while to < pieces.size and not begins_word(pieces, to) { to += 1 }
   while pieces[from].is_punctuation() { from += 1 }
   while pieces[to - 1].is_punctuation() { to -= 1 }
   (from, to)

@@ -1,4 +1,5 @@
 // What the editor's buttons do to a line. All positions count bytes from the line's beginning.
+import ./pieces { begins_word, pieces_of }
 import ./tokens { Tag, Token, tokenize }
 
 const trailing_punctuation = ascii_set(".,?!;)\"")
@@ -69,10 +70,25 @@ fn add_pause(line: Str, at: Int) -> Edit {
 
 // The tokens of the word that's at a position, or else of the nearest one before it.
 fn word_at(position: Int, tokens: [Token]) -> List<Token> {
-  words = tokens.split_where(token => token.kind is :space | :speaker(_))
-  spoken = words.filter(word => word.any(token => token.kind is :speech | :tag(_)))
+  spoken = words_of(tokens).filter(word => word.any(token => token.kind is :speech | :tag(_)))
   at = spoken.find_last_where(word => word[0].start <= position) else 0
-  spoken.get(at)?.list() else []
+  spoken.get(at) else []
+}
+
+// Words are parted just as they are in the transcript.
+fn words_of(tokens: [Token]) -> List<List<Token>> {
+  pieces = pieces_of(tokens)
+  var starts = Set<Size>(), words = List<List<Token>>()
+  for at, piece in pieces {
+    if begins_word(pieces, at) { starts.add(piece.start) }
+  }
+
+  for token in tokens {
+    if starts.has(token.start) { words.push([]) }
+    if edit words.last() is some(word) { word.push(token) }
+  }
+
+  words
 }
 
 // A new tag goes after any that the word has, and otherwise before its punctuation.

@@ -45,6 +45,21 @@ pub fn Piece.is_punctuation(self) -> Bool {
   @labels.is_empty() and not @text.chars.any(c => unicode.is_letter(c) or unicode.is_digit(c))
 }
 
+// A bracket or a tag may be in the middle of a word, but a space, a pause or a note ends it, and so
+// does going straight from one overlap into another.
+pub fn begins_word(pieces: [Piece], at: Int) -> Bool {
+  require 0 <= at < pieces.size
+
+  if at == 0 { return true }
+  (before, piece) = (pieces[at - 1], pieces[at])
+  before.has_space_after
+    or before.style is :pause(_)
+    or piece.style is :pause(_)
+    or before.text == "))"
+    or piece.text == "(("
+    or (before.style is :closing and piece.style is :opening(_))
+}
+
 // The pieces have the tokens' text, tags and opening brackets, in order, and no others.
 pub spec fn shows(pieces: [Piece], tokens: [Token]) -> Bool {
   pieces.flat_map(text_on) == tokens.flat_map(text_in)
@@ -114,14 +129,14 @@ fn piece(style: Style, start: Size, text: Str) -> Piece {
   Piece { style, start, text, width: unicode.display_width(text).clamp(1, widest_piece) }
 }
 
-// A space after an opening bracket is dropped, so that the overlapping words line up too.
+// A space after an opening bracket is moved before it, so that the overlapping words line up too.
 fn add_space(edit pieces: List<Piece>) {
   claim pieces.flat_map(text_on) == (old pieces).flat_map(text_on)
   claim pieces.flat_map(piece => piece.labels) == (old pieces).flat_map(piece => piece.labels)
   claim pieces.flat_map(openings_on) == (old pieces).flat_map(openings_on)
 
-  if edit pieces.last() is some(last) and last.style is not :opening(_) {
-    last.has_space_after = true
+  if pieces.find_last_where(piece => piece.style is not :opening(_)) is some(at) {
+    pieces[at].has_space_after = true
   }
 }
 
@@ -132,12 +147,26 @@ fn add_label(edit pieces: List<Piece>, label: Label) {
     == (old pieces).flat_map(piece => piece.labels) + [label]
   claim pieces.flat_map(openings_on) == (old pieces).flat_map(openings_on)
 
-  found = pieces.find_last_where(piece => piece.has_space_after or not piece.is_punctuation())
-  if found is some(at) and not pieces[at].has_space_after {
+  if touched_by_tag(pieces) is some(at) {
     pieces[at].labels.push(label)
   } else {
     pieces.push(Piece { ..piece(:silent, label.start, "∅"), labels: [label] })
   }
+}
+
+// The last piece of speech in the word that's being read, if there is one.
+fn touched_by_tag(pieces: [Piece]) -> Int? {
+  claim if result is some(at) {
+    0 <= at < pieces.size and every later in at + 1..pieces.size { pieces[later].labels.is_empty() }
+  }
+
+  for at, piece in reverse pieces {
+    if piece.has_space_after or piece.style is :pause(_) { return none }
+    if not piece.is_punctuation() { return at }
+    if begins_word(pieces, at) { return none }
+  }
+
+  none
 }
 
 fn cut_to_fit(style: Style, start: Size, word: Str) -> List<Piece> {
