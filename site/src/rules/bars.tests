@@ -58,3 +58,9 @@ test "an overlap that only waits for two that cross is still lined up" {
   expect heard(typed) == "[b] [c]+[e] [a]+[d] [f]"
   expect flagged(typed) == [(2, 3, :crossed), (3, 10, :crossed)]
 }
+
+test "a conversation with one line for each speaker doesn't hang the page" {
+  set_time_limit(120s)
+  typed = "A: {"and then [we went] ".repeat(4000)}\nB: {"oh [yes] ".repeat(4000)}"
+  expect passages(typed).flat_map(arrange).count(bar => bar.is_overlap()) == 4000
+}
