@@ -1,0 +1,29 @@
+// Reads, sets and lists conversations of several shapes, each an hour or more long. A run takes a
+// few seconds, and work that grows too fast with one turn or one run of overlaps takes minutes.
+import ./context { context_of }
+import ./score { score_of }
+import ./tally { examples_in }
+import ./transcript { Transcript }
+
+const overlaps = 4000
+
+type Shape = line_for_each_speaker | story_and_listener | chain_of_turns
+
+fn type_out(shape: Shape) -> Text {
+  story = `and then{DH=d} we{V=i} were [walkin'{ING=in} home] `.repeat(overlaps)
+  match shape {
+    :line_for_each_speaker => "A: {story}\nB: {"oh [yes] ".repeat(overlaps)}"
+    :story_and_listener => "A: {story}\n{"B: oh [yes]\n".repeat(overlaps)}"
+    :chain_of_turns => "B: [so]\n{"A: [oh] and [we]\nB: [oh] and [we]\n".repeat(overlaps / 2 - 1)}A: [oh] [we]\nB: [oh]"
+  }
+}
+
+test "a long conversation is set out and listed in good time, whatever its shape" {
+  set_time_limit(120s)
+  transcript = Transcript.read(type_out(each(Shape.all)))
+  expect transcript.overlap_count() == overlaps and transcript.problems.is_empty()
+  expect score_of(transcript, 240).sum(system => system.bands.size) == overlaps
+  for example in examples_in(transcript.lines) {
+    expect context_of(example, transcript).word is "then" | "we" | "walkin'"
+  }
+}
