@@ -123,8 +123,7 @@ fn take_next_bar(edit waiting: List<Cue>) -> Bar {
   }
 
   // If nothing can begin then some overlaps cross, and one of their phrases has to go alone.
-  ready = waiting.find_where(cue => awaited_by(cue.moment, waiting) is none)
-    else return Bar { cues: [waiting.remove(knotted_cue(waiting))] }
+  ready = first_ready(waiting) else return Bar { cues: [waiting.remove(knotted_cue(waiting))] }
 
   moment = waiting[ready].moment
   prove every speaker: Text {
@@ -138,6 +137,23 @@ fn take_next_bar(edit waiting: List<Cue>) -> Bar {
   cues = waiting.filter(cue => cue.moment == moment)
   waiting.retain(cue => cue.moment != moment)
   Bar { cues }
+}
+
+// The position of the first phrase whose moment can begin.
+fn first_ready(waiting: [Cue]) -> Int? {
+  claim if result is some(at) {
+    0 <= at < waiting.size and can_begin(waiting[at].moment, waiting)
+  } else {
+    every cue in waiting { not can_begin(cue.moment, waiting) }
+  }
+
+  for at, cue in waiting {
+    // A short look back rules out most of a long turn, where `awaited_by` would read all of it.
+    own = waiting[..at].find_last_where(earlier => earlier.phrase.speaker == cue.phrase.speaker)
+    if own is none and awaited_by(cue.moment, waiting) is none { return at }
+  }
+
+  none
 }
 
 // A moment can begin once nobody who speaks in it has anything to say first. Until then, this gives

@@ -14,8 +14,8 @@ pub fn context_of(example: Example, transcript: Transcript) -> Context {
   pieces = line.pieces
   tagged = tagged_piece(line, example.start) else panic("the example is from this transcript")
   (from, to) = whole_word(pieces, tagged)
-  before = last_words(spelled(pieces[..from]))
-  after = first_words(spelled(pieces[to..]))
+  before = last_words(spelled(last_few(pieces[..from])))
+  after = first_words(spelled(first_few(pieces[to..])))
   Context {
     before: if from > 0 and pieces[from - 1].has_space_after { "{before} " } else { before },
     word: spelled(pieces[from..to]).trim(),
@@ -54,6 +54,27 @@ fn whole_word(pieces: [Piece], at: Int) -> (Int, Int) {
   while pieces[from].is_punctuation() { from += 1 }
   while pieces[to - 1].is_punctuation() { to -= 1 }
   (from, to)
+}
+
+// These keep a few more words than are shown, so that a long line isn't spelled out for each tag.
+fn last_few(pieces: [Piece]) -> [Piece] {
+  var spaces = 0
+  for at, piece in reverse pieces {
+    spaces += Int(piece.has_space_after)
+    if spaces > words_shown + 1 { return pieces[at..] }
+  }
+
+  pieces
+}
+
+fn first_few(pieces: [Piece]) -> [Piece] {
+  var spaces = 0
+  for at, piece in pieces {
+    spaces += Int(piece.has_space_after)
+    if spaces > words_shown + 1 { return pieces[..at] }
+  }
+
+  pieces
 }
 
 fn spelled(pieces: [Piece]) -> Text { pieces.map(piece => piece.spaced_text()).join("") }
