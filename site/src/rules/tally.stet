@@ -51,6 +51,10 @@ pub fn Cell.examples(self, among: [Example]) -> List<Example> {
   claim result.size == @count(among)
   claim every example in result { not example.tag.is_uncertain }
 
+  // They're the very ones that it counts.
+  claim every example in result { among.has(example) }
+  claim every example in among { result.has(example) == @includes(example) }
+
   among.filter(example => @includes(example))
 }
 

@@ -33,26 +33,34 @@ data Found { kind: Kind, size: Int }
 pub spec fn reads(tokens: [Token], line: [u8]) -> Bool {
   tokens.flat_map(token => token.text.bytes) == line
     and (every token in tokens { token.text.size > 0 and is_spelled(token.kind, token.text) })
+    and (every at, token in tokens { at == 0 or token.kind is not :speaker(_) })
     and every at, token in tokens {
       token.start == if at == 0 { 0 } else { tokens[at - 1].start + tokens[at - 1].text.size }
     }
 }
 
 // No bracket or brace hides in a word, a name or a pause, and no word hides in a space or a
-// bracket.
+// bracket. Nor does a name go on past its colon, or a tag past its closing brace.
 spec fn is_spelled(kind: Kind, text: [u8]) -> Bool {
   match kind {
-    :speaker(_) | :speech | :pause(_) => every byte in text { byte is not '[' | ']' | '{' | '}' }
+    :speaker(_) => has_no_brackets(text) and ends_at(':', text)
+    :speech | :pause(_) => has_no_brackets(text)
     :space => is_spaces(text)
     :overlap_start(_) =>
       text == "[" or (text.starts_with("[#") and is_spaces(text[text.skip(2, digits)..]))
     :overlap_end => text == "]"
     :note_start => text == "(("
     :note_end => text == "))"
-    :tag(tag) => is_one_tag(text) and text.last() == '}' and tag.is_uncertain == text.has('?')
+    :tag(tag) => is_one_tag(text) and ends_at('}', text) and tag.is_uncertain == text.has('?')
     :broken_tag => is_one_tag(text) or text == "}"
   }
 }
+
+spec fn has_no_brackets(text: [u8]) -> Bool {
+  every byte in text { byte is not '[' | ']' | '{' | '}' }
+}
+
+spec fn ends_at(last: u8, text: [u8]) -> Bool { text.find(last) == text.size - 1 }
 
 spec fn is_spaces(text: [u8]) -> Bool {
   is_utf8(text) and every code in utf8_chars(text) {
@@ -130,7 +138,7 @@ fn word_size(text: Str) -> Int {
 }
 
 fn read_token(rest: Str) -> Found {
-  claim begins(result, rest)
+  claim begins(result, rest) and result.kind is not :speaker(_)
 
   spaces = spaces_size(rest)
   if spaces > 0 { return Found { kind: :space, size: spaces } }
