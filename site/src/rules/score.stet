@@ -11,7 +11,7 @@ import ./systems {
   runs_by, runs_in, runs_of, systems_of, wrapping_keeps_order,
 }
 import ./transcript { Passage, Transcript }
-import ./wrap { Columns, Run, SetBar, Spot, fits, spells, wrap, wraps }
+import ./wrap { Columns, Run, SetBar, Spot, ends_by, fits, spells, wrap, wraps }
 
 part score_proofs
 
@@ -38,6 +38,8 @@ pub fn score_of(transcript: Transcript, page: Columns) -> List<System> {
     bracket_is_level_or_flagged(transcript, result, line, token)
   }
 
+  // Words are only above each other if they're in one overlap.
+  claim every system in result { stacks_only(system, bars_in(transcript.passages)) }
   claim every system in result { is_legible(system, page) }
   claim terminates
 
@@ -108,6 +110,26 @@ pub spec fn is_level(score: [System], line: Line, start: Size) -> Bool {
 
 pub spec fn opens_with(pieces: [Piece]) -> Bool {
   pieces.size > 0 and pieces[0].style is :opening(_)
+}
+
+spec fn stacks_only(system: System, bars: [Bar]) -> Bool {
+  every a in system.runs() {
+    every b in system.runs() { are_side_by_side(a, b) or share_a_bar(a, b, bars) }
+  }
+}
+
+spec fn are_side_by_side(a: Run, b: Run) -> Bool {
+  a.spot.column + a.width <= b.spot.column or b.spot.column + b.width <= a.spot.column
+}
+
+spec fn share_a_bar(a: Run, b: Run, bars: [Bar]) -> Bool {
+  any bar in bars { is_said_in(a, bar) and is_said_in(b, bar) }
+}
+
+spec fn is_said_in(run: Run, bar: Bar) -> Bool {
+  any cue in bar.cues {
+    cue.phrase.line == run.line and every piece in run.pieces { cue.phrase.pieces.has(piece) }
+  }
 }
 
 // Each run is in its own line's row and within the page, and a speaker's go from left to right.

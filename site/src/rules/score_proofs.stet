@@ -18,7 +18,7 @@ spec fn say_the_same(a: [Said], b: [Said]) -> Bool {
 spec fn draws(systems: [System], bars: [Bar], page: Columns) -> Bool {
   say_the_same(said_in(systems), said_of(cues_in(bars)))
     and (every bar in bars { lines_up(systems, bar) })
-    and every system in systems { is_legible(system, page) }
+    and every system in systems { is_legible(system, page) and stacks_only(system, bars) }
 }
 
 proof fn drawings_join(a: [System], a_bars: [Bar], b: [System], b_bars: [Bar], page: Columns) {
@@ -134,6 +134,47 @@ proof fn system_is_legible(
   }
 }
 
+spec fn lies_within(run: Run, set: SetBar) -> Bool {
+  set.start.is_at_or_before(run.spot) and ends_by([run], set.end)
+}
+
+proof fn run_lies_in_its_bar(score: [SetBar], bars: [Bar], page: Columns, run: Run) {
+  require wraps(score, bars, page) and runs_of(score).has(run)
+  claim any at, set in score { lies_within(run, set) and is_said_in(run, bars[at]) }
+
+  last = score.size - 1
+  if runs_of(score[..last]).has(run) {
+    run_lies_in_its_bar(score[..last], bars[..last], page, run)
+  } else {
+    prove any runs in score[last].voices { runs.has(run) }
+    prove lies_within(run, score[last]) and is_said_in(run, bars[last])
+  }
+}
+
+proof fn system_stacks_only(
+  systems: [System],
+  score: [SetBar],
+  bars: [Bar],
+  page: Columns,
+  at: Int,
+) {
+  require wraps(score, bars, page) and 0 <= at < systems.size
+  require are_filed(systems) and have_same_runs(runs_in(systems), runs_of(score))
+  claim stacks_only(systems[at], bars)
+
+  runs = systems[at].runs()
+  prove every run in runs { runs_of(score).has(run) and run.spot.system == at } by {
+    has_same_runs(runs_in(systems), runs_of(score), run)
+  }
+
+  prove every a in runs {
+    every b in runs { are_side_by_side(a, b) or share_a_bar(a, b, bars) }
+  } by {
+    run_lies_in_its_bar(score, bars, page, a)
+    run_lies_in_its_bar(score, bars, page, b)
+  }
+}
+
 proof fn rows_draw_bars(systems: [System], score: [SetBar], bars: [Bar], page: Columns) {
   require wraps(score, bars, page) and are_in_line_order(cues_in(bars))
   require are_filed(systems) and have_same_runs(runs_in(systems), runs_of(score))
@@ -151,8 +192,9 @@ proof fn rows_draw_bars(systems: [System], score: [SetBar], bars: [Bar], page: C
     bar_lines_up(systems, score, bars, page, at)
   }
 
-  prove every at, system in systems { is_legible(system, page) } by {
+  prove every at, system in systems { is_legible(system, page) and stacks_only(system, bars) } by {
     system_is_legible(systems, score, bars, page, at)
+    system_stacks_only(systems, score, bars, page, at)
   }
 }
 
