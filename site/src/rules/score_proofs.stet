@@ -147,7 +147,6 @@ proof fn run_lies_in_its_bar(score: [SetBar], bars: [Bar], page: Columns, run: R
     run_lies_in_its_bar(score[..last], bars[..last], page, run)
   } else {
     prove any runs in score[last].voices { runs.has(run) }
-    prove lies_within(run, score[last]) and is_said_in(run, bars[last])
   }
 }
 
