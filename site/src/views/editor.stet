@@ -17,7 +17,7 @@ pub view EditorPanel() {
   <section class="panel" aria-label="Editor">
     <header><h2>"Conversation"</h2><Toolbar/></header>
     <div class="scroller">
-      <div class="sheet">
+      <div class="sheet" on.mount={document.on_selectionchange(_ => caret.follow())}>
         <Backdrop/>
         <textarea
           id="source"
@@ -30,7 +30,6 @@ pub view EditorPanel() {
           value={conversation.source}
           on.input={library.set_source(value)}
           on.focus={caret.follow()}
-          on.mount={document.on_selectionchange(_ => caret.follow())}
         ></textarea>
       </div>
     </div>
