@@ -11,6 +11,29 @@ It's written in Stet, whose pages are experimental. It has only been tried in Ch
     stet prove
     stet release        # writes the site to site/dist
 
+## Questions for the owner
+
+The first three can give a wrong transcript or count while the page says there's nothing to fix.
+
+1. **Should a long run of overlaps need numbers?** Plain marks pair in order, so forgetting one
+   partner can pair the wrong words, as "What the brief left open" shows. Likewise, if C and D use
+   `[#1` straight after A and B have, all four are lined up. The page could warn whenever a run has
+   more than one plain overlap, but that would flag sound talk too, such as the sample's.
+2. **Should speakers be declared?** Anything short before a line's first colon is a name. So `Dea:`
+   for `Dee:`, `O’Neil` for `O'Neil`, `IŞIK` for `Işık`, or a line that begins `we:ll` makes a
+   new speaker, whose examples get their own row. A list of speakers would let the page flag those.
+3. **Should variants be declared, or kept to one word?** `car{R=ah and [then] far}` is one tag, whose
+   words leave the transcript. A mistyped variant gets its own column, and a full-width `？` doesn't
+   make a tag uncertain.
+4. **Should the aligned text show flags?** The page and the printout do, but in the text an unmatched
+   `[` looks like any other.
+5. **Should a word stay whole when an overlap begins inside it?** In `every[body]`, the two halves
+   are parted if the other speaker has words to say first, or if the page ends there.
+6. **Are a bin and a history wanted?** A deletion can be undone for ten seconds. The editor's undo is
+   the browser's, and is lost on a reload, on switching conversations, when another tab changes the
+   text, and when the window crosses 760 pixels, as a phone's does when it's turned.
+7. **Are Arabic and Hebrew script needed?** Overlaps line up, but words always run left to right.
+
 ## Using it
 
     Dee: so I'm [walkin'{ING=in} home] (0.6)       1  Dee: so I'm [walkin' home] (0.6)
@@ -54,12 +77,14 @@ tested, as is flagging a line that names nobody.
 
 **Each speaker's words stay in order.** It's proved that the rows have all that each speaker says,
 once and in order, from left to right and beside its own line's number. Names that differ only in
-case are one speaker. Where a name ends and where the spaces between words go are only tested.
+case are one speaker, by Unicode's general rules, which don't suit Turkish. It's proved that a name
+ends at its line's first colon, and a tag at its first closing brace. Whether a line has a name, how
+that's read and where the spaces between words go are only tested.
 
 **Every tagged example counts once, and uncertain ones are listed separately.** It's proved that
 each tag that's been read is one example, credited to its line's speaker, and that it's in just one
 cell of one table or else in the uncertain list. It's uncertain just if it has a `?` in it. The
-rows, columns and tables add up to their totals, and a count leads to as many examples as it says.
+rows, columns and tables add up to their totals, and a count leads to just the examples it counts.
 The tags that are counted are the ones in the transcript's rows, and each example is found on its
 own line. Reading a tag's variable and variant and choosing its word are only tested, as are the
 percentages and the words shown round an example.
@@ -72,8 +97,10 @@ saved or exported. Tests cover those:
 - rules/read_back.tests makes up conversations with every kind of mark, and with wide, accented and
   very long words, and reads the exported text back at random widths.
 - rules/model.tests compares what's paired and flagged with a slow model of the rules below.
+- rules/words.tests parts words in every way, and checks which one each tag, example and button gets.
+- rules/sizes.tests reads conversations with thousands of overlaps in one turn or one run.
 - Page tests in Chromium read back the transcript, the tables and the lists, and measure that paired
-  brackets are at the same pixel.
+  brackets are at the same pixel. They also try undo and deletion in two tabs, and restoring a backup.
 
 ## What the brief left open
 
@@ -96,17 +123,21 @@ saved or exported. Tests cover those:
 - If overlaps cross, lining them all up would reorder someone's words. The words keep their order,
   and the marks that couldn't be lined up are flagged. An overlap that's only near them is kept.
 - If two people both go on after an overlap without brackets, the earlier line goes first.
+- A doubled colon, as in `no::`, or one in a time such as `5:30`, is speech and doesn't end a name.
+- Every kind of space counts as one, even a no-break space or several in a row. A pause, a note or
+  `][` also ends a word.
 - Speakers and variables ignore case. Variants don't, since phonetic alphabets tell N from n.
 - Each tag is one example, so a word can have several. One that touches no word is shown as ∅, and
   one on a line with no name is counted under "Unnamed". A broken tag is flagged and isn't counted.
 - A word that's wider than 20 columns may be split when it wraps.
-- A tab in a name or a broken tag is shown as a space.
+- A tab in a broken tag is shown as a space.
 - The strip above the transcript estimates time from the words' lengths and the timed pauses.
-- If two tabs edit one conversation at the same moment, the later save wins.
+- Each tab keeps to its own conversation, until that's deleted. If two tabs edit one at the same
+  moment, the later save wins.
 
-Words always run left to right, so it doesn't suit Arabic or Hebrew script. Each key press reads the
-whole conversation again, which took over a tenth of a second for an hour of talk (1,500 lines) on a
-modest machine. A file over 250 KB is only opened if you insist.
+Each key press reads the whole conversation again, which took over a tenth of a second for an hour of
+talk (1,500 lines) on a modest machine. The time for one unbroken run of overlaps grows with its
+square, and 1,500 in a row took up to a second. A file over 250 KB is only opened if you insist.
 
 ## The code
 
