@@ -82,3 +82,12 @@ test "it makes no difference which of Unicode's spaces is typed, or how many" {
     }
   }
 }
+
+test "a tag with a space in its variant is flagged, shown as typed and not counted" {
+  typed = each(`my car{R=ah is parked far} away`, `my car{R=ah is parked far?} away`)
+  transcript = Transcript.read("Dee: {typed}")
+  expect aligned("Dee: {typed}")[0] == "1  Dee: {typed}"
+  expect transcript.problems.map(problem => problem.flaw.name) == ["broken_tag"]
+  expect transcript.problems[0].flaw.advice.contains("join the words, as in be-like")
+  expect examples_in(transcript.lines).is_empty()
+}
