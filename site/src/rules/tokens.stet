@@ -6,8 +6,11 @@ const longest_pause_label = 6
 const marks = ascii_set("[]\{\}()")
 const digits = ascii_set("0123456789")
 
+// A variant is one word, so a brace that's closed late can't take talk out of the transcript.
+pub type Variant = Text where not it.chars.any(c => c.is_space())
+
 // In walkin'{ING=in}, the variable is ING and the variant is "in".
-pub data Tag { variable: Text, variant: Text, is_uncertain: Bool = false }
+pub data Tag { variable: Text, variant: Variant, is_uncertain: Bool = false }
 
 pub type Kind =
   | speaker(name: Text)

@@ -59,3 +59,14 @@ test "a tag reads back as it's typed" (is_uncertain: Bool) {
 }
 
 test "any text is read to its end" (line: Text) { expect texts(line).join("") == line }
+
+test "any space may be round a variant, and none inside it" {
+  (doubt, is_uncertain) = each(("", false), ("?", true))
+  for code in 0..=0xffff {
+    space = Char.of(code) else continue
+    if not space.is_space() { continue }
+    expect kinds("\{R={space}be-like{space}{doubt}{space}}") == [tag("R", "be-like", is_uncertain)]
+    expect kinds("\{R=be{space}like{doubt}}") == [:broken_tag]
+    expect kinds("\{R=be{doubt}{space}like}") == [:broken_tag]
+  }
+}
