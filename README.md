@@ -22,9 +22,8 @@ The first three can give a wrong transcript or count while the page says there's
 2. **Should speakers be declared?** Anything short before a line's first colon is a name. So `Dea:`
    for `Dee:`, `O’Neil` for `O'Neil`, `IŞIK` for `Işık`, or a line that begins `we:ll` makes a
    new speaker, whose examples get their own row. A list of speakers would let the page flag those.
-3. **Should variants be declared, or kept to one word?** `car{R=ah and [then] far}` is one tag, whose
-   words leave the transcript. A mistyped variant gets its own column, and a full-width `？` doesn't
-   make a tag uncertain.
+3. **Should variants be declared?** A mistyped variant gets its own column, and a full-width `？`
+   doesn't make a tag uncertain.
 4. **Should the aligned text show flags?** The page and the printout do, but in the text an unmatched
    `[` looks like any other.
 5. **Should a word stay whole when an overlap begins inside it?** In `every[body]`, the two halves
@@ -46,7 +45,7 @@ The first three can give a wrong transcript or count while the page says there's
 | `[#1 words]` | An overlap of three or more voices, or to say which one you mean |
 | `(0.8)`, `(.)` | A pause in seconds, and one that's too short to time |
 | `((laughs))` | A note |
-| `walkin'{ING=in}` | An example of the variant "in" of the variable ING. Any names will do |
+| `walkin'{ING=in}` | An example of the variant "in" of the variable ING. Any names will do, but a variant is one word |
 | `walkin'{ING=in?}` | An uncertain example |
 
 Drag a divider or the width slider, and the speakers wrap together. Click a count to list its
@@ -128,7 +127,10 @@ saved or exported. Tests cover those:
   `][` also ends a word.
 - Speakers and variables ignore case. Variants don't, since phonetic alphabets tell N from n.
 - Each tag is one example, so a word can have several. One that touches no word is shown as ∅, and
-  one on a line with no name is counted under "Unnamed". A broken tag is flagged and isn't counted.
+  one on a line with no name is counted under "Unnamed". A broken tag is flagged, shown as typed, and
+  neither counted nor listed.
+- A tag with a space inside its variant is broken, so join the words, as in `be-like`. Spaces round a
+  variant are fine, and so are phonetic brackets, as in `{ING=[ɪn]}`.
 - A word that's wider than 20 columns may be split when it wraps.
 - A tab in a broken tag is shown as a space.
 - The strip above the transcript estimates time from the words' lengths and the timed pauses.

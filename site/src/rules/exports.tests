@@ -59,10 +59,10 @@ test "a lone accent, a tab or a very wide character doesn't shift an overlap" {
 }
 
 const spaced = """
-  Mrs. Ruiz: so wal[#1 kin'\{ING FORM=in} to the] (0.5) car\{R=long ah} \{BE=zero} ((a b))
+  Mrs. Ruiz: so wal[#1 kin'\{ING FORM=in} to the] (0.5) car\{R= long-ah } \{BE=zero} ((a b))
   {" "}
   Al:{" "}
-   Al : [#1 oh no\{R=long ah?}] [ alone]
+   Al : [#1 oh no\{R=long-ah ?}] [ alone]
   """
 
 fn exported(typed: Str) -> List<Text> {

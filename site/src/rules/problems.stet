@@ -8,7 +8,7 @@ pub table Flaw     | title: Str                     | advice: Str {
   unopened_overlap | "This ] closes nothing"        | "Add a [ where the overlap begins."
   unclosed_note    | "This (( is never closed"      | "Add )) where the note ends."
   unopened_note    | "This )) closes nothing"       | "Add (( where the note begins."
-  broken_tag       | "This tag can't be read"       | `It isn't counted until it's written like {ING=in}.`
+  broken_tag       | "This tag can't be read"       | `It isn't counted until it's written like {ING=in}. If its variant has spaces, join the words, as in be-like.`
   no_speaker       | "Nobody is named on this line" | "Begin it with a name and a colon."
 }
 

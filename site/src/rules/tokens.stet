@@ -202,7 +202,7 @@ fn parse_tag(inside: Str) -> Tag? {
   is_uncertain = inside.has('?')
   plain = unicode.nfc(inside.replace("?", ""))
   (before, some(after)) = plain.cut('=') else return none
-  (variable, variant) = (singly_spaced(before), singly_spaced(after))
+  (variable, variant) = (singly_spaced(before), try Variant.of(singly_spaced(after)))
   if variable.is_empty() or variant.has('=') { return none }
   if variant.is_empty() and not is_uncertain { return none }
   Tag { variable: unicode.upper(variable), variant, is_uncertain }
