@@ -1,3 +1,4 @@
+import ./context { context_of }
 import ./transcript { Transcript }
 
 const typed = """
@@ -40,4 +41,23 @@ test "a count leads to its own examples" {
 test "shares are rounded to the nearest percent" {
   expect [percent(1, 3), percent(2, 3), percent(1, 8), percent(0, 5), percent(5, 5)]
     == [33, 67, 13, 0, 100]
+}
+
+test "a curly apostrophe doesn't split a speaker or a variant, and stays in the talk" {
+  transcript = Transcript.read("O’Neil: walkin’\{ING=in’}\nO'Neil: talkin'\{ING=in'}")
+  found = examples_in(transcript.lines)
+  expect headings("ING", found, transcript.speakers)
+    == Headings { speakers: ["O'Neil"], variants: ["in'"] }
+  expect Cell { variable: "ING", speaker: "O'Neil", variant: "in'" }.count(found) == 2
+  expect transcript.lines[0].pieces.map(piece => piece.text) == ["walkin’"]
+}
+
+test "a full-width question mark is doubt, and not part of a variant" {
+  transcript = Transcript.read(`Dee: walkin'{ING=[ɪn]} car{ R = ah } far{R=ah ?} bar{R=ah？}`)
+  found = examples_in(transcript.lines)
+  expect transcript.problems.is_empty()
+  expect Cell { variable: "ING" }.examples(found).map(it => it.tag.typed()) == [`{ING=[ɪn]}`]
+  expect Cell { variable: "R" }.examples(found).map(it => it.tag.typed()) == [`{R=ah}`]
+  expect uncertain(found).map(it => (context_of(it, transcript).word, Text(it.tag.variant)))
+    == [("far", "ah"), ("bar", "ah")]
 }
