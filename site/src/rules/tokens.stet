@@ -54,7 +54,7 @@ spec fn is_spelled(kind: Kind, text: [u8]) -> Bool {
     :overlap_end => text == "]"
     :note_start => text == "(("
     :note_end => text == "))"
-    :tag(tag) => is_one_tag(text) and ends_at('}', text) and tag.is_uncertain == text.has('?')
+    :tag(tag) => is_one_tag(text) and ends_at('}', text) and tag.is_uncertain == has_doubt(text)
     :broken_tag => is_one_tag(text) or text == "}"
   }
 }
@@ -62,6 +62,8 @@ spec fn is_spelled(kind: Kind, text: [u8]) -> Bool {
 spec fn has_no_brackets(text: [u8]) -> Bool {
   every byte in text { byte is not '[' | ']' | '{' | '}' }
 }
+
+spec fn has_doubt(text: [u8]) -> Bool { text.has('?') or text.contains("？") }
 
 spec fn ends_at(last: u8, text: [u8]) -> Bool { text.find(last) == text.size - 1 }
 
@@ -197,7 +199,7 @@ fn read_tag(rest: Str) -> Found {
 // A question mark anywhere in a tag makes it uncertain, so a misplaced one can't inflate a count.
 // A variant keeps its case, since phonetic alphabets tell N from n.
 fn parse_tag(inside: Str) -> Tag? {
-  claim if result is some(tag) { tag.is_uncertain == inside.has('?') }
+  claim if result is some(tag) { tag.is_uncertain == has_doubt(inside) }
 
   is_uncertain = inside.has('?')
   plain = unicode.nfc(inside.replace("?", ""))

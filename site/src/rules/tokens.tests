@@ -70,3 +70,29 @@ test "any space may be round a variant, and none inside it" {
     expect kinds("\{R=be{doubt}{space}like}") == [:broken_tag]
   }
 }
+
+table Key       | typed: Str | plain: Str {
+  letter        | "n"        | "n"
+  space         | " "        | " "
+  straight      | "'"        | "'"
+  curly         | "’"        | "'"
+  question      | "?"        | "?"
+  wide_question | "？"       | "?"
+}
+
+type Keys = List<Key> where it.size <= 4
+
+test "a name or a tag reads the same from any keyboard, and talk stays as it's typed" (
+  name: Keys,
+  word: Keys,
+  variable: Keys,
+  variant: Keys,
+) {
+  [a, b, c, d] = [name, word, variable, variant].map(keys => keys.map(key => key.typed).join(""))
+    else panic("there are four")
+  [x, y] =
+    [variable, variant].map(keys => keys.map(key => key.plain).join("")) else panic("there are two")
+  line = "O{a}: w{b}\{V{c}=v{d}}"
+  expect kinds(line) == kinds("O{a.replace("’", "'")}: w{b}\{V{x}=v{y}}")
+  expect texts(line).join("") == line
+}
