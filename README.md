@@ -20,10 +20,9 @@ The first three can give a wrong transcript or count while the page says there's
    `[#1` straight after A and B have, all four are lined up. The page could warn whenever a run has
    more than one plain overlap, but that would flag sound talk too, such as the sample's.
 2. **Should speakers be declared?** Anything short before a line's first colon is a name. So `Dea:`
-   for `Dee:`, `O’Neil` for `O'Neil`, `IŞIK` for `Işık`, or a line that begins `we:ll` makes a
+   for `Dee:`, `IŞIK` for `Işık`, or a line that begins `we:ll` makes a
    new speaker, whose examples get their own row. A list of speakers would let the page flag those.
-3. **Should variants be declared?** A mistyped variant gets its own column, and a full-width `？`
-   doesn't make a tag uncertain.
+3. **Should variants be declared?** A mistyped variant gets its own column.
 4. **Should the aligned text show flags?** The page and the printout do, but in the text an unmatched
    `[` looks like any other.
 5. **Should a word stay whole when an overlap begins inside it?** In `every[body]`, the two halves
@@ -82,8 +81,8 @@ that's read and where the spaces between words go are only tested.
 
 **Every tagged example counts once, and uncertain ones are listed separately.** It's proved that
 each tag that's been read is one example, credited to its line's speaker, and that it's in just one
-cell of one table or else in the uncertain list. It's uncertain just if it has a `?` in it. The
-rows, columns and tables add up to their totals, and a count leads to just the examples it counts.
+cell of one table or else in the uncertain list. It's uncertain just if it has a `?` or a
+full-width `？` in it. The rows, columns and tables add up to their totals, and a count leads to just the examples it counts.
 The tags that are counted are the ones in the transcript's rows, and each example is found on its
 own line. Reading a tag's variable and variant and choosing its word are only tested, as are the
 percentages and the words shown round an example.
@@ -126,6 +125,7 @@ saved or exported. Tests cover those:
 - Every kind of space counts as one, even a no-break space or several in a row. A pause, a note or
   `][` also ends a word.
 - Speakers and variables ignore case. Variants don't, since phonetic alphabets tell N from n.
+- In a name or a tag, a curly `’` is read and shown as `'`. The words of the talk stay as typed.
 - Each tag is one example, so a word can have several. One that touches no word is shown as ∅, and
   one on a line with no name is counted under "Unnamed". A broken tag is flagged, shown as typed, and
   neither counted nor listed.

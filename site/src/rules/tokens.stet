@@ -54,7 +54,9 @@ spec fn is_spelled(kind: Kind, text: [u8]) -> Bool {
     :overlap_end => text == "]"
     :note_start => text == "(("
     :note_end => text == "))"
-    :tag(tag) => is_one_tag(text) and ends_at('}', text) and tag.is_uncertain == has_doubt(text)
+    :tag(tag) => is_one_tag(text)
+      and ends_at('}', text)
+      and tag.is_uncertain == has_doubt(text[1..text.size - 1])
     :broken_tag => is_one_tag(text) or text == "}"
   }
 }
@@ -100,7 +102,7 @@ fn read_speaker(line: Str) -> Found? {
 
   (before, some(after)) = line.cut(':') else return none
   if is_spoken_colon(before, after) { return none }
-  name = singly_spaced(before)
+  name = plain_name(before)
   if name.is_empty() or name.char_count() > longest_name { return none }
   if before.bytes.find_in(marks) is not none { return none }
   Found { kind: :speaker(name), size: before.size + 1 }
@@ -112,8 +114,9 @@ fn is_spoken_colon(before: [u8], after: [u8]) -> Bool {
     or (before.last() is some('0'..='9') and after is ['0'..='9', '0'..='9', ..])
 }
 
-// Names that look the same have to be the same, whichever spaces were typed in them.
-fn singly_spaced(name: Str) -> Text { unicode.words(name).join(" ") }
+// Names that look the same have to be the same, whichever spaces and apostrophes were typed in
+// them.
+fn plain_name(name: Str) -> Text { unicode.words(name).join(" ").replace("’", "'") }
 
 // The bytes of the spaces that the text begins with. Pasted text often has no-break ones.
 fn spaces_size(text: Str) -> Size {
@@ -201,10 +204,10 @@ fn read_tag(rest: Str) -> Found {
 fn parse_tag(inside: Str) -> Tag? {
   claim if result is some(tag) { tag.is_uncertain == has_doubt(inside) }
 
-  is_uncertain = inside.has('?')
-  plain = unicode.nfc(inside.replace("?", ""))
+  is_uncertain = inside.has('?') or inside.contains("？")
+  plain = unicode.nfc(inside.replace("?", "").replace("？", ""))
   (before, some(after)) = plain.cut('=') else return none
-  (variable, variant) = (singly_spaced(before), try Variant.of(singly_spaced(after)))
+  (variable, variant) = (plain_name(before), try Variant.of(plain_name(after)))
   if variable.is_empty() or variant.has('=') { return none }
   if variant.is_empty() and not is_uncertain { return none }
   Tag { variable: unicode.upper(variable), variant, is_uncertain }
