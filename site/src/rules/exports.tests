@@ -91,3 +91,15 @@ test "a tag with a space in its variant is flagged, shown as typed and not count
   expect transcript.problems[0].flaw.advice.contains("join the words, as in be-like")
   expect examples_in(transcript.lines).is_empty()
 }
+
+test "the aligned text ends with its flags, if it has any" {
+  expect aligned("Dee: I [never] said that\nAl: you did") == [
+    "1  Dee: I [never] said that",
+    "2  Al:  you did",
+    "",
+    "Things to fix:",
+    "Line 1: This overlap has no partner.",
+  ]
+  expect aligned("Dee: I [never] said that\nAl: [you did]")
+    == ["1  Dee: I [never]   said that", "2  Al:    [you did]"]
+}
