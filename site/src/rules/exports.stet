@@ -7,8 +7,11 @@ import ./tally { Cell, examples_in, headings, variables }
 import ./transcript { Transcript }
 
 // The score for a fixed-width font. A system of several rows has a blank line on each side.
-pub fn aligned_text(systems: [System], speakers: [Text]) -> Text {
-  name_width = speakers.map(name => unicode.display_width(name) + 1).max() else 0
+pub fn aligned_text(systems: [System], transcript: Transcript) -> Text {
+  // Whoever is sent the file sees every flag.
+  claim every problem in transcript.problems { result.contains(problem.headline()) }
+
+  name_width = transcript.speakers.map(name => unicode.display_width(name) + 1).max() else 0
   number_width = systems.flat_map(system => system.rows.map(row => "{row.line}".size)).max() else 0
 
   var text = ""

@@ -10,7 +10,7 @@ const talk = """
 test "the aligned text keeps its columns under names of any length" {
   transcript = Transcript.read(talk + "\n".repeat(6) + "東京: ten")
   systems = score_of(transcript, 30)
-  expect aligned_text(systems, transcript.speakers) == """
+  expect aligned_text(systems, transcript) == """
      1  Zoë:  so we were    [walkin' to the
      2  Al:              oh [going, were
 
@@ -49,7 +49,7 @@ test "latched speech can't run as a formula in a spreadsheet" {
 fn aligned(typed: Str) -> List<Text> {
   transcript = Transcript.read(typed)
   systems = score_of(transcript, 60)
-  aligned_text(systems, transcript.speakers).lines().map(line => Text(line))
+  aligned_text(systems, transcript).lines().map(line => Text(line))
 }
 
 test "a lone accent, a tab or a very wide character doesn't shift an overlap" {

@@ -15,6 +15,9 @@ pub table Flaw     | title: Str                     | advice: Str {
 // `start` and `end` count bytes from the beginning of the line.
 pub data Problem { line: Int, start: Size, end: Int, flaw: Flaw }
 
+// How the page and the aligned text both list a problem.
+pub fn Problem.headline(self) -> Text { "Line {@line}: {@flaw.title}." }
+
 pub fn problem_at(line: Int, token: Token, flaw: Flaw) -> Problem {
   Problem { line, start: token.start, end: token.end(), flaw }
 }

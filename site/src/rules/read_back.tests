@@ -125,8 +125,13 @@ fn width_of(text: Str) -> Int { text.chars.list().sum(c => columns_of(c)) }
 // One row of the export. `margin` is the width of its number and name.
 data Printed { system: Int, line: Int, margin: Int, text: Text }
 
-fn read_off(systems: [System], speakers: [Text]) -> List<Printed> {
-  exported = aligned_text(systems, speakers).lines().filter(text => not text.is_empty())
+fn read_off(systems: [System], transcript: Transcript) -> List<Printed> {
+  file = aligned_text(systems, transcript)
+  (rows, flags) = file.cut_text("\nThings to fix:\n")
+  listed = transcript.problems.map(problem => "Line {problem.line}: {problem.flaw.title}.\n")
+  expect (flags is none) == listed.is_empty() and (flags else "") == listed.join("")
+
+  exported = rows.lines().filter(text => not text.is_empty())
   var found = List<Printed>()
   for number, system in systems {
     for row in system.rows {
@@ -225,7 +230,7 @@ fn reads_back(turns: [Turn], page: Columns) {
   lines = turns.map(type_out)
   transcript = Transcript.read(lines.map(line => line.text).join("\n"))
   systems = score_of(transcript, page)
-  rows = read_off(systems, transcript.speakers)
+  rows = read_off(systems, transcript)
   expect rows.all(row => width_of(row.text) <= page and row.margin == rows[0].margin)
   keeps_words(lines, rows)
   keeps_order(lines, rows)

@@ -114,7 +114,7 @@ view Problems(problems: [Problem]) {
               class="plain"
               on.click={caret.jump_to(problem.line, problem.start, problem.end)}
             >
-              <strong>"Line {problem.line}: {problem.flaw.title}."</strong>
+              <strong>{problem.headline()}</strong>
               " {problem.flaw.advice}"
             </button>
           </li>

@@ -31,9 +31,7 @@ pub view ExportMenu() {
   </Menu>
 }
 
-fn aligned() -> Text {
-  aligned_text(paper.systems, conversation.transcript.speakers)
-}
+fn aligned() -> Text { aligned_text(paper.systems, conversation.transcript) }
 
 fn download(ending: Str, contents: Str) {
   Files.download(File([contents], "{library.open.name()}{ending}"))

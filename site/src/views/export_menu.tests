@@ -1,5 +1,6 @@
 import test_tabs { css, role, wait }
 import ../helpers { open_with }
+import ../rules/problems { Flaw }
 
 with test_tabs
 
@@ -38,6 +39,31 @@ test "each download has its own name and contents" {
   // A CSV writer may put quotes round any cell.
   sheets = files[1..3].map(file => file.text().replace("\"", ""))
   expect sheets[0].contains("R,A,r,1") and sheets[1].contains("1,A,R,r,counted")
+}
+
+const every_flaw = """
+  A: [#1 a] [#2 b]
+  B: [#2 c] [#1 d]
+  A: e] f)) g\{R=a h} ((i [j
+  nobody
+
+  """
+
+test "the aligned text has the page's flags in its order, and those that it has no room for" {
+  tab = open_with(every_flaw.repeat(7))
+  shown = tab.texts(css("footer strong"))
+  expect Flaw.all.all(flaw => shown.any(text => text.contains(flaw.title)))
+  expect shown.size == 50 and tab.is_visible("63 things to fix")
+  for item in ["Aligned transcript (.txt)", "Copy the aligned transcript"] {
+    tab.click("Export")
+    tab.click(item)
+  }
+
+  wait(100ms)
+  file = tab.downloads()[0].text()
+  listed = (file.cut_text("\n\nThings to fix:\n").1 else "").lines().map(line => Text(line))
+  expect listed.size == 63 and listed[..50] == shown and tab.copied() == file
+  expect listed.last() == "Line 28: Nobody is named on this line."
 }
 
 test "a printout is the whole transcript by itself, and fits the paper" {

@@ -60,7 +60,7 @@ fn outcome(typed: Str) -> Text {
   examples = examples_in(transcript.lines)
   if examples.is_empty() {
     systems = score_of(transcript, excerpt_columns)
-    return aligned_text(systems, transcript.speakers).trim_end()
+    return aligned_text(systems, transcript).trim_end()
   }
 
   examples
