@@ -23,14 +23,12 @@ The first three can give a wrong transcript or count while the page says there's
    for `Dee:`, `IŞIK` for `Işık`, or a line that begins `we:ll` makes a
    new speaker, whose examples get their own row. A list of speakers would let the page flag those.
 3. **Should variants be declared?** A mistyped variant gets its own column.
-4. **Should the aligned text show flags?** The page and the printout do, but in the text an unmatched
-   `[` looks like any other.
-5. **Should a word stay whole when an overlap begins inside it?** In `every[body]`, the two halves
+4. **Should a word stay whole when an overlap begins inside it?** In `every[body]`, the two halves
    are parted if the other speaker has words to say first, or if the page ends there.
-6. **Are a bin and a history wanted?** A deletion can be undone for ten seconds. The editor's undo is
+5. **Are a bin and a history wanted?** A deletion can be undone for ten seconds. The editor's undo is
    the browser's, and is lost on a reload, on switching conversations, when another tab changes the
    text, and when the window crosses 760 pixels, as a phone's does when it's turned.
-7. **Are Arabic and Hebrew script needed?** Overlaps line up, but words always run left to right.
+6. **Are Arabic and Hebrew script needed?** Overlaps line up, but words always run left to right.
 
 ## Using it
 
@@ -50,7 +48,8 @@ The first three can give a wrong transcript or count while the page says there's
 Drag a divider or the width slider, and the speakers wrap together. Click a count to list its
 examples, and an example to see its line. Click a line's number, or double-click a word, to edit it.
 Export gives the aligned text, a printout, CSV files of the counts and the examples, and the
-conversation as it was typed, which is the way to back one up or share it.
+conversation as it was typed, which is the way to back one up or share it. If anything is flagged,
+the aligned text ends with "Things to fix:" and a line for every flag, in the page's order.
 
 ## The rules that it keeps
 

@@ -6,7 +6,8 @@ import ./systems { Row, System }
 import ./tally { Cell, examples_in, headings, variables }
 import ./transcript { Transcript }
 
-// The score for a fixed-width font. A system of several rows has a blank line on each side.
+// The score for a fixed-width font, and then its flags. A system of several rows has a blank line
+// on each side.
 pub fn aligned_text(systems: [System], transcript: Transcript) -> Text {
   // Whoever is sent the file sees every flag.
   claim every problem in transcript.problems { result.contains(problem.headline()) }
@@ -23,6 +24,8 @@ pub fn aligned_text(systems: [System], transcript: Transcript) -> Text {
     }
   }
 
+  if not transcript.problems.is_empty() { text.add("\nThings to fix:\n") }
+  for problem in transcript.problems { text.add("{problem.headline()}\n") }
   text
 }
 

@@ -54,7 +54,13 @@ fn aligned(typed: Str) -> List<Text> {
 
 test "a lone accent, a tab or a very wide character doesn't shift an overlap" {
   expect aligned("A: ba\{V=a}\u{303} [x]\nB: [y]") == ["1  A: ba\u{303}  [x]", "2  B:     [y]"]
-  expect aligned("1\tA: \{a\tb} [x]\nB: [y]") == ["1  1 A: \{a b} [x]", "2  B:         [y]"]
+  expect aligned("1\tA: \{a\tb} [x]\nB: [y]") == [
+    "1  1 A: \{a b} [x]",
+    "2  B:         [y]",
+    "",
+    "Things to fix:",
+    "Line 1: This tag can't be read.",
+  ]
   expect aligned("A: {"\u{1100}".repeat(15)} [x]\nB: [y]")[1] == "2  B: {" ".repeat(31)}[y]"
 }
 
