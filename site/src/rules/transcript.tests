@@ -166,3 +166,25 @@ test "a pause ends a run, but a blank line or a bare name doesn't" {
 test "a line that has only a no-break space is blank" {
   expect Transcript.read("A: [a]\n\u{a0}\nB: [b]").problems.is_empty()
 }
+
+fn interrupted(between: Str, mark: Str = "[") -> Text {
+  "Dee: so I'm {mark}walkin' home]\n{between}\nAl: {mark}no car]"
+}
+
+test "a line of notes doesn't part two partners" {
+  transcript = Transcript.read(interrupted("((a door slams))", mark: each("[", "[#1 ")))
+  expect transcript.overlap_count() == 1 and transcript.problems.is_empty()
+
+  systems = score_of(transcript, each(20, 60, 240))
+  spots = Map.of(read_off(systems), word => (word.0, (word.1, word.2)))
+  expect spots.has("no") and spots.get("no") == spots.get("walkin'")
+  rows = systems.flat_map(system => system.rows)
+  expect rows.filter(row => row.line == 2).map(row => Text(row.text().trim())).join(" ")
+    == "((a door slams))"
+}
+
+test "a pause, a named speaker's note or a note in an overlap still does" {
+  expect unanswered(interrupted(each("(0.5)", "((a door)) (0.5)", "Jo: ((coughs))")))
+    == ["[walkin' home", "[no car"]
+  expect unanswered(interrupted("[((a door slams))]")) == ["[no car"]
+}
