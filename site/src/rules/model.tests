@@ -3,10 +3,29 @@
 import ./problems { Flaw }
 import ./transcript { Transcript }
 
-type Voice = ann | bo | cy | di
+type Voice = ann | bo | cy | di | nobody
 type Bracket = plain | first | second | third
 type Brackets = List<Bracket> where it.size <= 4
-type Turn = marks(Voice, Brackets) | blank | pause
+
+// Lines that have no opening bracket. Marks pair across one that's passed over.
+table Filler    | typed: Str            | is_passed_over: Bool | flaws: Int {
+  blank         | ""                    | true                 | 0
+  note          | "((a door))"          | true                 | 0
+  notes         | " ((a))((b: c)) (())" | true                 | 0
+  timed_note    | "((a (0.5) (b)))"     | true                 | 0
+  tagged_note   | `((a{R=[r]} b{R}))`   | true                 | 1
+  pause         | "(0.5)"               | false                | 0
+  paused_note   | "((a)) (0.5) ((b))"   | false                | 0
+  named_note    | "jo: ((a))"           | false                | 0
+  spoken_note   | "((a)) b"             | false                | 1
+  tag_outside   | `((a)){R=r}`          | false                | 0
+  open_note     | "((a)) ((b"           | false                | 1
+  reopened_note | "((a ((b))"           | false                | 1
+  reclosed_note | "((a)) ))"            | false                | 1
+  marked_note   | "((a]))"              | false                | 1
+}
+
+type Turn = marks(Voice, Brackets) | filler(Filler)
 type Turns = List<Turn> where it.size <= 10
 
 // An opening bracket's line, and its offset in that line.
@@ -17,22 +36,27 @@ data Marked { place: Place, voice: Voice, bracket: Bracket }
 // Marks that belong together. One that has no partner is an overlap by itself.
 type Overlap = List<Marked>
 
-// Gives the text, and the marks of each line that isn't blank.
+// Gives the text, and the marks of each line that isn't passed over.
 fn type_out(turns: [Turn]) -> (Text, List<List<Marked>>) {
   var source = "", lines = List<List<Marked>>()
   for index, turn in turns {
     var typed = "", marks = List<Marked>()
-    if turn is :pause { typed = "(0.5)" }
+    if turn is :filler(filler) { typed = filler.typed }
     if turn is :marks(voice, brackets) {
-      typed = "{voice.name}: so"
+      typed = if voice is :nobody { "((so))" } else { "{voice.name}: so" }
       for bracket in brackets {
         marks.push(Marked { place: (index + 1, typed.size + 1), voice, bracket })
-        typed.add(if bracket is :plain { " [a]" } else { " [#{Int(bracket)} a]" })
+        typed.add(if bracket is :plain { " [((a))]" } else { " [#{Int(bracket)} ((a))]" })
       }
     }
 
     source.add("{typed}\n")
-    if turn is not :blank { lines.push(marks) }
+    is_passed_over = match turn {
+      :marks(voice, brackets) => voice is :nobody and brackets.is_empty()
+      :filler(filler) => filler.is_passed_over
+    }
+
+    if not is_passed_over { lines.push(marks) }
   }
 
   (source, lines)
@@ -101,7 +125,8 @@ fn agrees_with_model(turns: [Turn]) {
   crossed = flagged(transcript, :crossed)
   knotted = overlaps.filter(marks => marks.size > 1 and crosses(marks, overlaps)).flatten()
   expect crossed.all(place => knotted.any(mark => mark.place == place))
-  expect transcript.problems.size == lonely.size + crossed.size
+  strays = turns.sum(turn => if turn is :filler(filler) { filler.flaws } else { 0 })
+  expect transcript.problems.size == lonely.size + crossed.size + strays
 
   kept = overlaps
     .filter(marks => marks.size > 1)
@@ -110,6 +135,34 @@ fn agrees_with_model(turns: [Turn]) {
 }
 
 test "marks are paired and flagged as the model says" (turns: Turns) { agrees_with_model(turns) }
+
+test "marks pair across just the lines that are passed over" {
+  marks: Brackets = [each(Bracket.plain, Bracket.first)]
+  (upper, lower) = (Turn.filler(each(Filler.all)), Turn.filler(each(Filler.all)))
+  agrees_with_model([
+    :marks(:ann, marks),
+    upper,
+    lower,
+    :marks(each(Voice.bo, Voice.nobody), marks),
+  ])
+}
+
+type Gaps = List<(Voice, Brackets, Bool)> where it.size <= 8
+
+// The model leaves open which of the overlaps that cross is given up, but a note mustn't sway that.
+test "a line of notes changes no pair and no flag" (gaps: Gaps) {
+  [noted, blank] = [Filler.note, Filler.blank].map(filler => {
+    var turns = List<Turn>()
+    for (voice, brackets, has_note) in gaps {
+      turns.push(:marks(voice, brackets))
+      if has_note { turns.push(:filler(filler)) }
+    }
+
+    Transcript.read(type_out(turns).0)
+  }) else panic("there are two")
+
+  expect lined_up(noted).sorted() == lined_up(blank).sorted() and noted.problems == blank.problems
+}
 
 // Generated turns seldom cross, so this tries every way for three people to order three numbers.
 test "only overlaps that cross are given up" {
