@@ -104,7 +104,9 @@ saved or exported. Tests cover those:
 - Lines are numbered as they were typed, so a number can be cited at any width. A row that continues
   a line repeats its number faintly, and a blank line uses up a number.
 - Marks only pair within a run of lines in which each joins an overlap above it. Any other line ends
-  the run, even a pause or a note, unless it's blank or has only a name.
+  the run, even a pause, unless it's blank, has only a name, or is a line of notes. That's a line
+  with no name, and nothing on it but closed notes with no overlap mark in them. A pause may be
+  inside such a note. Marks pair just as they would if the line were blank.
 - A forgotten partner can't disturb a later run, but it can shift the plain pairs below it in its
   own, and the flag then lands on the wrong mark. If "never" was left unanswered here, the page pairs
   it with "so" and "no" with "sure", and flags "home". Two such slips can cancel out, and leave no

@@ -6,8 +6,10 @@ import ./tokens { Token, reads, tokenize }
 // How a phrase was marked: with no brackets, as [this], or as [#2 this].
 pub type Mark = solo | plain | numbered(Int)
 
-// A marked phrase begins with its bracket. `speaker` is empty on a line that names nobody.
-pub data Phrase { line: Int, speaker: Text, mark: Mark, pieces: List<Piece> } where pieces.size > 0
+// A marked phrase begins with its bracket. `speaker` is empty on a line that names nobody. An
+// aside is the one phrase of a line that has only notes.
+pub data Phrase { line: Int, speaker: Text, mark: Mark, is_aside: Bool, pieces: List<Piece> }
+  where pieces.size > 0
 
 pub type Line {
   pub readonly number: Int,
@@ -35,6 +37,28 @@ pub fn Line.read(number: Int, typed: Str) -> Line {
 
 pub fn Line.typed_size(self) -> Int { @tokens.sum(token => token.text.size) }
 
+// Whether the line has no name, and nothing on it but closed notes with no overlap mark in them.
+pub fn Line.has_only_notes(self) -> Bool {
+  claim if result {
+    every token in @tokens {
+      token.kind is not :speaker(_) | :overlap_start(_) | :overlap_end
+    }
+  }
+
+  var is_in_note = false
+  for token in @tokens {
+    match token.kind {
+      :space => {}
+      :note_start if not is_in_note => is_in_note = true
+      :note_end if is_in_note => is_in_note = false
+      :speech | :pause(_) | :tag(_) | :broken_tag if is_in_note => {}
+      else => return false
+    }
+  }
+
+  not is_in_note
+}
+
 // A piece, with who says it and on which line. Claims follow these from the text to the page.
 pub spec data Said { line: Int, speaker: Text, piece: Piece }
 
@@ -48,14 +72,17 @@ pub spec fn Phrase.said(self) -> [Said] { said(@line, @speaker, @pieces) }
 
 pub spec fn Line.is_cut_into(self, phrases: [Phrase]) -> Bool {
   phrases.flat_map(phrase => phrase.said()) == @said() and every phrase in phrases {
-    phrase.line == @number and phrase.speaker == @speaker and is_marked_truly(phrase)
+    phrase.line == @number
+      and phrase.speaker == @speaker
+      and is_marked_truly(phrase)
+      and phrase.is_aside == @has_only_notes()
   }
 }
 
 pub fn Line.phrases(self) -> List<Phrase> {
   claim @is_cut_into(result)
 
-  phrases = cut_at_brackets(@pieces, @number, @speaker)
+  phrases = cut_at_brackets(@pieces, @number, @speaker, @has_only_notes())
   proof phrases_say(phrases, @number, @speaker)
   phrases
 }
@@ -68,23 +95,29 @@ proof fn phrases_say(phrases: [Phrase], line: Int, speaker: Text) {
   if phrases.size > 0 { phrases_say(phrases[..phrases.size - 1], line, speaker) }
 }
 
-fn cut_at_brackets(pieces: [Piece], line: Int, speaker: Str) -> List<Phrase> {
+fn cut_at_brackets(pieces: [Piece], line: Int, speaker: Str, is_aside: Bool) -> List<Phrase> {
   claim result.flat_map(phrase => phrase.pieces) == pieces
   claim every phrase in result {
-    phrase.line == line and phrase.speaker == speaker and is_marked_truly(phrase)
+    phrase.line == line
+      and phrase.speaker == speaker
+      and phrase.is_aside == is_aside
+      and is_marked_truly(phrase)
   }
 
   var phrases = List<Phrase>()
   for at, piece in pieces {
     invariant phrases.flat_map(phrase => phrase.pieces) == pieces[..at]
     invariant every phrase in phrases {
-      phrase.line == line and phrase.speaker == speaker and is_marked_truly(phrase)
+      phrase.line == line
+        and phrase.speaker == speaker
+        and phrase.is_aside == is_aside
+        and is_marked_truly(phrase)
     }
 
     if edit phrases.last() is some(phrase) and phrase.goes_on_with(piece) {
       phrase.pieces.push(piece)
     } else {
-      phrases.push(Phrase { line, speaker, mark: mark_of(piece), pieces: [piece] })
+      phrases.push(Phrase { line, speaker, mark: mark_of(piece), is_aside, pieces: [piece] })
     }
   }
 

@@ -2,6 +2,7 @@
 //
 // A passage is a run of lines in which each one after the first joins an overlap that's above it.
 // Marks only pair within a passage, so a forgotten one can't shift the pairs of a later passage.
+// An aside is in a passage if that goes on below it, and is otherwise a passage by itself.
 import ./lines { Phrase }
 
 part pairing_proofs
@@ -91,6 +92,16 @@ fn Pairing.moment_to_join(self, phrase: Phrase) -> Int? {
   moment
 }
 
+// The next line of talk decides, for itself and for any asides above it.
+fn Pairing.goes_on_with(self, rest: [List<Phrase>]) -> Bool {
+  proved require @cues.size > 0
+
+  // An aside has nothing to answer, and looking past each of a long row of them would be slow.
+  if @cues[0].phrase.is_aside { return false }
+  talk = rest.first_where(line => line.any(phrase => not phrase.is_aside)) else return false
+  talk.any(phrase => @moment_to_join(phrase) is not none)
+}
+
 fn Pairing.add(edit self, phrase: Phrase) {
   claim @phrases() == old @phrases() + [phrase] and (old @cues).is_prefix_of(@cues)
 
@@ -154,8 +165,7 @@ pub fn pair_up(lines: [List<Phrase>]) -> List<Pairing> {
     invariant if passages.size > 0 { are_apart(passages[passages.size - 1].cues, current.cues) }
 
     if line.is_empty() { continue }
-    joins = line.any(phrase => current.moment_to_join(phrase) is not none)
-    if not joins and not current.cues.is_empty() {
+    if not current.cues.is_empty() and not current.goes_on_with(lines[at..]) {
       passages.push(replace(edit current, Pairing {}))
     }
 

@@ -188,3 +188,9 @@ test "a pause, a named speaker's note or a note in an overlap still does" {
     == ["[walkin' home", "[no car"]
   expect unanswered(interrupted("[((a door slams))]")) == ["[no car"]
 }
+
+test "a line of notes that isn't inside a run is set by itself" {
+  typed = "((a))\nA: so [b]\nB: [c]\n((d))\n((e))\nA: [f]\nB: [g]\n((h))"
+  expect score_of(Transcript.read(typed), 60).map(system => system.rows.map(row => row.line))
+    == [[1], [2, 3], [4], [5], [6, 7], [8]]
+}

@@ -11,7 +11,7 @@ const excerpt_columns = 30
 table Lesson | title: Str             | advice: Str | typed: Str {
   overlap    | "Overlaps"             | "Start each turn with a name and a colon. Put brackets round what's said at the same time, with the other voice on the next line. Several pairs match up in order." | "Dee: so I [went home]\nAl: [you did?]"
   chorus     | "Three or more voices" | "Give the brackets the same # number. A number also picks out which overlap you mean, and can be used again later." | "Dee: happy [#1 birthday]\nAl: [#1 birthday]\nJo: [#1 hooray]"
-  pause      | "Pauses and notes"     | "Time a pause in seconds, or write (.) for a very short one. Double parentheses hold a note. Either can have a line to itself." | "Dee: well (0.8) I (.) no\n((a door slams))"
+  pause      | "Pauses and notes"     | "Time a pause in seconds, or write (.) for a very short one. Double parentheses hold a note. Either can have a line to itself, and a note's line may come between two partners." | "Dee: well (0.8) I (.) no\n((a door slams))"
   tag        | "Tags"                 | "Right after a word, name a variable and the variant you heard. Any names will do, but a variant is one word, such as be-like. A tag with no word marks something that was left out." | "Dee: walkin'\{ING=in}\nAl: he \{BE=zero} walking\{ING=ing}"
   doubt      | "Uncertain examples"   | "A question mark inside a tag keeps it out of the counts, and puts it in a list of its own." | "Dee: the car\{R=ah?}"
 }
