@@ -89,13 +89,13 @@ pub fn arrange(pairing: Pairing) -> List<Bar> {
       }
     }
 
-    bars.push(take_next_bar(edit waiting))
+    bars.push(take_next_bar(edit waiting, pairing.cues))
   }
 
   bars
 }
 
-fn take_next_bar(edit waiting: List<Cue>) -> Bar {
+fn take_next_bar(edit waiting: List<Cue>, passage: [Cue]) -> Bar {
   proved require waiting.size > 0 and are_paired_fairly(waiting)
   claim are_paired_fairly(waiting)
   claim every speaker: Text {
@@ -123,7 +123,8 @@ fn take_next_bar(edit waiting: List<Cue>) -> Bar {
   }
 
   // If nothing can begin then some overlaps cross, and one of their phrases has to go alone.
-  ready = first_ready(waiting) else return Bar { cues: [waiting.remove(knotted_cue(waiting))] }
+  ready = next_ready(waiting, passage)
+    else return Bar { cues: [waiting.remove(knotted_cue(waiting))] }
 
   moment = waiting[ready].moment
   prove every speaker: Text {
@@ -139,15 +140,50 @@ fn take_next_bar(edit waiting: List<Cue>) -> Bar {
   Bar { cues }
 }
 
-// The position of the first phrase whose moment can begin.
-fn first_ready(waiting: [Cue]) -> Int? {
+// The position of the phrase that goes next. An aside waits until it's due, or nothing else can go.
+fn next_ready(waiting: [Cue], passage: [Cue]) -> Int? {
   claim if result is some(at) {
     0 <= at < waiting.size and can_begin(waiting[at].moment, waiting)
   } else {
     every cue in waiting { not can_begin(cue.moment, waiting) }
   }
 
+  aside = first_ready(waiting, is_aside: true) else return first_ready(waiting)
+  talk = first_ready(waiting) else return aside
+  if is_due(waiting[aside].phrase.line, waiting[talk].moment, waiting, passage) {
+    aside
+  } else {
+    talk
+  }
+}
+
+// Whether the aside on this line goes ahead of that moment. So that its row is between its
+// neighbors however they wrap, it waits for the line above to begin, and then goes ahead of all
+// that was typed below it. But it never waits until the line below is over.
+fn is_due(line: Int, moment: Int, waiting: [Cue], passage: [Cue]) -> Bool {
+  above = passage.last_where(cue => cue.phrase.line < line and not cue.phrase.is_aside)?.phrase.line
+  below =
+    passage.first_where(cue => cue.phrase.line > line and not cue.phrase.is_aside)?.phrase.line
+  last_below = waiting.last_where(cue => cue.phrase.line == below) else return true
+  has_begun =
+    waiting.count(cue => cue.phrase.line == above) < passage.count(cue => cue.phrase.line == above)
+  last_below.moment == moment
+    or (has_begun and waiting.any(cue => cue.moment == moment and cue.phrase.line > line))
+}
+
+// The position of the first phrase of talk, or else the first aside, whose moment can begin.
+fn first_ready(waiting: [Cue], is_aside: Bool = false) -> Int? {
+  claim if result is some(at) {
+    0 <= at < waiting.size and can_begin(waiting[at].moment, waiting)
+  } else {
+    every cue in waiting {
+      cue.phrase.is_aside != is_aside or not can_begin(cue.moment, waiting)
+    }
+  }
+
   for at, cue in waiting {
+    if cue.phrase.is_aside != is_aside { continue }
+
     // A short look back rules out most of a long turn, where `awaited_by` would read all of it.
     own = waiting[..at].find_last_where(earlier => earlier.phrase.speaker == cue.phrase.speaker)
     if own is none and awaited_by(cue.moment, waiting) is none { return at }

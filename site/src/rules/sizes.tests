@@ -7,7 +7,7 @@ import ./transcript { Transcript }
 
 const overlaps = 4000
 
-type Shape = line_for_each_speaker | story_and_listener | chain_of_turns
+type Shape = line_for_each_speaker | story_and_listener | chain_of_turns | notes_throughout
 
 fn type_out(shape: Shape) -> Text {
   story = `and then{DH=d} we{V=i} were [walkin'{ING=in} home] `.repeat(overlaps)
@@ -15,6 +15,8 @@ fn type_out(shape: Shape) -> Text {
     :line_for_each_speaker => "A: {story}\nB: {"oh [yes] ".repeat(overlaps)}"
     :story_and_listener => "A: {story}\n{"B: oh [yes]\n".repeat(overlaps)}"
     :chain_of_turns => "B: [so]\n{"A: [oh] and [we]\nB: [oh] and [we]\n".repeat(overlaps / 2 - 1)}A: [oh] [we]\nB: [oh]"
+    :notes_throughout =>
+      "A: {story}\n{"((hm))\nB: oh [yes]\n".repeat(overlaps)}{"((hm))\n".repeat(overlaps)}"
   }
 }
 

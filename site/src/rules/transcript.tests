@@ -194,3 +194,78 @@ test "a line of notes that isn't inside a run is set by itself" {
   expect score_of(Transcript.read(typed), 60).map(system => system.rows.map(row => row.line))
     == [[1], [2, 3], [4], [5], [6, 7], [8]]
 }
+
+// Whether all of a line's rows come after one of the line above, and before one of the line below.
+fn is_between(systems: [System], above: Int, line: Int, below: Int) -> Bool {
+  lines = systems.flat_map(system => system.rows.map(row => row.line))
+  first = lines.find(line) else return false
+  last = lines.find_last_where(other => other == line) else return false
+  lines[..first].has(above) and lines[last..].has(below)
+}
+
+fn rows(typed: Str, page: Columns) -> List<Text> {
+  systems = score_of(Transcript.read(typed), page)
+  systems.flat_map(system => system.rows.map(row => "{row.line}|{row.text()}"))
+}
+
+test "a note inside a run is set ahead of the line below it, with nothing above or below it" {
+  expect rows(interrupted("((a door slams))"), 60) == [
+    "1|so I'm                  [walkin' home]",
+    "2|       ((a door slams))",
+    "3|                        [no car]",
+  ]
+  expect rows(interrupted("((a door slams))"), 20)
+    == ["1|so I'm", "2|((a door slams))", "1|[walkin' home]", "3|[no car]"]
+}
+
+test "a note that has no room between two partners goes just above them" {
+  expect rows("A: [so]\n((a door slams))\nB: [oh]", 21)
+    == ["1|                 [so]", "2|((a door slams))", "3|                 [oh]"]
+  expect rows("A: [so]\n((a door slams))\nB: [oh]", 20)
+    == ["2|((a door slams))", "1|[so]", "3|[oh]"]
+}
+
+// What's said before an overlap, in it and after it.
+data Turn { before: Words?, during: Words, after: Words? }
+
+fn Turn.typed(self, voice: Voice, edit said: List<Text>) -> Text {
+  var line = "{voice.name}:"
+  if @before is some(words) { line.add(" {make_words(voice, words, edit said)}") }
+  line.add(" [{make_words(voice, @during, edit said)}]")
+  if @after is some(words) { line.add(" {make_words(voice, words, edit said)}") }
+  line
+}
+
+type Notes = List<Words> where 1 <= it.size <= 3
+
+test "a note keeps its words, and its row stays between its neighbors" (
+  upper: Turn,
+  notes: Notes,
+  lower: Turn,
+  page: Columns,
+) {
+  var said = List<Text>()
+  asides = notes.map(words => "(({make_words(:cy, words, edit said)}))")
+  typed = [upper.typed(:ann, edit said)].list() + asides + [lower.typed(:bo, edit said)]
+  systems = score_of(Transcript.read(typed.join("\n")), page)
+
+  // If the overlap is all that the notes could be beside, they need room for its first word too.
+  is_tight = upper.before is none and lower.after is none
+  has_room = asides.sum(aside => aside.size + 1) + max(15, page / 2) <= page
+  for at, aside in asides {
+    own = systems.flat_map(system => system.rows.filter(row => row.line == at + 2))
+    expect own.map(row => Text(row.text().trim())).join(" ") == aside
+    expect own.size == 1 or aside.size > page
+    expect is_between(systems, 1, at + 2, typed.size) or (is_tight and not has_room)
+  }
+}
+
+test "every note of a long run stays between its neighbors, at every width" {
+  exchange = "B: [oh] and [we]\n((a door slams shut))\nA: [oh] and so [we]\n((hm))\n"
+  transcript = Transcript.read("A: and [so]\n((hm))\n{exchange.repeat(5)}B: [oh]")
+  expect transcript.problems.is_empty()
+  for page in 20..=240 {
+    systems = score_of(transcript, page)
+    for line in 2..=22 by 2 { expect is_between(systems, line - 1, line, line + 1) }
+  }
+}

@@ -73,9 +73,13 @@ pub fn wrap(bars: [Bar], page: Columns) -> List<SetBar> {
   claim wraps(result, bars, page)
 
   var score = List<SetBar>(), next = Spot { system: 0, column: 0 }
-  for bar in bars {
+  for at, bar in bars {
     invariant next.system >= 0 and next.column >= 0
     invariant every set in score { set.end.is_at_or_before(next) }
+
+    if bar.cues[0].phrase.is_aside and next.column + room_for_asides(bars[at..], page) > page {
+      next = Spot { system: next.system + 1, column: 0 }
+    }
 
     set = set_bar(bar, next, page)
     next = set.end
@@ -102,6 +106,25 @@ fn set_bar(bar: Bar, earliest: Spot, page: Columns) -> SetBar {
   }
 
   set
+}
+
+// Asides ask for room for all of themselves, and for the talk after them to begin in their system.
+fn room_for_asides(bars: [Bar], page: Columns) -> Int {
+  var room = 0
+  for bar in bars {
+    phrase = bar.cues[0].phrase
+    if not phrase.is_aside { return min(room + room_for_bar(bar, page), page) }
+    room += phrase.pieces.sum(piece => piece.advance())
+    if room >= page { return page }
+  }
+
+  room
+}
+
+fn room_for_bar(bar: Bar, page: Columns) -> Int {
+  var room = 0
+  for cue in bar.cues { room = max(room, room_to_begin(cue.phrase, page)) }
+  room
 }
 
 // A short overlap is easier to read in one piece, so it asks for room for all of itself.
