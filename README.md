@@ -67,7 +67,8 @@ takes.
 **An unmatched mark is flagged.** It's proved that every `[` outside a tag's braces is either
 flagged or level with one on another line. It's only flagged as having no partner if it has none,
 and as crossing if its run's overlaps can't all have happened as they're marked. If two people's
-lines are next to each other and use no numbers, they're never both told that a partner is missing.
+lines use no numbers, and have only lines of notes or blank ones between them, they're never both
+told that a partner is missing.
 It's also proved that a `[` with no `]`, a stray `]`, `((` or `))`, and a broken tag are flagged,
 and that sound ones aren't. Telling a broken tag from a good one and `((` from speech are only
 tested, as is flagging a line that names nobody.

@@ -1,7 +1,9 @@
 // Proofs about the flags that someone sees, stated of the brackets that they typed.
 import ./bars { has_same_cues }
 import ./lines { Line, Phrase, Said, is_marked_truly }
-import ./pairing { Cue, are_apart, is_alone, partners_are_not_both_left }
+import ./pairing {
+  Cue, are_apart, are_asides, is_alone, partners_are_not_both_left, passages_go_down,
+}
 import ./pieces { openings_in, openings_on }
 import ./problems { Problem }
 import ./score { is_flagged, is_level, lines_up, opens_with }
@@ -76,6 +78,7 @@ proof fn cue_is_from_its_line(transcript: Transcript, passage: Passage, cue: Cue
   require transcript.passages.has(passage) and passage.pairing.cues.has(cue)
   claim 1 <= cue.phrase.line <= transcript.lines.size and is_marked_truly(cue.phrase)
   claim cue.phrase.speaker == transcript.lines[cue.phrase.line - 1].speaker
+  claim cue.phrase.is_aside == transcript.lines[cue.phrase.line - 1].has_only_notes()
   claim transcript.lines[cue.phrase.line - 1].pieces.has(cue.phrase.pieces[0])
 
   prove phrases_in(transcript).has(cue.phrase)
@@ -86,17 +89,18 @@ proof fn cue_is_from_its_line(transcript: Transcript, passage: Passage, cue: Cue
   prove any line in transcript.lines { line.said().has(first) }
 }
 
-// If two people's lines are next to each other and use plain brackets, then at most one of them is
-// told that a bracket has no partner. So a page that paired nothing would break this.
+// If two people's lines use plain brackets, and have only notes and blank lines between them, then
+// at most one is told that a bracket has no partner. So a page that paired nothing would break
+// this.
 pub proof fn neighbors_are_not_both_unanswered(
   transcript: Transcript,
   above: Problem,
   below: Problem,
 ) {
   require transcript.problems.has(above) and transcript.problems.has(below)
-  require 1 <= above.line < transcript.lines.size and below.line == above.line + 1
+  require are_neighbors(transcript, above.line, below.line)
 
-  spec (upper, lower) = (transcript.lines[above.line - 1], transcript.lines[above.line])
+  spec (upper, lower) = (transcript.lines[above.line - 1], transcript.lines[below.line - 1])
 
   require upper.speaker != lower.speaker and has_no_numbers(upper) and has_no_numbers(lower)
 
@@ -123,6 +127,11 @@ pub proof fn neighbors_are_not_both_unanswered(
       neighbors_are_not_both_alone(transcript, p, i, q, j)
     }
   }
+}
+
+spec fn are_neighbors(transcript: Transcript, upper: Int, lower: Int) -> Bool {
+  1 <= upper < lower <= transcript.lines.size
+    and every at in upper..lower - 1 { transcript.lines[at].has_only_notes() }
 }
 
 spec fn has_no_numbers(line: Line) -> Bool {
@@ -153,7 +162,8 @@ proof fn neighbors_are_not_both_alone(transcript: Transcript, p: Int, i: Int, q:
 
   spec (a, b) = (upper.cues[i].phrase, lower.cues[j].phrase)
 
-  require a.mark is :plain and b.mark is :plain and a.speaker != b.speaker and b.line == a.line + 1
+  require a.mark is :plain and b.mark is :plain and a.speaker != b.speaker
+  require are_neighbors(transcript, a.line, b.line)
 
   claim not (is_alone(i, upper.cues) and is_alone(j, lower.cues))
 
@@ -163,5 +173,19 @@ proof fn neighbors_are_not_both_alone(transcript: Transcript, p: Int, i: Int, q:
 
   // In one passage the second would answer the first, and a passage can't end where it could.
   if p == q { partners_are_not_both_left(upper, i, j) }
-  if p < q { prove are_apart(pairings[p].cues, pairings[p + 1].cues) }
+  if q < p { passages_go_down(pairings, q, p) }
+  if p < q {
+    prove every at in p + 1..q {
+      pairings[at].cues.size > 0 and pairings[at].cues[0].phrase.is_aside
+    } by {
+      passages_go_down(pairings, p, at)
+      passages_go_down(pairings, at, q)
+      cue_is_from_its_line(transcript, transcript.passages[at], pairings[at].cues[0])
+    }
+
+    prove are_asides(pairings, p + 1, q)
+    prove are_apart(upper.cues, lower.cues)
+    cue_is_from_its_line(transcript, transcript.passages[q], lower.cues[0])
+    prove lower.cues[0].phrase.line == b.line
+  }
 }

@@ -41,6 +41,8 @@ pub spec fn can_answer(phrase: Phrase, at: Int, cues: [Cue]) -> Bool {
 pub spec fn answered_moment(phrase: Phrase, cues: [Cue]) -> Int? {
   claim if result is none {
     every at in 0..cues.size { not can_answer(phrase, at, cues) }
+  } else {
+    any at in 0..cues.size { can_answer(phrase, at, cues) }
   }
 
   for at, cue in cues {
@@ -95,15 +97,24 @@ fn Pairing.moment_to_join(self, phrase: Phrase) -> Int? {
 // The next line of talk decides, for itself and for any asides above it.
 fn Pairing.goes_on_with(self, rest: [List<Phrase>]) -> Bool {
   proved require @cues.size > 0
+  claim result == (not @cues[0].phrase.is_aside and is_answered_next(@cues, rest))
 
   // An aside has nothing to answer, and looking past each of a long row of them would be slow.
   if @cues[0].phrase.is_aside { return false }
-  talk = rest.first_where(line => line.any(phrase => not phrase.is_aside)) else return false
+  talk = rest.first_where(line => has_talk(line)) else return false
   talk.any(phrase => @moment_to_join(phrase) is not none)
+}
+
+// Whatever could be answered before still can be.
+spec fn leaves_open(before: [Cue], after: [Cue]) -> Bool {
+  every phrase: Phrase {
+    answered_moment(phrase, before) is none or answered_moment(phrase, after) is not none
+  }
 }
 
 fn Pairing.add(edit self, phrase: Phrase) {
   claim @phrases() == old @phrases() + [phrase] and (old @cues).is_prefix_of(@cues)
+  claim if phrase.mark is :solo { leaves_open(old @cues, @cues) }
 
   joined = @moment_to_join(phrase)
   if joined is some(moment) { @shared_moments.add(moment) }
@@ -112,17 +123,36 @@ fn Pairing.add(edit self, phrase: Phrase) {
 
 fn Pairing.add_line(edit self, line: [Phrase]) {
   claim @phrases() == old @phrases() + line and (old @cues).is_prefix_of(@cues)
+  claim if (every phrase in line { phrase.mark is :solo }) { leaves_open(old @cues, @cues) }
 
   for phrase in line { @add(phrase) }
 }
 
-// Each line after the passage's first has a mark that answers one on a line above it.
+// Each line of talk after the passage's first has a mark that answers one on a line above it.
 pub spec fn hangs_together(cues: [Cue]) -> Bool {
   cues.size > 0 and every start in 1..cues.size {
-    cues[start].phrase.line == cues[start - 1].phrase.line or any at in start..cues.size {
-      cues[at].phrase.line == cues[start].phrase.line
-        and answered_moment(cues[at].phrase, cues[..start]) is not none
+    cues[start].phrase.line == cues[start - 1].phrase.line
+      or cues[start].phrase.is_aside
+      or any at in start..cues.size {
+        cues[at].phrase.line == cues[start].phrase.line
+          and answered_moment(cues[at].phrase, cues[..start]) is not none
+      }
+  }
+}
+
+// An aside is only in a passage with other lines if there's talk on both sides of it.
+spec fn encloses_its_asides(cues: [Cue]) -> Bool {
+  cues.size > 0
+    and if cues[0].phrase.is_aside {
+      is_one_aside(cues)
+    } else {
+      not cues[cues.size - 1].phrase.is_aside
     }
+}
+
+spec fn is_one_aside(cues: [Cue]) -> Bool {
+  every cue in cues {
+    cue.phrase.line == cues[0].phrase.line and cue.phrase.mark is :solo
   }
 }
 
@@ -137,14 +167,38 @@ pub spec fn are_apart(above: [Cue], below: [Cue]) -> Bool {
 
 // Passages end where they have to, and nowhere else.
 pub spec fn are_passages(passages: [Pairing]) -> Bool {
-  (every passage in passages { hangs_together(passage.cues) })
-    and every at in 1..passages.size { are_apart(passages[at - 1].cues, passages[at].cues) }
+  (every passage in passages {
+    hangs_together(passage.cues) and encloses_its_asides(passage.cues)
+  })
+    and every j in 0..passages.size {
+      every i in 0..j {
+        if are_asides(passages, i + 1, j) { are_apart(passages[i].cues, passages[j].cues) }
+      }
+    }
 }
+
+pub spec fn are_asides(passages: [Pairing], from: Int, to: Int) -> Bool {
+  every at, passage in passages {
+    if from <= at < to { passage.cues.size > 0 and passage.cues[0].phrase.is_aside }
+  }
+}
+
+// The first of these lines that has talk on it answers one of the cues.
+spec fn is_answered_next(cues: [Cue], rest: [List<Phrase>]) -> Bool {
+  talk = rest.first_where(line => has_talk(line)) else return false
+  any phrase in talk { answered_moment(phrase, cues) is not none }
+}
+
+fn has_talk(line: [Phrase]) -> Bool { line.any(phrase => not phrase.is_aside) }
 
 // Takes the phrases of each line, and gives a Pairing for each passage.
 pub fn pair_up(lines: [List<Phrase>]) -> List<Pairing> {
   proved require every at, line in lines {
-    every phrase in line { phrase.line == at + 1 }
+    every phrase in line {
+      phrase.line == at + 1
+        and phrase.is_aside == line[0].is_aside
+        and (phrase.mark is :solo or not phrase.is_aside)
+    }
   }
 
   claim are_passages(result)
@@ -162,14 +216,40 @@ pub fn pair_up(lines: [List<Phrase>]) -> List<Pairing> {
       hangs_together(current.cues)
     }
 
-    invariant if passages.size > 0 { are_apart(passages[passages.size - 1].cues, current.cues) }
+    invariant if current.cues.size > 0 {
+      if current.cues[0].phrase.is_aside {
+        is_one_aside(current.cues)
+      } else {
+        not current.cues[current.cues.size - 1].phrase.is_aside
+          or is_answered_next(current.cues, lines[at..])
+      }
+    }
+
+    invariant every i, passage in passages {
+      if are_asides(passages, i + 1, passages.size) { are_apart(passage.cues, current.cues) }
+    }
+
+    invariant every i, passage in passages {
+      if are_asides(passages, i + 1, passages.size)
+          and current.cues.size > 0
+          and current.cues[0].phrase.is_aside {
+        not is_answered_next(passage.cues, lines[at..])
+      }
+    }
+
+    prove has_talk(line)
+      or lines[at..].first_where(it => has_talk(it))
+        == lines[at + 1..].first_where(it => has_talk(it))
 
     if line.is_empty() { continue }
     if not current.cues.is_empty() and not current.goes_on_with(lines[at..]) {
       passages.push(replace(edit current, Pairing {}))
     }
 
+    spec above = current.cues
+    prove if has_talk(line) { lines[at..].first_where(it => has_talk(it)) == some(line) }
     current.add_line(line)
+    proof line_hangs_on(above, current.cues, line)
   }
 
   if not current.cues.is_empty() { passages.push(current) }

@@ -14,3 +14,26 @@ pub proof fn partners_are_not_both_left(pairing: Pairing, first: Int, second: In
 
   claim not (is_alone(first, pairing.cues) and is_alone(second, pairing.cues))
 }
+
+proof fn line_hangs_on(above: [Cue], cues: [Cue], line: [Phrase]) {
+  require above.is_prefix_of(cues)
+    and cues.map(cue => cue.phrase) == above.map(cue => cue.phrase) + line
+  require line.size > 0 and every phrase in line { phrase.line == line[0].line }
+  require above.is_empty()
+    or (hangs_together(above)
+      and (line[0].is_aside or any phrase in line { answered_moment(phrase, above) is not none }))
+  claim hangs_together(cues)
+
+  prove every at, phrase in line { cues[above.size + at].phrase == phrase }
+  prove cues[..above.size] == above
+  prove every start in 0..above.size { cues[..start] == above[..start] }
+}
+
+pub proof fn passages_go_down(passages: [Pairing], upper: Int, lower: Int) {
+  require are_passages(passages) and 0 <= upper < lower < passages.size
+  claim every cue in passages[upper].cues { cue.phrase.line < passages[lower].cues[0].phrase.line }
+
+  prove are_apart(passages[lower - 1].cues, passages[lower].cues)
+
+  if upper < lower - 1 { passages_go_down(passages, upper, lower - 1) }
+}

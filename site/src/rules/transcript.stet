@@ -54,6 +54,7 @@ spec fn are_phrases_of(phrases: [Phrase], lines: [Line]) -> Bool {
     and (every phrase in phrases {
       1 <= phrase.line <= lines.size
         and phrase.speaker == lines[phrase.line - 1].speaker
+        and phrase.is_aside == lines[phrase.line - 1].has_only_notes()
         and is_marked_truly(phrase)
     })
     and every j in 0..phrases.size {
