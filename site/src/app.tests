@@ -66,8 +66,8 @@ test "a band lies behind just the lines that overlap" {
 
 test "a tagged word shows its variant" {
   tab = open_with(`A: thinkin'{TH=f}{ING=in?} car{R=0}`)
-  expect tab.attribute(css(".tagged.uncertain"), "data-variants") == "f in?"
-  expect tab.attribute(css(".tagged:not(.uncertain)"), "data-variants") == "0"
+  expect tab.attribute(css(".tagged.uncertain .caption"), "data-variants") == "f in?"
+  expect tab.attribute(css(".tagged:not(.uncertain) .caption"), "data-variants") == "0"
 }
 
 test "an empty transcript says how to begin" {

@@ -79,8 +79,9 @@
 .followed::before { background: var(--tag) }
 .uncertain::before { border-bottom-style: dotted }
 
-.tagged::after {
-  content: attr(data-variants);
+.caption::after { content: attr(data-variants) }
+
+.caption {
   position: absolute;
   top: 2.25em;
   left: 0;
@@ -92,7 +93,7 @@
 }
 
 /* A short word's label may run on under the next word, if that has none of its own. */
-.tagged:not(:has(+ .tagged))::after { max-width: max(100%, 2.6em) }
+.tagged:not(:has(+ .tagged)) .caption { max-width: max(100%, 2.6em) }
 
 .flagged { color: var(--flag) }
 .flagged::before { content: ""; border-radius: 3px; outline: 2px solid var(--flag); background: var(--flag-wash) }

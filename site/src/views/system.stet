@@ -71,10 +71,10 @@ view PieceView(piece: Piece, line: Int) {
     class.uncertain={piece.labels.any(label => label.tag.is_uncertain)}
     style.--width={piece.width}
     style.--advance={piece.advance()}
-    data-variants={variants(piece)}
     on.dblclick={caret.jump_to(line, piece.start, piece.start + piece.typed_size())}
   >
     {piece.spaced_text()}
+    if variants(piece) is some(text) { <span class="caption" data-variants={text}></span> }
   </span>
 }
 
