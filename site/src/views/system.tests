@@ -32,3 +32,54 @@ test "a label reads whole when the next word is tagged too" {
     expect are_apart(tab.bounding_boxes(css(".caption")))
   }
 }
+
+fn right(box: BoundingBox) -> F64 { box.x + box.width }
+
+fn bottom(box: BoundingBox) -> F64 { box.y + box.height }
+
+// A word's box without the blank that's above and below its letters.
+fn letters(box: BoundingBox) -> BoundingBox {
+  BoundingBox { ..box, y: box.y + box.height * 0.14, height: box.height * 0.72 }
+}
+
+fn labels_are_legible(tab: BrowserTab) {
+  labels = tab.bounding_boxes(css(".caption"))
+  tagged = tab.bounding_boxes(css(".tagged"))
+  words = tab.bounding_boxes(css(".piece")).map(letters)
+  expect not tab.overflows_horizontally(css(".caption")) and are_apart(labels)
+  expect labels.size == tagged.size
+
+  systems = tab.bounding_boxes(css(".system"))
+  for at, label in labels {
+    expect not words.any(word => word.overlaps(label))
+    expect systems[0].x - 0.5 <= label.x and right(label) <= right(systems[0]) + 0.5
+
+    // It's under its own word, with no other row between them.
+    own = letters(tagged[at])
+    expect label.x < right(own) and own.x < right(label) and bottom(own) <= label.y
+    expect not words.any(word => bottom(own) < word.y < bottom(label))
+  }
+}
+
+// Words of several lengths, so that a tagged one falls at each edge of the page.
+fn crowded(variant: Str) -> Text {
+  tag = "\{V={variant}}"
+  """
+    A: a{tag} b{tag} so{tag} walkin'{tag} [c{tag} {tag}] and then d{tag} e\{V=i}
+    B: [f{tag}g{tag}] oh well it was a h{tag}
+    B: and so it was all a{tag}
+    """
+}
+
+test "a label of up to 12 characters reads whole and covers nothing, wherever its word is" {
+  set_time_limit(120s)
+  tab = open_with(crowded(each("zero", "W".repeat(12), "東".repeat(12), "ðɪŋʔɾəæɑɔʊʃ?")))
+  for medium in Medium.all {
+    for columns in [20, 33] {
+      show_on(:desk, tab)
+      tab.type("Page width", "{columns}")
+      show_on(medium, tab)
+      labels_are_legible(tab)
+    }
+  }
+}
