@@ -137,7 +137,10 @@ saved or exported. Tests cover those:
   neither counted nor listed.
 - A tag with a space inside its variant is broken, so join the words, as in `be-like`. Spaces round a
   variant are fine, and so are phonetic brackets, as in `{ING=[ɪn]}`.
-- A word that's wider than 20 columns may be split when it wraps.
+- A variant's label is under its word. If it would run into the next one, it steps down, and a line
+  joins it to its word. At the page's edge it runs to the left. It's only cut short if it's wider
+  than the page, which takes 30 letters or more.
+- A word or a broken tag that's wider than 20 columns may be split when it wraps.
 - A tab in a broken tag is shown as a space.
 - The strip above the transcript estimates time from the words' lengths and the timed pauses.
 - Each tab keeps to its own conversation, until that's deleted. If two tabs edit one at the same

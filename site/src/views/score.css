@@ -1,6 +1,7 @@
 /* Everything is measured in ch, the width of one column, so the whole score has one font size. */
 .score {
   --row: 2.25em;
+  --tier-height: 0.8em;
   --gutter: calc((var(--name-width) + 7) * 1ch);
   flex: 1;
   min-height: 0;

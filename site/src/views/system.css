@@ -19,17 +19,18 @@
 .band {
   position: absolute;
   left: calc(var(--gutter) + var(--column) * 1ch);
-  top: calc(0.25em + var(--rows-above) * var(--row));
+  top: calc(0.25em + var(--rows-above) * var(--row) + var(--depth-above) * var(--tier-height));
   width: calc(var(--width) * 1ch);
   border-radius: 4px;
   overflow: hidden;
   print-color-adjust: exact;
 }
 
-.band div { height: var(--row); background: var(--overlap-wash) }
+.band div, .staff { height: calc(var(--row) + var(--depth) * var(--tier-height)) }
+.band div { background: var(--overlap-wash) }
 .band .passed { width: 1ch }
 
-.staff { position: relative; display: flex; height: var(--row); padding-top: 0.1em; white-space: pre }
+.staff { position: relative; display: flex; padding-top: 0.1em; white-space: pre }
 
 .staff.current { background: var(--current-line) }
 
@@ -79,21 +80,38 @@
 .followed::before { background: var(--tag) }
 .uncertain::before { border-bottom-style: dotted }
 
-.caption::after { content: attr(data-variants) }
-
+/* Its type is two thirds of the score's, as captions.stet expects, so it takes a column's width from
+   its piece, and a tier is 1.5 times as many of its own ems. */
 .caption {
+  --step: calc(var(--tier-height) * 1.5);
   position: absolute;
-  top: 2.25em;
-  left: 0;
-  max-width: 100%;
-  overflow: hidden;
-  text-overflow: ellipsis;
-  font: 600 0.66em / 1.25 var(--font-sans);
+  top: calc(2.35em + var(--tier) * var(--step));
+  left: calc(100% / var(--advance) * var(--offset));
+  width: calc(100% / var(--advance) * var(--span));
+  font: 600 calc(2em / 3) / 1.1 var(--font-typed);
   color: var(--tag);
 }
 
-/* A short word's label may run on under the next word, if that has none of its own. */
-.tagged:not(:has(+ .tagged)) .caption { max-width: max(100%, 2.6em) }
+.caption::after { content: attr(data-variants) }
+.hangs-left { text-align: right }
+
+/* A stem comes down from one end of the word's underline, and turns toward the caption. */
+.stemmed { padding-inline: 0.4em 0 }
+.stemmed.hangs-left { padding-inline: 0 0.4em }
+
+.stemmed::before {
+  content: "";
+  position: absolute;
+  inset: calc(-0.1em - var(--tier) * var(--step)) auto 45% 0;
+  width: 0.3em;
+  border: solid;
+  border-width: 0 0 1px 1px;
+}
+
+.stemmed.hangs-left::before {
+  left: calc(100% / var(--span) * (var(--width) - var(--offset)) - 0.3em);
+  border-width: 0 1px 1px 0;
+}
 
 .flagged { color: var(--flag) }
 .flagged::before { content: ""; border-radius: 3px; outline: 2px solid var(--flag); background: var(--flag-wash) }

@@ -1,45 +1,64 @@
 // Draws one system. Each run is placed by its column, and each piece is given its width, so
 // overlaps line up even where the font has to borrow a character from another.
 import ./speaker { voice_class }
+import ../rules/captions { Caption, captions_of }
 import ../rules/pieces { Piece }
 import ../rules/systems { Band, Row, System }
 import ../rules/wrap { Run }
 import ../state/caret
 import ../state/conversation
 import ../state/findings
+import ../state/paper
 import ../state/reading
 
 live flagged =
   Set.of(conversation.transcript.problems.map(problem => (problem.line, problem.start)))
 
+// A row as it's drawn. It's made taller by `depth` tiers, for the captions that have stepped down.
+data Staff { row: Row, captions: List<Caption>, depth: Int }
+
+fn staff_for(row: Row) -> Staff {
+  captions = captions_of(row, paper.columns)
+  Staff { row, captions, depth: captions.map(caption => caption.tier).max() else 0 }
+}
+
 pub view SystemView(system: System) {
+  live staves = system.rows.map(row => staff_for(row))
+
   <div class="system" class.braced={system.rows.size > 1}>
-    for at, band in system.bands key at { <BandView band={band} rows={system.rows}/> }
-    for row in system.rows key row.line { <RowView row={row}/> }
+    for at, band in system.bands key at { <BandView band={band} staves={@staves}/> }
+    for staff in @staves key staff.row.line { <StaffView staff={staff}/> }
   </div>
 }
 
 // A band narrows to a strip where it passes over someone who isn't in the overlap.
-view BandView(band: Band, rows: [Row]) {
+view BandView(band: Band, staves: [Staff]) {
   (top, bottom) = (band.lines[0], band.lines[band.lines.size - 1])
 
   <div
     class="band"
     style.--column={band.column}
     style.--width={band.width}
-    style.--rows-above={rows.count(row => row.line < top)}
+    style.--rows-above={staves.count(staff => staff.row.line < top)}
+    style.--depth-above={staves.sum(staff => if staff.row.line < top { staff.depth } else { 0 })}
   >
-    for row in rows key row.line {
-      if top <= row.line <= bottom { <div class.passed={not band.lines.has(row.line)}></div> }
+    for staff in staves key staff.row.line {
+      line = staff.row.line
+      if top <= line <= bottom {
+        <div class.passed={not band.lines.has(line)} style.--depth={staff.depth}></div>
+      }
     }
   </div>
 }
 
-view RowView(row: Row) {
+view StaffView(staff: Staff) {
+  row = staff.row
+
   <div
     class="staff {voice_class(row.speaker)}"
     class.continued={row.is_continued}
     class.current={reading.line == row.line}
+    style.--depth={staff.depth}
     data-line={row.line}
   >
     <button
@@ -51,17 +70,19 @@ view RowView(row: Row) {
       "{row.line}"
     </button>
     <span class="name">{row.speaker}</span>
-    for at, run in row.runs key at { <RunView run={run}/> }
+    for at, run in row.runs key at { <RunView run={run} captions={staff.captions}/> }
   </div>
 }
 
-view RunView(run: Run) {
+view RunView(run: Run, captions: [Caption]) {
   <span class="run" style.--column={run.spot.column}>
-    for at, piece in run.pieces key at { <PieceView piece={piece} line={run.line}/> }
+    for at, piece in run.pieces key at {
+      <PieceView piece={piece} line={run.line} captions={captions}/>
+    }
   </span>
 }
 
-view PieceView(piece: Piece, line: Int) {
+view PieceView(piece: Piece, line: Int, captions: [Caption]) {
   <span
     class="piece {style_class(piece)}"
     class.flagged={@flagged.has((line, piece.start))}
@@ -74,8 +95,23 @@ view PieceView(piece: Piece, line: Int) {
     on.dblclick={caret.jump_to(line, piece.start, piece.start + piece.typed_size())}
   >
     {piece.spaced_text()}
-    if variants(piece) is some(text) { <span class="caption" data-variants={text}></span> }
+    for at, caption in captions.filter(it => it.start == piece.start) key at {
+      <CaptionView caption={caption}/>
+    }
   </span>
+}
+
+// The style sheet draws the text, so that it's left out when someone selects and copies the talk.
+view CaptionView(caption: Caption) {
+  <span
+    class="caption"
+    class.stemmed={caption.has_stem()}
+    class.hangs-left={caption.hangs_left}
+    style.--offset={caption.from - caption.word_from}
+    style.--span={caption.to - caption.from}
+    style.--tier={caption.tier}
+    data-variants={caption.text}
+  ></span>
 }
 
 fn style_class(piece: Piece) -> Literal {
@@ -86,11 +122,4 @@ fn style_class(piece: Piece) -> Literal {
     :opening(_) => "bracket opening"
     :closing => "bracket"
   }
-}
-
-fn variants(piece: Piece) -> Text? {
-  if piece.labels.is_empty() { return none }
-  piece.labels
-    .map(label => "{label.tag.variant}{if label.tag.is_uncertain { "?" } else { "" }}")
-    .join(" ")
 }

@@ -7,6 +7,7 @@ table Medium | width: Int | is_printing: Bool {
   desk       | 1440       | false
   phone      | 360        | false
   paper      | 794        | true
+  postcard   | 400        | true
 }
 
 fn show_on(medium: Medium, tab: BrowserTab) {
@@ -75,11 +76,21 @@ test "a label of up to 12 characters reads whole and covers nothing, wherever it
   set_time_limit(120s)
   tab = open_with(crowded(each("zero", "W".repeat(12), "東".repeat(12), "ðɪŋʔɾəæɑɔʊʃ?")))
   for medium in Medium.all {
-    for columns in [20, 33] {
+    for columns in [20, 33, 120] {
       show_on(:desk, tab)
       tab.type("Page width", "{columns}")
       show_on(medium, tab)
       labels_are_legible(tab)
     }
   }
+}
+
+test "a band stays behind its overlap when labels make the rows taller" {
+  tab = open_with(
+    "A: a\{V=vocalized} b\{V=i} [c]\nB: [d] e\{V=vocalized} f\{V=i} [g]\n((hm))\nC: [h]"
+  )
+  rows = tab.bounding_boxes(css(".staff"))
+  band = tab.bounding_boxes(css(".band"))[1]
+  expect rows[0].height > rows[2].height and rows[1].height > rows[2].height
+  expect (band.y - rows[1].y).abs() < 0.5 and (bottom(band) - bottom(rows[3])).abs() < 0.5
 }
