@@ -85,7 +85,7 @@ view RunView(run: Run, captions: [Caption]) {
 view PieceView(piece: Piece, line: Int, captions: [Caption]) {
   <span
     class="piece {style_class(piece)}"
-    class.flagged={@flagged.has((line, piece.start))}
+    class.flagged={piece.style is :broken or @flagged.has((line, piece.start))}
     class.tagged={not piece.labels.is_empty()}
     class.highlighted={piece.labels.any(label => findings.highlighted.has((line, label.start)))}
     class.followed={piece.labels.any(label => reading.example == some((line, label.start)))}

@@ -94,3 +94,10 @@ test "a band stays behind its overlap when labels make the rows taller" {
   expect rows[0].height > rows[2].height and rows[1].height > rows[2].height
   expect (band.y - rows[1].y).abs() < 0.5 and (bottom(band) - bottom(rows[3])).abs() < 0.5
 }
+
+test "all of a long broken tag is marked, so that none of it passes for talk" {
+  tab = open_with(`Dee: my car{R=ah is parked far? over there} away`)
+  expect tab.texts(css(".run")) == [`my car{R=ah is parked far? over there} away`]
+  expect tab.texts(css(".piece.flagged")).join(" ") == `{R=ah is parked far? over there}`
+  expect tab.is_visible("1 thing to fix") and tab.is_visible("Uncertain (0)")
+}
