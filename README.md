@@ -108,10 +108,11 @@ saved or exported. Tests cover those:
   the run, even a pause, unless it's blank, has only a name, or is a line of notes. That's a line
   with no name, and nothing on it but closed notes with no overlap mark in them. A pause may be
   inside such a note. Marks pair just as they would if the line were blank.
-- A line of notes inside a run has its own row between its neighbors, in columns where nobody speaks,
-  just ahead of what's typed below it. If the line above begins with the very overlap that the line
-  below ends with, and the page can't fit the note beside that, the note goes just above both. It
-  may also come early in a run whose overlaps cross.
+- A line of notes inside a run has its own row between its neighbors, in columns where nobody
+  speaks, just ahead of what's typed below it. That can fail when the run wraps, if the line below is
+  over as soon as one above begins. So if one line opens with the overlap that the next ends with,
+  and the note can't fit beside that, it goes just above both. A note may also come early in a run
+  whose overlaps cross.
 - A forgotten partner can't disturb a later run, but it can shift the plain pairs below it in its
   own, and the flag then lands on the wrong mark. If "never" was left unanswered here, the page pairs
   it with "so" and "no" with "sure", and flags "home". Two such slips can cancel out, and leave no

@@ -123,3 +123,14 @@ test "an untidy conversation is drawn whole, with its pairs level and its mistak
     expect tab.texts(css(".staff[data-line='3'] .flagged")) == ["((", `{R}`, "["]
   }
 }
+
+test "a note between two partners has its own row, and leaves them at the same pixel" {
+  tab = open_with("Dee: so I'm [walkin' home]\n((a door slams))\nAl: [no car]")
+  expect tab.is_visible("1 overlap, and nothing to fix")
+  expect tab.texts(css(".line-number")) == ["1", "2", "3"]
+  for columns in [20, 60, 120] {
+    tab.type("Page width", "{columns}")
+    expect bracket_positions(tab, 1) == bracket_positions(tab, 3)
+    expect tab.texts(css(".staff[data-line='2'] .run")) == ["((a door slams))"]
+  }
+}

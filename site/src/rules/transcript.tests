@@ -269,3 +269,38 @@ test "every note of a long run stays between its neighbors, at every width" {
     for line in 2..=22 by 2 { expect is_between(systems, line - 1, line, line + 1) }
   }
 }
+
+table Saying | typed: Str {
+  alone      | " and so on and on"
+  plain      | " [oh really now]"
+  first      | " [#1 a]"
+  second     | " [#2 b]"
+}
+
+type Sayings = List<Saying> where 1 <= it.size <= 4
+type Talk = List<(Voice, Sayings)> where it.size <= 6
+
+test "a note is between its neighbors if the lines above begin before the lower one ends" (
+  talk: Talk,
+) {
+  lines = talk.map(((voice, sayings)) => "{voice.name}:{sayings.map(it => it.typed).join("")}")
+  transcript = Transcript.read(lines.join("\n((a door slams))\n"))
+  is_crossed = transcript.problems.any(problem => problem.flaw is :crossed)
+  bars = transcript.passages.flat_map(passage => passage.bars)
+  heard = bars.map(bar => bar.cues.map(cue => cue.phrase.line))
+  systems = score_of(transcript, each(20, 45))
+  var begins = 0
+  for line in 2..talk.size * 2 by 2 {
+    begins = max(begins, heard.find_where(it => it.has(line - 1)) else panic("each line is heard"))
+    ends = heard.find_last_where(it => it.has(line + 1)) else panic("each line is heard")
+    expect is_between(systems, line - 1, line, line + 1) or ends <= begins or is_crossed
+  }
+}
+
+// Line 5 is over before line 1 begins, so once they wrap, the notes can't both be between
+// neighbors.
+test "notes keep their order when the lines round them are heard in another" {
+  typed = "A: [oh really now]\n((a door slams))\nC: [#1 a] [so]\n((a bus pulls in))\nB: [#1 b]"
+  expect rows(typed, 60).map(row => Text(row[..1])) == ["1", "2", "3", "4", "5"]
+  expect rows(typed, 20).map(row => Text(row[..1])) == ["3", "5", "2", "4", "1", "3"]
+}
