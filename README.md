@@ -11,25 +11,6 @@ It's written in Stet, whose pages are experimental. It has only been tried in Ch
     stet prove
     stet release        # writes the site to site/dist
 
-## Questions for the owner
-
-The first three can give a wrong transcript or count while the page says there's nothing to fix.
-
-1. **Should a long run of overlaps need numbers?** Plain marks pair in order, so forgetting one
-   partner can pair the wrong words, as "What the brief left open" shows. Likewise, if C and D use
-   `[#1` straight after A and B have, all four are lined up. The page could warn whenever a run has
-   more than one plain overlap, but that would flag sound talk too, such as the sample's.
-2. **Should speakers be declared?** Anything short before a line's first colon is a name. So `Dea:`
-   for `Dee:`, `IŞIK` for `Işık`, or a line that begins `we:ll` makes a
-   new speaker, whose examples get their own row. A list of speakers would let the page flag those.
-3. **Should variants be declared?** A mistyped variant gets its own column.
-4. **Should a word stay whole when an overlap begins inside it?** In `every[body]`, the two halves
-   are parted if the other speaker has words to say first, or if the page ends there.
-5. **Are a bin and a history wanted?** A deletion can be undone for ten seconds. The editor's undo is
-   the browser's, and is lost on a reload, on switching conversations, when another tab changes the
-   text, and when the window crosses 760 pixels, as a phone's does when it's turned.
-6. **Are Arabic and Hebrew script needed?** Overlaps line up, but words always run left to right.
-
 ## Using it
 
     Dee: so I'm [walkin'{ING=in} home] (0.6)       1  Dee: so I'm [walkin' home] (0.6)
@@ -42,7 +23,7 @@ The first three can give a wrong transcript or count while the page says there's
 | `[#1 words]` | An overlap of three or more voices, or to say which one you mean |
 | `(0.8)`, `(.)` | A pause in seconds, and one that's too short to time |
 | `((laughs))` | A note |
-| `walkin'{ING=in}` | An example of the variant "in" of the variable ING. Any names will do, but a variant is one word |
+| `walkin'{ING=in}` | An example of the variant "in" of the variable ING. A variant is one word |
 | `walkin'{ING=in?}` | An uncertain example |
 
 Drag a divider or the width slider, and the speakers wrap together. Click a count to list its
@@ -61,17 +42,19 @@ just as the next section says, and that partners begin in one column of one syst
 a run of lines whose overlaps cross, where it's proved that any mark which isn't lined up is
 flagged. It's only tested that the run's other overlaps are spared. It's also proved that no word
 passes the page's edge, and that words are never above each other unless they overlap. Reading a
-mark's number and finding where its overlap ends are only tested, and so is how many columns a word
-takes.
+mark's number, finding where its overlap ends and telling a line of notes are only tested. So is how
+many columns a word takes, and that adding or removing a line of notes changes no pair.
 
 **An unmatched mark is flagged.** It's proved that every `[` outside a tag's braces is either
 flagged or level with one on another line. It's only flagged as having no partner if it has none,
 and as crossing if its run's overlaps can't all have happened as they're marked. If two people's
 lines use no numbers, and have only lines of notes or blank ones between them, they're never both
-told that a partner is missing.
-It's also proved that a `[` with no `]`, a stray `]`, `((` or `))`, and a broken tag are flagged,
-and that sound ones aren't. Telling a broken tag from a good one and `((` from speech are only
-tested, as is flagging a line that names nobody.
+told that a partner is missing. It's also proved that a `[` with no `]`, a stray `]`, `((` or `))`,
+and a broken tag are flagged, and that sound ones aren't. Telling a broken tag from a good one and
+`((` from speech are only tested, as is flagging a line that names nobody.
+
+**Every flag is in the aligned text.** It's proved that the text has each flag's line number and
+title. Their order and their place at its end are only tested.
 
 **Each speaker's words stay in order.** It's proved that the rows have all that each speaker says,
 once and in order, from left to right and beside its own line's number. Names that differ only in
@@ -82,21 +65,27 @@ that's read and where the spaces between words go are only tested.
 **Every tagged example counts once, and uncertain ones are listed separately.** It's proved that
 each tag that's been read is one example, credited to its line's speaker, and that it's in just one
 cell of one table or else in the uncertain list. It's uncertain just if it has a `?` or a
-full-width `？` in it. The rows, columns and tables add up to their totals, and a count leads to just the examples it counts.
-The tags that are counted are the ones in the transcript's rows, and each example is found on its
-own line. Reading a tag's variable and variant and choosing its word are only tested, as are the
-percentages and the words shown round an example.
+full-width `？` in it. The rows, columns and tables add up to their totals, and a count leads to just
+the examples it counts. The tags that are counted are the ones in the transcript's rows, and each
+example is found on its own line. Reading a tag's variable and variant and choosing its word are only
+tested, as are the percentages and the words shown round an example.
+
+**No variant has a space in it.** A variant's type allows none of Unicode's spaces, and that's
+checked each time a tag is read.
 
 **Where the proofs stop.** It's proved that reading and setting a conversation always end, but not
 that they never panic. Indexes and sums that aren't proved safe are checked as the page runs.
-Nothing is proved about the bands behind overlaps, the strip, the editor's buttons, or what's drawn,
-saved or exported. Tests cover those:
+It's proved that a row's labels are never given the same place. Nothing else is proved about them, or
+about where a note's row comes, the bands behind overlaps, the strip, the editor's buttons, or what's
+drawn, saved or exported. Tests cover those:
 
 - rules/read_back.tests makes up conversations with every kind of mark, and with wide, accented and
   very long words, and reads the exported text back at random widths.
 - rules/model.tests compares what's paired and flagged with a slow model of the rules below.
+- rules/transcript.tests checks that a note's row is between its neighbors, in runs of any shape.
 - rules/words.tests parts words in every way, and checks which one each tag, example and button gets.
 - rules/sizes.tests reads conversations with thousands of overlaps in one turn or one run.
+- views/system.tests measures that labels are whole and cover nothing, on a desk, a phone and paper.
 - Page tests in Chromium read back the transcript, the tables and the lists, and measure that paired
   brackets are at the same pixel. They also try undo and deletion in two tabs, and restoring a backup.
 
@@ -113,16 +102,6 @@ saved or exported. Tests cover those:
   over as soon as one above begins. So if one line opens with the overlap that the next ends with,
   and the note can't fit beside that, it goes just above both. A note may also come early in a run
   whose overlaps cross.
-- A forgotten partner can't disturb a later run, but it can shift the plain pairs below it in its
-  own, and the flag then lands on the wrong mark. If "never" was left unanswered here, the page pairs
-  it with "so" and "no" with "sure", and flags "home". Two such slips can cancel out, and leave no
-  flag. The text can't settle what was meant, so give each overlap its own number where it matters.
-
-      A: I [never] said that
-      B: you did [so]
-      A: [no] I was at [home]
-      B: [sure]
-
 - A plain `[` answers the earliest one of someone else's that's still waiting. A numbered one joins
   the latest overlap with that number, unless its speaker is already in it.
 - If overlaps cross, lining them all up would reorder someone's words. The words keep their order,
@@ -147,16 +126,39 @@ saved or exported. Tests cover those:
 - Each tab keeps to its own conversation, until that's deleted. If two tabs edit one at the same
   moment, the later save wins.
 
-Each key press reads the whole conversation again, which took over a tenth of a second for an hour of
-talk (1,500 lines) on a modest machine. The time for one unbroken run of overlaps grows with its
-square, and 1,500 in a row took up to a second. A file over 250 KB is only opened if you insist.
+## Limits
+
+- A long run of overlaps needs no numbers, and gets no warning. A forgotten partner can't disturb a
+  later run, but it can shift the plain pairs below it in its own, and the flag then lands on the
+  wrong mark. If "never" was left unanswered here, the page pairs it with "so" and "no" with "sure",
+  and flags "home". Two such slips can cancel out, and leave no flag. Likewise, if C and D use `[#1`
+  straight after A and B have, all four are lined up. So give each overlap its own number where it
+  matters.
+
+      A: I [never] said that
+      B: you did [so]
+      A: [no] I was at [home]
+      B: [sure]
+
+- Speakers and variants aren't declared. Anything short before a line's first colon is a name, so
+  `Dea:` for `Dee:`, `IŞIK` for `Işık`, or a line that begins `we:ll` makes a new speaker. A mistyped
+  variant gets its own column.
+- A word may be parted where an overlap begins inside it. In `every[body]`, that happens if the other
+  speaker has words to say first, or if the page ends there.
+- There's no bin and no history. A deletion can be undone for ten seconds. The editor's undo is the
+  browser's, and is lost on a reload, on switching conversations, when another tab changes the text,
+  and when the window crosses 760 pixels, as a phone's does when it's turned.
+- There's no right-to-left script. Overlaps in Arabic or Hebrew line up, but words run left to right.
+- Each key press reads the whole conversation again, which took over a tenth of a second for an hour
+  of talk (1,500 lines) on a modest machine. The time for one unbroken run of overlaps grows with its
+  square, and 1,500 in a row took up to a second. A file over 250 KB is only opened if you insist.
 
 ## The code
 
 site/src/rules has no vars or views. Text goes through `tokens`, `pieces`, `lines`, `pairing`, `bars`,
-`wrap` and `systems`, in that order. `transcript` and `score` join those steps, `tally` does the
-counting, and the files that end in `_proofs` have the lemmas. site/src/state has the vars, and
-site/src/views draws them.
+`wrap` and `systems`, in that order. `transcript` and `score` join those steps, `captions` places the
+labels, `tally` does the counting, and the files that end in `_proofs` have the lemmas.
+site/src/state has the vars, and site/src/views draws them.
 
 It uses Stet's look, panes, data tables, tabs, menus, dialog, toasts, tooltips, icons and file
 button. Two parts that might have fitted were left. code_view's `CodeField` doesn't wrap lines or
