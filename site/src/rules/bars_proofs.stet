@@ -55,19 +55,5 @@ pub proof fn arranging_keeps_line_order(bars: [Bar], cues: [Cue]) {
     has_same_cues(bars, cues, heard[j])
     speaker = heard[i].phrase.speaker
     prove are_in_line_order(cues_by(speaker, cues))
-    own_order_holds(heard, speaker)
   }
-}
-
-proof fn own_order_holds(cues: [Cue], speaker: Str) {
-  require are_in_line_order(cues_by(speaker, cues))
-  claim every j in 0..cues.size {
-    every i in 0..j {
-      if cues[i].phrase.speaker == speaker and cues[j].phrase.speaker == speaker {
-        cues[i].phrase.line <= cues[j].phrase.line
-      }
-    }
-  }
-
-  if cues.size > 0 { own_order_holds(cues[..cues.size - 1], speaker) }
 }

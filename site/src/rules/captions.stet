@@ -96,8 +96,6 @@ fn stacked(captions: [Caption]) -> List<Caption> {
 
   var placed = List<Caption>()
   for caption in captions {
-    invariant are_apart(placed)
-
     // Right under an earlier word, it would be taken for that word's.
     var tier = Int(caption.from < caption.word_from)
     for at, other in placed {

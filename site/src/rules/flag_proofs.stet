@@ -86,6 +86,7 @@ proof fn cue_is_from_its_line(transcript: Transcript, passage: Passage, cue: Cue
   first = Said { line: cue.phrase.line, speaker: cue.phrase.speaker, piece: cue.phrase.pieces[0] }
   prove cue.phrase.said()[0] == first
   prove phrases_in(transcript).flat_map(phrase => phrase.said()).has(first)
+  prove transcript.lines.flat_map(line => line.said()).has(first)
   prove any line in transcript.lines { line.said().has(first) }
 }
 
@@ -186,6 +187,5 @@ proof fn neighbors_are_not_both_alone(transcript: Transcript, p: Int, i: Int, q:
     prove are_asides(pairings, p + 1, q)
     prove are_apart(upper.cues, lower.cues)
     cue_is_from_its_line(transcript, transcript.passages[q], lower.cues[0])
-    prove lower.cues[0].phrase.line == b.line
   }
 }

@@ -75,6 +75,7 @@ pub fn Pairing.is_shared(self, moment: Int) -> Bool { @shared_moments.has(moment
 fn Pairing.moment_to_join(self, phrase: Phrase) -> Int? {
   claim result == answered_moment(phrase, @cues)
 
+  // The set of shared moments stands in for a search of the cues.
   prove every at, cue in @cues {
     if phrase.mark is :plain {
       can_answer(phrase, at, @cues)

@@ -15,6 +15,8 @@ pub proof fn partners_are_not_both_left(pairing: Pairing, first: Int, second: In
   claim not (is_alone(first, pairing.cues) and is_alone(second, pairing.cues))
 }
 
+// A passage still hangs together after one more line, if that's an aside or answers a mark above
+// it.
 proof fn line_hangs_on(above: [Cue], cues: [Cue], line: [Phrase]) {
   require above.is_prefix_of(cues)
     and cues.map(cue => cue.phrase) == above.map(cue => cue.phrase) + line
@@ -23,17 +25,12 @@ proof fn line_hangs_on(above: [Cue], cues: [Cue], line: [Phrase]) {
     or (hangs_together(above)
       and (line[0].is_aside or any phrase in line { answered_moment(phrase, above) is not none }))
   claim hangs_together(cues)
-
-  prove every at, phrase in line { cues[above.size + at].phrase == phrase }
-  prove cues[..above.size] == above
-  prove every start in 0..above.size { cues[..start] == above[..start] }
 }
 
+// A later passage begins below all the lines of an earlier one.
 pub proof fn passages_go_down(passages: [Pairing], upper: Int, lower: Int) {
   require are_passages(passages) and 0 <= upper < lower < passages.size
   claim every cue in passages[upper].cues { cue.phrase.line < passages[lower].cues[0].phrase.line }
-
-  prove are_apart(passages[lower - 1].cues, passages[lower].cues)
 
   if upper < lower - 1 { passages_go_down(passages, upper, lower - 1) }
 }
