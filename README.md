@@ -32,6 +32,28 @@ Export gives the aligned text, a printout, CSV files of the counts and the examp
 conversation as it was typed, which is the way to back one up or share it. If anything is flagged,
 the aligned text ends with "Things to fix:" and a line for every flag, in the page's order.
 
+## Counting a study
+
+Study, in the top bar, counts the saved conversations together.
+
+- **Conversations** are listed by title, each with a tick and its number of things to fix. Only ticked
+  ones count. Those that share a title, or the same text unless it's blank, get a warning and still
+  count.
+- **Speakers** are matched by name across the conversations, and spelled as in the first ticked one
+  that has them. Untick a speaker, such as the interviewer, and their examples are in no table, list
+  or file of the study.
+- **Details,** such as Age, have a value for each speaker. Values match whatever their case and outer
+  spaces, and are spelled as for the first speaker who has one and isn't left out. A detail's name
+  can't be blank, or repeat another's or a column's in the files. Removing one can be undone for ten
+  seconds.
+- **Each variable has a table,** with rows by speaker or by one detail. Percentages are whole, with
+  halves rounded up. Click a count to list its examples, and an example to open its conversation.
+- **Export** gives the study's counts and examples as CSV files. They're always by speaker, and end
+  with a column for each detail.
+
+Ticks, details and who's left out are kept in the browser, and reach its other tabs. A speaker who
+drops out of the list keeps their settings, and undoing a conversation's deletion restores its tick.
+
 ## The rules that it keeps
 
 The proofs go from the typed text to the rows that the page is given to draw and export, at any
@@ -72,6 +94,14 @@ tested, as are the percentages and the words shown round an example.
 
 **No variant has a space in it.** A variant's type allows none of Unicode's spaces, and that's
 checked each time a tag is read.
+
+**A speaker's count in the study is the sum of their counts in the ticked conversations' own tables,**
+unless they're left out.
+
+**However rows are grouped, each counted example is in just one.** The rows add up to the same
+"Everyone", and a count leads to just the examples it counts.
+
+**Nothing set in the study changes a conversation's text.**
 
 **Where the proofs stop.** It's proved that reading and setting a conversation always end, but not
 that they never panic. Indexes and sums that aren't proved safe are checked as the page runs.
@@ -143,6 +173,11 @@ drawn, saved or exported. Tests cover those:
 - Speakers and variants aren't declared. Anything short before a line's first colon is a name, so
   `Dea:` for `Dee:`, `IŞIK` for `Işık`, or a line that begins `we:ll` makes a new speaker. A mistyped
   variant gets its own column.
+- Two people need different names. A study takes every Dee for one speaker, in whichever conversation.
+- Details are in no conversation's backup, and nor are ticks or who's left out. The study's CSV files
+  have the values, but can't be opened again.
+- A note never stands over speech, even where that would keep it between its neighbors.
+- Only `’` is read as `'`. `‘` and `ʼ` stay distinct from it, so they make another speaker or variant.
 - A word may be parted where an overlap begins inside it. In `every[body]`, that happens if the other
   speaker has words to say first, or if the page ends there.
 - There's no bin and no history. A deletion can be undone for ten seconds. The editor's undo is the
