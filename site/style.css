@@ -28,7 +28,12 @@
 .voice-none { --voice: var(--muted-foreground) }
 
 .app { display: flex; flex-direction: column; height: 100dvh; background: var(--desk) }
-.app > main { flex: 1; min-height: 0 }
+.app > main { position: relative; flex: 1; min-height: 0 }
+
+@media screen {
+  .layer { position: absolute; inset: 0 }
+  .layer.away { visibility: hidden; content-visibility: hidden }
+}
 
 .top-bar {
   display: flex;
@@ -39,6 +44,7 @@
 }
 
 .top-bar h1 { display: flex; align-items: center; gap: 0.5rem; margin: 0 0.5rem 0 0; font-size: 1.375rem }
+.top-bar h2 { margin: 0 auto 0 0.75rem; font: italic 1.125rem var(--font-heading) }
 .logo { width: 1.75rem; height: 1.75rem }
 
 @media (width < 760px) {
@@ -66,6 +72,7 @@
   .panel h2 { position: absolute; clip-path: inset(50%) }
 }
 
+.summary { font-size: 0.8125rem; color: var(--muted-foreground) }
 .tools { display: flex; align-items: center; gap: 0.125rem; margin-left: auto }
 
 .speaker-name { font-weight: 700; color: var(--voice) }

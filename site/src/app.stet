@@ -1,3 +1,4 @@
+import icons { Icon }
 import widgets/toasts
 import widgets/tooltips
 import ./state/library
@@ -6,27 +7,58 @@ import ./views/export_menu { ExportMenu }
 import ./views/guide { GuideButton }
 import ./views/layouts { Desk, Phone }
 import ./views/shelf { Shelf }
+import ./views/study/study { Study }
 
 view Page() {
   <div class="app">
     <header class="top-bar">
       <h1><img class="logo" src="/logo.svg" alt=""/><span class="wordmark">"Crosstalk"</span></h1>
-      if not library.is_loading {
-        <Shelf/>
-        <GuideButton/>
-        <ExportMenu/>
-      }
+      if not library.is_loading { <Controls/> }
     </header>
     <main>
-      if not library.is_loading {
-        if screen.is_narrow {
-          <Phone key={library.open_id}/>
-        } else {
-          <Desk key={library.open_id}/>
-        }
-      }
+      if not library.is_loading { <Layers/> }
     </main>
     <toasts.ToastList/>
     <tooltips.Tooltips/>
   </div>
+}
+
+view Controls() {
+  if screen.is_in_study {
+    <h2>"Study"</h2>
+    <button class="ghost" on.click={screen.leave_study()}>
+      <Icon name={icons.arrow_left}/>
+      "Conversation"
+    </button>
+  } else {
+    <Shelf/>
+    <button class="ghost" aria-label="Study" on.click={screen.enter_study()}>
+      <Icon name={icons.chart_column}/>
+      <span class="wide-only">"Study"</span>
+    </button>
+    <GuideButton/>
+    <ExportMenu/>
+  }
+}
+
+// Whichever isn't showing is only hidden, so that it's found as it was left.
+view Layers() {
+  var has_shown_study = false
+
+  task note_study {
+    run while screen.is_in_study
+
+    @has_shown_study = true
+  }
+
+  <div class="layer" class.away={screen.is_in_study}>
+    if screen.is_narrow {
+      <Phone key={library.open_id}/>
+    } else {
+      <Desk key={library.open_id}/>
+    }
+  </div>
+  if @has_shown_study {
+    <div class="layer study" class.away={not screen.is_in_study}><Study/></div>
+  }
 }

@@ -24,6 +24,7 @@ live last_opened = storage.slot("last-opened", Text(""))
 var chosen_id: Text = @last_opened.value
 
 pub live is_loading = @records.is_loading
+pub live all = @records.all
 
 // Each one's id and name, with the most recently edited first.
 pub live listing = @records.all

@@ -1,4 +1,5 @@
-// A narrow window shows one part of the page at a time.
+// What's showing: a conversation or the study, and in a narrow window, one part of it at a time.
+import router
 
 const narrow = "(width < 760px)"
 
@@ -13,6 +14,13 @@ pub var part = Part.transcript
 
 // A wide window hides the editor by shutting its pane, which opens again when this goes up.
 pub var calls_for_editor = 0
+
+// The study has its own address, so Back returns to it from an example.
+pub live is_in_study = router.fragment() == "study"
+
+pub fn enter_study() { router.step("#study") }
+
+pub fn leave_study() { router.step("#conversation") }
 
 task watch_width {
   loop {

@@ -1,0 +1,45 @@
+// The study's settings, and what's worked out from them and the saved conversations.
+import storage
+import ./library
+import ./screen
+import ../rules/digest { Digest }
+import ../rules/settings { Settings }
+import ../rules/study as rules { Conversation }
+
+live saved = storage.slot("study", Settings(), area: :unsent)
+
+pub live settings = @saved.value
+
+var digests = Map<Text, Digest>()
+
+// The conversations as they were when the study was last showing. Everything else follows from
+// this and not from the library, so typing costs the study nothing.
+pub var conversations = List<Conversation>()
+
+// How many conversations are still to be read.
+pub var unread = 0
+
+task read_conversations {
+  run while screen.is_in_study
+  restart on library.all
+
+  all = library.all
+  @digests.retain((id, digest) => all.get(id)?.source == digest.source)
+  for id, conversation in all {
+    if @digests.has(id) { continue }
+    @digests[id] = Digest.read(conversation.source)
+    @unread = all.size - @digests.size
+
+    // Dozens of long ones take seconds, so the page is drawn between them.
+    if @unread > 0 { await sleep(1ms) }
+  }
+
+  @unread = 0
+  @conversations =
+    rules.by_title(all.map((id, it) => Conversation { id, title: it.name(), digest: @digests[id] }))
+}
+
+pub live ticked = @conversations.filter(it => @settings.is_ticked(it.id))
+pub live warnings = rules.warnings(@ticked)
+
+pub fn set_ticked(id: Text, is_ticked: Bool) { @saved.change(it => it.set_ticked(id, is_ticked)) }

@@ -1,0 +1,66 @@
+import test_tabs { BrowserTab, css, open_tab, wait }
+import ./study_helpers { enter_study, leave_study, market, open_study, open_study_of, pick }
+import ../../helpers { editor }
+
+with test_tabs
+
+fn ticked(tab: BrowserTab) -> List<Text> { tab.texts(css(".study li:has(:checked) .title")) }
+
+test "conversations that were saved before are listed by title, ticked, with their things to fix" {
+  tab = open_study()
+  expect ticked(tab) == ["Bus stop", "Market"]
+  expect tab.texts(css(".to-fix")) == ["Nothing to fix", "1 thing to fix"]
+  expect tab.count(css(".repeat")) == 0
+}
+
+test "a tick survives a reload, and two tabs can each change one" {
+  first = open_study()
+  second = open_tab("/#study")
+  wait(1s)
+  first.click("Bus stop")
+  wait(1s)
+  expect ticked(second) == ["Market"]
+  first.click("Bus stop")
+  second.click("Market")
+  wait(1s)
+  expect ticked(first) == ["Bus stop"]
+  second.reload()
+  wait(1s)
+  expect ticked(second) == ["Bus stop"]
+}
+
+test "a file that's opened beside its original gets both a warning, until either is unticked" {
+  tab = open_study()
+  pick(tab, ["Market"])
+  tab.click("Export")
+  tab.click("As typed, to open again (.txt)")
+  wait(1s)
+  tab.add_file("Market.txt", "text/plain", tab.downloads()[0].body)
+  tab.type(css("input[type=file]"), "Market.txt")
+  wait(1s)
+  enter_study(tab)
+  expect ticked(tab) == ["Bus stop", "Market", "Market"]
+  for place in [2, 3] {
+    expect tab.texts(css(".study li:has(.repeat) .title")) == ["Market", "Market"]
+    tab.click(css(".study li:nth-child({place}) input"))
+    expect tab.count(css(".repeat")) == 0
+    tab.click(css(".study li:nth-child({place}) input"))
+  }
+}
+
+test "the list follows edits, and a look at it doesn't lose the editor's undo" {
+  tab = open_study_of([("Market", market)])
+  leave_study(tab)
+  tab.paste(css(editor), "]")
+  enter_study(tab)
+  expect tab.is_visible("2 things to fix") and not tab.is_visible(css(editor))
+  tab.click(css(".study li input"))
+  tab.back()
+  tab.press_in(css(editor), "ctrl+z")
+  expect tab.value(css(editor)) == market
+}
+
+test "with nothing saved, the list says why the sample isn't in it" {
+  tab = open_study_of([])
+  expect tab.is_visible("No conversation is saved yet. The sample is saved once you edit it.")
+}

@@ -1,0 +1,1 @@
+.reading { margin: 4rem 1rem }
