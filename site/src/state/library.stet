@@ -81,9 +81,16 @@ fn save(id: Str, saved: Saved) {
   if id != @chosen_id { choose(id) }
 }
 
-// Returns what was removed, so that it can be added again.
+// Returns what was removed, so that it can be restored.
 pub fn remove_open() -> Saved {
   removed = @open
   @records.remove(@open_id)
   removed
+}
+
+// Returns its id. That's the old one, unless the sample has been saved under it since.
+pub fn restore(old_id: Str, saved: Saved) -> Text {
+  id = if @records.all.has(old_id) { page.uuid() } else { old_id }
+  save(id, saved)
+  id
 }

@@ -5,6 +5,7 @@ import widgets/menus { Menu, MenuItem, RadioItem }
 import widgets/toasts
 import ../state/library { Saved }
 import ../state/screen
+import ../state/study
 
 // This is about three hours of talk. Much more would make the page too slow to use.
 const largest_file_kb = 250
@@ -57,8 +58,15 @@ fn begin() {
 action delete() {
   overlap if running
 
+  id = library.open_id
+  was_ticked = study.settings.is_ticked(id)
   removed = library.remove_open()
-  if await toasts.show_with_button("Deleted “{removed.name()}”", "Undo") { library.add(removed) }
+
+  // The sample's id can be used again, and whatever has it next starts ticked.
+  study.set_ticked(id, true)
+  if await toasts.show_with_button("Deleted “{removed.name()}”", "Undo") {
+    study.set_ticked(library.restore(id, removed), was_ticked)
+  }
 }
 
 // A large file may be a mistake, but it may be someone's only backup, so they can insist.

@@ -64,3 +64,28 @@ test "with nothing saved, the list says why the sample isn't in it" {
   tab = open_study_of([])
   expect tab.is_visible("No conversation is saved yet. The sample is saved once you edit it.")
 }
+
+test "undoing a deletion restores the tick as it was" {
+  tab = open_study()
+  is_ticked = each(true, false)
+  if not is_ticked { tab.click("Bus stop") }
+  pick(tab, ["Bus stop", "Delete this conversation"])
+  enter_study(tab)
+  expect tab.texts(css(".study .title")) == ["Market"]
+  tab.click("Undo")
+  wait(1s)
+  expect tab.is_checked("Bus stop") == is_ticked and tab.is_checked("Market")
+}
+
+test "a sample that's edited after an unticked one was deleted starts ticked" {
+  tab = open_study_of([])
+  leave_study(tab)
+  tab.type("Title", "First")
+  enter_study(tab)
+  tab.click("First")
+  pick(tab, ["Delete this conversation"])
+  tab.type("Title", "Second")
+  tab.click("Undo")
+  enter_study(tab)
+  expect tab.texts(css(".study .title")) == ["First", "Second"] and ticked(tab) == ["Second"]
+}
