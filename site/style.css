@@ -81,7 +81,9 @@
 .panel-body { display: flex; flex-direction: column; flex: 1; min-height: 0; margin: 0; padding: 0 }
 .panel > header [role="tablist"] { flex: 1; min-width: 0; margin: 0; border: 0; box-shadow: none }
 
-.counts, .examples { margin: 0; padding: 0; --row-background: var(--paper); min-height: 0; max-height: 100%; border: 0; border-radius: 0 }
+.footnote { flex: none; margin: auto 0 0; padding: 0.35rem 1rem; font-size: 0.8125rem; color: var(--muted-foreground) }
+
+.counts, .examples, .speakers { margin: 0; padding: 0; --row-background: var(--paper); min-height: 0; max-height: 100%; border: 0; border-radius: 0 }
 .panel table { table-layout: auto; min-width: 0 !important }
 .panel :is(th, td) { height: auto; white-space: nowrap; padding: 0.25rem 0.5rem }
 .panel :is(th, td):first-child { padding-left: 1rem }
@@ -95,6 +97,23 @@
   .examples tr:has(.context) { display: grid; grid-template-columns: auto 1fr auto; padding: 0.375rem 1rem; border-bottom: 1px solid var(--border) }
   .panel .examples tr:has(.context) td { padding: 0 0.5rem 0 0; border: 0; box-shadow: none }
   .examples td:has(.context) { grid-area: 2 / 1 / 3 / 4 }
+}
+
+/* A phone has one part showing, above a row of tabs. */
+.phone { display: flex; flex-direction: column; height: 100% }
+.parts { flex: 1; position: relative; margin: 0; padding: 0 }
+.parts > div { position: absolute; inset: 0 }
+.halves { display: grid; grid-template: fit-content(55%) minmax(0, 1fr) / minmax(0, 1fr); gap: 1px; background: var(--border) }
+
+.part-tabs { flex: none; gap: 0; margin: 0; border-top: 1px solid var(--border) }
+.part-tabs [role="tab"] { flex: 1; justify-content: center; min-height: 3rem }
+
+@media screen {
+  .away { visibility: hidden }
+}
+
+@media print {
+  .parts > div { position: static }
 }
 
 /* Only the title and the transcript are printed, so the panes round the transcript are undone. */

@@ -1,10 +1,38 @@
 // What a study needs from one conversation. Reading one is slow, so this is kept until its text
 // changes.
+import unicode
+import ./context { Context, context_of }
+import ./tally { Example, examples_in, speaker_name }
 import ./transcript { Transcript }
 
-pub type Digest { pub readonly source: Text, pub readonly problem_count: Int }
+// What a speaker is known by, in whichever conversation.
+pub fn speaker_key(name: Str) -> Text { unicode.name_key(speaker_name(name)) }
 
-pub fn Digest.read(source: Str) -> Digest {
+// An example, with what it takes to show it away from its conversation. `conversation` is an id,
+// and `speaker` is a key.
+pub data Citation { conversation: Text, speaker: Text, example: Example, context: Context }
+
+// `names` has everyone who speaks, and "Unnamed" if a tag has no speaker.
+pub type Digest {
+  pub readonly source: Text,
+  pub readonly problem_count: Int,
+  pub readonly names: List<Text>,
+  pub readonly citations: List<Citation>,
+}
+
+pub fn Digest.read(id: Str, source: Str) -> Digest {
   transcript = Transcript.read(source)
-  Digest { source, problem_count: transcript.problems.size }
+  examples = examples_in(transcript.lines)
+  names = Set.of(transcript.speakers + examples.map(example => example.speaker))
+  Digest {
+    source,
+    problem_count: transcript.problems.size,
+    names: names.map(name => speaker_name(name)),
+    citations: examples.map(example => Citation {
+      conversation: id,
+      speaker: speaker_key(example.speaker),
+      example,
+      context: context_of(example, transcript),
+    }),
+  }
 }

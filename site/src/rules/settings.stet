@@ -2,14 +2,20 @@
 // overwrite one.
 import json { Json }
 
-// `unticked` has conversations' ids, so a new one starts ticked.
-pub type Settings { unticked: Set<Text> = Set() }
-pub Settings is Json
+// What counts. This has only the exceptions, by conversations' ids and speakers' keys, so anything
+// new counts.
+pub data Selection { unticked: Set<Text> = Set(), left_out: Set<Text> = Set() }
+pub Selection is Json
 
-pub fn Settings.new() -> Settings { Settings {} }
+pub fn Selection.is_ticked(self, id: Str) -> Bool { not @unticked.has(id) }
 
-pub fn Settings.is_ticked(self, id: Str) -> Bool { not @unticked.has(id) }
-
-pub fn Settings.set_ticked(edit self, id: Str, is_ticked: Bool) {
+pub fn Selection.set_ticked(edit self, id: Str, is_ticked: Bool) {
   if is_ticked { @unticked.swap_remove(id) } else { @unticked.add(id) }
 }
+
+pub fn Selection.set_left_out(edit self, speaker: Str, is_left_out: Bool) {
+  if is_left_out { @left_out.add(speaker) } else { @left_out.swap_remove(speaker) }
+}
+
+pub data Settings { selection: Selection = Selection {} }
+pub Settings is Json

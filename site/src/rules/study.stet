@@ -1,7 +1,8 @@
 // Joins conversations into a study.
 import unicode
 import extra/text_order
-import ./digest { Digest }
+import ./digest { Citation, Digest }
+import ./settings { Selection }
 
 pub data Conversation { key id: Text, title: Text, digest: Digest }
 
@@ -38,4 +39,40 @@ table what_is_shared(shares_title: Bool, shares_text: Bool) -> Str? {
   true  | false => "title"
   false | true  => "text"
   false | false => none
+}
+
+// `id` is the key that their examples have.
+pub data Speaker { key id: Text, name: Text, is_left_out: Bool }
+
+// `speakers` has even those who are left out, and `citations` has the examples of the rest, in the
+// conversations' order and then as typed.
+pub type Study {
+  pub readonly ticked: List<Conversation>,
+  pub readonly speakers: List<Speaker>,
+  pub readonly citations: List<Citation>,
+  pub readonly left_out_count: Int,
+}
+
+pub fn Study.of(conversations: [Conversation], selection: Selection) -> Study {
+  ticked = conversations.filter(it => selection.is_ticked(it.id))
+  all = ticked.flat_map(it => it.digest.citations)
+  citations = all.filter(it => not selection.left_out.has(it.speaker))
+  Study {
+    ticked,
+    speakers: speakers_in(ticked, selection.left_out),
+    citations,
+    left_out_count: all.size - citations.size,
+  }
+}
+
+// A name is spelled as in the first conversation that has it.
+fn speakers_in(ticked: [Conversation], left_out: Set<Text>) -> List<Speaker> {
+  var found = Map<Text, Text>()
+  for name in ticked.flat_map(it => it.digest.names) {
+    _ = found.get_or_insert(unicode.name_key(name), name)
+  }
+
+  found
+    .map((id, name) => Speaker { id, name, is_left_out: left_out.has(id) })
+    .sorted_by(speaker => alphabetical(speaker.name))
 }

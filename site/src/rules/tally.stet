@@ -36,6 +36,10 @@ fn example_at(line: Line, token: Token) -> Example? {
   Example { line: line.number, start: token.start, speaker: line.speaker, tag }
 }
 
+pub fn speaker_name(speaker: Str) -> Text {
+  if speaker.is_empty() { "Unnamed" } else { speaker }
+}
+
 // Names one count in a table. A total leaves out the speaker, the variant or both.
 pub data Cell { variable: Text, speaker: Text? = none, variant: Text? = none }
 

@@ -9,8 +9,14 @@ pub table Part | label: Str {
   counts       | "Counts"
 }
 
+pub table StudyPart | label: Str {
+  conversations | "Conversations"
+  speakers | "Speakers"
+}
+
 pub var is_narrow = Window.matches_media(narrow)
 pub var part = Part.transcript
+pub var study_part = StudyPart.conversations
 
 // A wide window hides the editor by shutting its pane, which opens again when this goes up.
 pub var calls_for_editor = 0
@@ -33,3 +39,5 @@ pub fn show(part: Part) {
   @part = part
   if part is :write { @calls_for_editor += 1 }
 }
+
+pub fn show_in_study(part: StudyPart) { @study_part = part }

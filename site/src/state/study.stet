@@ -4,11 +4,11 @@ import ./library
 import ./screen
 import ../rules/digest { Digest }
 import ../rules/settings { Settings }
-import ../rules/study as rules { Conversation }
+import ../rules/study as rules { Conversation, Study }
 
-live saved = storage.slot("study", Settings(), area: :unsent)
+live saved = storage.slot("study", Settings {}, area: :unsent)
 
-pub live settings = @saved.value
+pub live selection = @saved.value.selection
 
 var digests = Map<Text, Digest>()
 
@@ -27,7 +27,7 @@ task read_conversations {
   @digests.retain((id, digest) => all.get(id)?.source == digest.source)
   for id, conversation in all {
     if @digests.has(id) { continue }
-    @digests[id] = Digest.read(conversation.source)
+    @digests[id] = Digest.read(id, conversation.source)
     @unread = all.size - @digests.size
 
     // Dozens of long ones take seconds, so the page is drawn between them.
@@ -39,7 +39,13 @@ task read_conversations {
     rules.by_title(all.map((id, it) => Conversation { id, title: it.name(), digest: @digests[id] }))
 }
 
-pub live ticked = @conversations.filter(it => @settings.is_ticked(it.id))
-pub live warnings = rules.warnings(@ticked)
+pub live current = Study.of(@conversations, @selection)
+pub live warnings = rules.warnings(@current.ticked)
 
-pub fn set_ticked(id: Text, is_ticked: Bool) { @saved.change(it => it.set_ticked(id, is_ticked)) }
+pub fn set_ticked(id: Text, is_ticked: Bool) {
+  @saved.change(it => it.selection.set_ticked(id, is_ticked))
+}
+
+pub fn set_left_out(speaker: Text, is_left_out: Bool) {
+  @saved.change(it => it.selection.set_left_out(speaker, is_left_out))
+}

@@ -40,5 +40,4 @@ button.count[aria-pressed="true"] { color: var(--paper); background: var(--tag) 
 .shade-4 { background: light-dark(#ded7f2, #453b6b) }
 .shade-5 { background: light-dark(#ddd6c8, #4d483e) }
 
-.footnote { flex: none; margin: auto 0 0; padding: 0.35rem 1rem; font-size: 0.8125rem; color: var(--muted-foreground) }
 .footnote button { font-size: inherit }

@@ -2,8 +2,8 @@
 import fields
 import extra/data_table { Column }
 import widgets/tabs
-import ./speaker { Speaker, speaker_name }
-import ../rules/tally { Cell, headings, percent }
+import ./speaker { Speaker }
+import ../rules/tally { Cell, headings, percent, speaker_name }
 import ../state/conversation
 import ../state/findings
 
@@ -56,7 +56,7 @@ fn columns_for(variants: [Text]) -> List<Column> {
     + [Column { ..plain_column("total", "Total"), numeric: true }, plain_column("share", "Share")]
 }
 
-fn plain_column(field: Str, label: Str) -> Column {
+pub fn plain_column(field: Str, label: Str) -> Column {
   data_table.column(field, label, sortable: false, searchable: false, has_data: false)
 }
 

@@ -59,7 +59,7 @@ action delete() {
   overlap if running
 
   id = library.open_id
-  was_ticked = study.settings.is_ticked(id)
+  was_ticked = study.selection.is_ticked(id)
   removed = library.remove_open()
 
   // The sample's id can be used again, and whatever has it next starts ticked.

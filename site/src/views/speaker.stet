@@ -1,4 +1,5 @@
 import unicode
+import ../rules/tally { speaker_name }
 import ../state/conversation
 
 const hues = 6
@@ -9,10 +10,6 @@ live name_keys = conversation.transcript.speakers.map(name => unicode.name_key(n
 pub fn voice_class(speaker: Str) -> HtmlName {
   at = @name_keys.find(unicode.name_key(speaker)) else return "voice-none"
   "voice-{at % hues + 1}"
-}
-
-pub fn speaker_name(speaker: Str) -> Text {
-  if speaker.is_empty() { "Unnamed" } else { speaker }
 }
 
 pub view Speaker(name: Str) {

@@ -1,6 +1,15 @@
 // The study's panels, and how they're arranged.
+import extra/panes { Pane, Panes }
+import widgets/tabs
 import ./conversations { ConversationsPanel }
+import ./speakers { SpeakersPanel }
+import ../../state/screen { StudyPart }
 import ../../state/study
+
+const choosing_panes = [
+  Pane { label: "Conversations in the study", size: 300, least: 140 },
+  Pane { label: "Speakers", least: 180 },
+]
 
 pub view Study() {
   if study.unread > 0 {
@@ -8,5 +17,34 @@ pub view Study() {
       "Reading the conversations, with {study.unread} to go…"
     </p>
   }
-  <div class="layer" class.away={study.unread > 0}><ConversationsPanel/></div>
+  <div class="layer" class.away={study.unread > 0}>
+    if screen.is_narrow { <Phone/> } else { <Choosing/> }
+  </div>
+}
+
+view Choosing() {
+  <Panes panes={choosing_panes} is_stacked={true}>
+    view pane(half) {
+      if half == 0 { <ConversationsPanel/> } else { <SpeakersPanel/> }
+    }
+  </Panes>
+}
+
+view Phone() {
+  <div class="phone">
+    <tabs.Panel id="study-parts" class="parts">
+      <div class.away={screen.study_part is not :conversations}><ConversationsPanel/></div>
+      <div class.away={screen.study_part is not :speakers}><SpeakersPanel/></div>
+    </tabs.Panel>
+    <tabs.Tabs
+      id="study-parts"
+      class="part-tabs"
+      aria-label="Parts of the study"
+      items={StudyPart.all}
+      selected={screen.study_part}
+      on.select={screen.show_in_study(value)}
+    >
+      view label(part) { {part.label} }
+    </tabs.Tabs>
+  </div>
 }
