@@ -6,6 +6,9 @@ import ./systems { Row, System }
 import ./tally { Cell, examples_in, headings, variables }
 import ./transcript { Transcript }
 
+pub const counts_columns: List<Text> = ["variable", "speaker", "variant", "count"]
+pub const examples_columns: List<Text> = ["line", "speaker", "variable", "variant", "status", "before", "word", "after"]
+
 // The score for a fixed-width font, and then its flags. A system of several rows has a blank line
 // on each side.
 pub fn aligned_text(systems: [System], transcript: Transcript) -> Text {
@@ -37,7 +40,7 @@ fn heading(row: Row) -> Text {
 pub fn counts_csv(transcript: Transcript) -> Text {
   examples = examples_in(transcript.lines)
   var sheet = csv.Writer.for_people(',')
-  sheet.write_row(["variable", "speaker", "variant", "count"])
+  sheet.write_row(counts_columns)
   for variable in variables(examples) {
     heads = headings(variable, examples, transcript.speakers)
     for speaker in heads.speakers {
@@ -54,7 +57,7 @@ pub fn counts_csv(transcript: Transcript) -> Text {
 // A row for each tag, with a column that tells the uncertain ones apart.
 pub fn examples_csv(transcript: Transcript) -> Text {
   var sheet = csv.Writer.for_people(',')
-  sheet.write_row(["line", "speaker", "variable", "variant", "status", "before", "word", "after"])
+  sheet.write_row(examples_columns)
   for example in examples_in(transcript.lines) {
     (tag, context) = (example.tag, context_of(example, transcript))
     status = if tag.is_uncertain { "uncertain" } else { "counted" }

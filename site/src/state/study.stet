@@ -2,6 +2,7 @@
 import storage
 import ./library
 import ./screen
+import ../rules/details { Detail, Refusal }
 import ../rules/digest { Digest }
 import ../rules/settings { Settings }
 import ../rules/study as rules { Conversation, Study }
@@ -9,6 +10,7 @@ import ../rules/study as rules { Conversation, Study }
 live saved = storage.slot("study", Settings {}, area: :unsent)
 
 pub live selection = @saved.value.selection
+pub live details = @saved.value.details
 
 var digests = Map<Text, Digest>()
 
@@ -48,4 +50,18 @@ pub fn set_ticked(id: Text, is_ticked: Bool) {
 
 pub fn set_left_out(speaker: Text, is_left_out: Bool) {
   @saved.change(it => it.selection.set_left_out(speaker, is_left_out))
+}
+
+pub fn add_detail(name: Text) -> Refusal? { @saved.change(it => it.details.add(name)) }
+
+pub fn rename_detail(id: Int, name: Text) -> Refusal? {
+  @saved.change(it => it.details.rename(id, name))
+}
+
+pub fn remove_detail(id: Int) -> Detail? { @saved.change(it => it.details.remove(id)) }
+
+pub fn restore_detail(removed: Detail) { @saved.change(it => it.details.restore(removed)) }
+
+pub fn set_value(id: Int, speaker: Text, value: Text) {
+  @saved.change(it => it.details.set_value(id, speaker, value))
 }

@@ -1,8 +1,8 @@
-// The ticked conversations' speakers, and who's left out.
+// The ticked conversations' speakers, with who's left out and their details.
 import fields
 import extra/data_table
+import ./details { DetailsBar }
 import ../counts { plain_column }
-import ../../rules/study as rules { Speaker }
 import ../../state/study
 
 data Row { id: Text, name: Text, is_left_out: Bool }
@@ -11,7 +11,7 @@ Row is fields.Fields
 pub view SpeakersPanel() {
   live rows =
     study.current.speakers.map(it => Row { id: it.id, name: it.name, is_left_out: it.is_left_out })
-  live columns = [plain_column("name", "Speaker")]
+  live columns = [plain_column("name", "Speaker")] + study.details.all.map(detail => plain_column("{detail.id}", detail.name))
   live table = data_table.table(@rows, row => row.id, @columns, is_paged: false)
 
   <section class="panel" aria-label="Speakers">
@@ -19,6 +19,7 @@ pub view SpeakersPanel() {
       <h2>"Speakers"</h2>
       <span class="summary">"Untick one to leave them out."</span>
     </header>
+    <DetailsBar/>
     <div class="panel-body">
       <data_table.Table
         table={@table}
@@ -27,7 +28,9 @@ pub view SpeakersPanel() {
         cards={false}
         class="speakers pin-first"
       >
-        view cell(row, _) { <Tick row={row}/> }
+        view cell(row, field) {
+          if field.to_int() is some(id) { <Value row={row} id={id}/> } else { <Tick row={row}/> }
+        }
       </data_table.Table>
       <LeftOut/>
     </div>
@@ -44,6 +47,18 @@ view Tick(row: Row) {
     />
     <span class="name">{row.name}</span>
   </label>
+}
+
+view Value(row: Row, id: Int) {
+  detail = study.details.get(id) else return
+
+  <input
+    class="value"
+    aria-label="{detail.name} of {row.name}"
+    autocomplete="off"
+    value={detail.values.get(row.id) else ""}
+    on.input={study.set_value(id, row.id, value)}
+  />
 }
 
 view LeftOut() {

@@ -1,5 +1,5 @@
 import json
-import test_tabs { BrowserTab, css, open_tab, wait }
+import test_tabs { BrowserTab, css, open_tab, role, wait }
 
 pub const bus_stop = """
   Int: were you walking\{ING=ing} [home]
@@ -46,4 +46,27 @@ pub fn pick(tab: BrowserTab, items: [Str]) {
     tab.click(css(".top-bar [aria-label=Conversations]"))
     tab.click(css("[role^=menuitem]", text: item))
   }
+}
+
+pub fn add_detail(tab: BrowserTab, name: Str) {
+  tab.click(role(:button, "Add a detail"))
+  tab.type("Name", name)
+  tab.press("enter")
+}
+
+pub fn remove_detail(tab: BrowserTab, name: Str) {
+  tab.click("Change {name}")
+  tab.click("Remove {name}")
+}
+
+// The ticket's study, with Int left out and an age for all the others but Al.
+pub fn open_study_with_ages() -> BrowserTab {
+  tab = open_study()
+  tab.click("Count Int")
+  add_detail(tab, "Age")
+  for (name, age) in [("Dee", "older"), ("Jo", " Older "), ("Kim", "younger")] {
+    tab.type("Age of {name}", age)
+  }
+
+  tab
 }
