@@ -81,6 +81,24 @@
 .panel-body { display: flex; flex-direction: column; flex: 1; min-height: 0; margin: 0; padding: 0 }
 .panel > header [role="tablist"] { flex: 1; min-width: 0; margin: 0; border: 0; box-shadow: none }
 
+.count {
+  display: inline-block;
+  min-width: 2.25rem;
+  min-height: 0;
+  padding: 0.125rem 0.5rem;
+  border: 0;
+  border-radius: 999px;
+  box-shadow: none;
+  font: inherit;
+  font-variant-numeric: tabular-nums;
+  text-align: center;
+}
+
+button.count { font-weight: 700; color: var(--tag); background: color-mix(in srgb, var(--tag) 10%, transparent) }
+button.count:hover { background: var(--tag-wash) }
+button.count[aria-pressed="true"] { color: var(--paper); background: var(--tag) }
+.zero { color: var(--muted-foreground) }
+
 .footnote { flex: none; margin: auto 0 0; padding: 0.35rem 1rem; font-size: 0.8125rem; color: var(--muted-foreground) }
 
 .counts, .examples, .speakers { margin: 0; padding: 0; --row-background: var(--paper); min-height: 0; max-height: 100%; border: 0; border-radius: 0 }
@@ -88,7 +106,7 @@
 .panel :is(th, td) { height: auto; white-space: nowrap; padding: 0.25rem 0.5rem }
 .panel :is(th, td):first-child { padding-left: 1rem }
 .panel :is(th, td):last-child { padding-right: 1rem }
-.counts :is(th, td):last-child { width: 45% }
+.counts:has(.shares) :is(th, td):last-child { width: 45% }
 .examples :is(th, td):nth-child(3) { width: 100% }
 
 /* On a phone, an example's context goes on a line of its own. */

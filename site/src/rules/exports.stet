@@ -7,7 +7,10 @@ import ./tally { Cell, examples_in, headings, variables }
 import ./transcript { Transcript }
 
 pub const counts_columns: List<Text> = ["variable", "speaker", "variant", "count"]
-pub const examples_columns: List<Text> = ["line", "speaker", "variable", "variant", "status", "before", "word", "after"]
+
+pub const examples_columns: List<Text> = [
+  "line", "speaker", "variable", "variant", "status", "before", "word", "after",
+]
 
 // The score for a fixed-width font, and then its flags. A system of several rows has a blank line
 // on each side.

@@ -3,6 +3,7 @@ import unicode
 import extra/text_order
 import ./digest { Citation, Digest }
 import ./settings { Selection }
+import ./tally
 
 pub data Conversation { key id: Text, title: Text, digest: Digest }
 
@@ -76,3 +77,6 @@ fn speakers_in(ticked: [Conversation], left_out: Set<Text>) -> List<Speaker> {
     .map((id, name) => Speaker { id, name, is_left_out: left_out.has(id) })
     .sorted_by(speaker => alphabetical(speaker.name))
 }
+
+// The variables that have a table, in the order that they're first tagged.
+pub fn Study.variables(self) -> List<Text> { tally.variables(@citations.map(it => it.example)) }

@@ -10,8 +10,9 @@ pub table Part | label: Str {
 }
 
 pub table StudyPart | label: Str {
-  conversations | "Conversations"
-  speakers | "Speakers"
+  conversations     | "Conversations"
+  speakers          | "Speakers"
+  counts            | "Counts"
 }
 
 pub var is_narrow = Window.matches_media(narrow)

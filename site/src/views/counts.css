@@ -1,21 +1,3 @@
-.count {
-  display: inline-block;
-  min-width: 2.25rem;
-  min-height: 0;
-  padding: 0.125rem 0.5rem;
-  border: 0;
-  border-radius: 999px;
-  box-shadow: none;
-  font: inherit;
-  font-variant-numeric: tabular-nums;
-  text-align: center;
-}
-
-button.count { font-weight: 700; color: var(--tag); background: color-mix(in srgb, var(--tag) 10%, transparent) }
-button.count:hover { background: var(--tag-wash) }
-button.count[aria-pressed="true"] { color: var(--paper); background: var(--tag) }
-.zero { color: var(--muted-foreground) }
-
 .shares { display: flex; gap: 2px; min-width: 4rem; height: 1.25rem }
 
 .share {

@@ -7,7 +7,9 @@ pub view ConversationsPanel() {
   <section class="panel" aria-label="Conversations in the study">
     <header>
       <h2>"Conversations"</h2>
-      <span class="summary">"{study.current.ticked.size} of {study.conversations.size} ticked"</span>
+      <span class="summary">
+        "{study.current.ticked.size} of {study.conversations.size} ticked"
+      </span>
     </header>
     if study.conversations.is_empty() {
       <p class="empty">"No conversation is saved yet. The sample is saved once you edit it."</p>

@@ -11,7 +11,8 @@ Row is fields.Fields
 pub view SpeakersPanel() {
   live rows =
     study.current.speakers.map(it => Row { id: it.id, name: it.name, is_left_out: it.is_left_out })
-  live columns = [plain_column("name", "Speaker")] + study.details.all.map(detail => plain_column("{detail.id}", detail.name))
+  live columns = [plain_column("name", "Speaker")]
+    + study.details.all.map(detail => plain_column("{detail.id}", detail.name))
   live table = data_table.table(@rows, row => row.id, @columns, is_paged: false)
 
   <section class="panel" aria-label="Speakers">

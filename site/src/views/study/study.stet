@@ -2,9 +2,15 @@
 import extra/panes { Pane, Panes }
 import widgets/tabs
 import ./conversations { ConversationsPanel }
+import ./counts { CountsPanel }
 import ./speakers { SpeakersPanel }
 import ../../state/screen { StudyPart }
 import ../../state/study
+
+const sides = [
+  Pane { label: "Conversations and speakers", size: 460, least: 260 },
+  Pane { label: "The study's counts and examples", least: 360 },
+]
 
 const choosing_panes = [
   Pane { label: "Conversations in the study", size: 300, least: 140 },
@@ -18,8 +24,16 @@ pub view Study() {
     </p>
   }
   <div class="layer" class.away={study.unread > 0}>
-    if screen.is_narrow { <Phone/> } else { <Choosing/> }
+    if screen.is_narrow { <Phone/> } else { <Desk/> }
   </div>
+}
+
+view Desk() {
+  <Panes panes={sides}>
+    view pane(side) {
+      if side == 0 { <Choosing/> } else { <CountsPanel/> }
+    }
+  </Panes>
 }
 
 view Choosing() {
@@ -35,6 +49,7 @@ view Phone() {
     <tabs.Panel id="study-parts" class="parts">
       <div class.away={screen.study_part is not :conversations}><ConversationsPanel/></div>
       <div class.away={screen.study_part is not :speakers}><SpeakersPanel/></div>
+      <div class.away={screen.study_part is not :counts}><CountsPanel/></div>
     </tabs.Panel>
     <tabs.Tabs
       id="study-parts"

@@ -68,5 +68,21 @@ pub fn open_study_with_ages() -> BrowserTab {
     tab.type("Age of {name}", age)
   }
 
+  tab.type("Rows by", "Age")
   tab
 }
+
+// The table that's showing, with its heading. `within` is the study, or the conversation's layer.
+pub fn table(tab: BrowserTab, within: Literal = ".study") -> List<Text> {
+  heading = tab.texts(css("{within} .counts th"))
+  cells = tab.texts(css("{within} .counts tbody tr[aria-rowindex] td"))
+  (heading + cells).chunks(heading.size).map(row => row.join("|"))
+}
+
+pub const ing_by_age: List<Text> = [
+  "Age|Speakers|in|ing|Total",
+  "older|2|4 (80%)|1 (20%)|5",
+  "younger|0|0|0|0",
+  "Not given|1|0 (0%)|1 (100%)|1",
+  "Everyone|3|4 (67%)|2 (33%)|6",
+]

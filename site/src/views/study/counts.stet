@@ -1,0 +1,102 @@
+// The study's table for each variable.
+import fields
+import extra/data_table { Column }
+import widgets/tabs
+import ../counts as own_counts { plain_column }
+import ../../rules/groups { Row }
+import ../../rules/tally { percent }
+import ../../state/study
+import ../../state/study_findings as findings
+
+pub view CountsPanel() {
+  <section class="panel" aria-label="The study's counts">
+    <header>
+      <h2>"Counts"</h2>
+      if not findings.variables.is_empty() {
+        <tabs.Tabs
+          id="study-variables"
+          aria-label="Variables"
+          items={findings.variables}
+          selected={findings.variable}
+          on.select={findings.show_variable(value)}
+        >
+          view label(variable) { "({variable})" }
+        </tabs.Tabs>
+        <GroupingChoice/>
+      }
+    </header>
+    if study.current.ticked.is_empty() {
+      <p class="empty">"No conversation is ticked, so there's nothing to count."</p>
+    } else if findings.variables.is_empty() {
+      <p class="empty">
+        "There's nothing to count, since no speaker who counts has a certain example."
+      </p>
+    } else {
+      <tabs.Panel id="study-variables" class="panel-body">
+        <CountsTable key={findings.variable}/>
+      </tabs.Panel>
+    }
+  </section>
+}
+
+view GroupingChoice() {
+  <label class="rows-by">
+    "Rows by"
+    <select
+      value={if findings.detail is some(detail) { "{detail.id}" } else { "speaker" }}
+      on.change={findings.group_by(value.to_int())}
+    >
+      <option value="speaker">"Speaker"</option>
+      for detail in study.details.all { <option value="{detail.id}">{detail.name}</option> }
+    </select>
+  </label>
+}
+
+fn columns_for(detail_name: Text?, variants: [Text]) -> List<Column> {
+  var figures = List<Column>()
+  if detail_name is not none { figures.push(plain_column("speakers", "Speakers")) }
+  for at, variant in variants { figures.push(plain_column("{at}", variant)) }
+  figures.push(plain_column("total", "Total"))
+  [plain_column("label", detail_name else "Speaker")]
+    + figures.map(it => Column { ..it, numeric: true })
+}
+
+// A row of the table, by its position.
+data Place { at: Int }
+Place is fields.Fields
+
+view CountsTable() {
+  live rows = findings.table.rows + [findings.table.everyone]
+  live places = List.filled_by(@rows.size, at => Place { at })
+  live columns = columns_for(findings.detail?.name, findings.table.variants)
+  live table = data_table.table(@places, place => "{place.at}", @columns, is_paged: false)
+
+  <data_table.Table
+    table={@table}
+    label="Variants of {findings.variable} in the study"
+    cards={false}
+    class="counts pin-first"
+  >
+    view cell(place, field) {
+      row = @rows.get(place.at) else return
+      match field {
+        "label" => <span class="row-label" class.not-given={row.group == :not_given}>
+          {row.label}
+        </span>
+        "speakers" => "{row.speaker_count}"
+        "total" => <Count count={row.total}/>
+        else => {
+          count = row.counts.get(field.to_int() else -1) else return
+          <Count count={count}/>
+          <span class="percent">
+            if row.total > 0 { " ({percent(count, row.total)}%)" }
+          </span>
+        }
+      }
+    }
+  </data_table.Table>
+}
+
+view Count(count: Int) {
+  <span class="count" class.zero={count == 0}>"{count}"</span>
+}
