@@ -107,14 +107,15 @@ button.count[aria-pressed="true"] { color: var(--paper); background: var(--tag) 
 .panel :is(th, td):first-child { padding-left: 1rem }
 .panel :is(th, td):last-child { padding-right: 1rem }
 .counts:has(.shares) :is(th, td):last-child { width: 45% }
-.examples :is(th, td):nth-child(3) { width: 100% }
+.examples :is(th, td):nth-last-child(2) { width: 100% }
 
 /* On a phone, an example's context goes on a line of its own. */
 @media (width < 760px) {
   .examples thead { display: none }
   .examples tr:has(.context) { display: grid; grid-template-columns: auto 1fr auto; padding: 0.375rem 1rem; border-bottom: 1px solid var(--border) }
   .panel .examples tr:has(.context) td { padding: 0 0.5rem 0 0; border: 0; box-shadow: none }
-  .examples td:has(.context) { grid-area: 2 / 1 / 3 / 4 }
+  .examples td:has(.context) { grid-area: 2 / 1 / 3 / -1 }
+  .citations tr:has(.context) { grid-template-columns: minmax(0, max-content) auto 1fr auto }
 }
 
 /* A phone has one part showing, above a row of tabs. */

@@ -42,6 +42,8 @@ task read_conversations {
 }
 
 pub live current = Study.of(@conversations, @selection)
+pub live titles = @current.titles()
+pub live names = @current.names()
 pub live warnings = rules.warnings(@current.ticked)
 
 pub fn set_ticked(id: Text, is_ticked: Bool) {

@@ -102,11 +102,11 @@ view Footnote() {
 // Says whose examples a cell counts, and of what.
 pub fn describe(cell: Cell) -> Text {
   who = if cell.speaker is some(name) { speaker_name(name) } else { "Everyone" }
-  if cell.variant is some(variant) {
-    "{who}, {cell.variable} = {variant}"
-  } else {
-    "{who}, all of {cell.variable}"
-  }
+  count_name(who, cell.variable, cell.variant)
+}
+
+pub fn count_name(who: Str, variable: Str, variant: Text?) -> Text {
+  if variant is some(one) { "{who}, {variable} = {one}" } else { "{who}, all of {variable}" }
 }
 
 view Count(cell: Cell) {

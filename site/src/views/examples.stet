@@ -4,7 +4,7 @@ import extra/data_table { column }
 import widgets/tabs
 import ./counts { describe }
 import ./speaker { Speaker }
-import ../rules/context { context_of }
+import ../rules/context { Context, context_of }
 import ../rules/tally { Example }
 import ../state/conversation
 import ../state/findings { Listing }
@@ -22,9 +22,11 @@ fn row_for(example: Example) -> Row {
     before: context.before,
     word: context.word,
     after: context.after,
-    tag: example.tag.typed().trim_chars(ascii_set("\{}")),
+    tag: tag_text(example),
   }
 }
+
+pub fn tag_text(example: Example) -> Text { example.tag.typed().trim_chars(ascii_set("\{}")) }
 
 pub view ExamplesPanel() {
   <section class="panel" aria-label="Examples">
@@ -83,17 +85,19 @@ view ExampleTable(examples: [Example], empty: Str) {
       match field {
         "line" => <LineLink row={row}/>
         "speaker" => <Speaker name={row.speaker}/>
-        "word" => {
-          <div class="context">
-            <span class="before"><span>{row.before}</span></span>
-            <mark>{row.word}</mark>
-            <span class="after">{row.after}</span>
-          </div>
-        }
+        "word" => <InContext context={Context { before: row.before, word: row.word, after: row.after }}/>
         else => <span class="tag">{row.tag}</span>
       }
     }
   </data_table.Table>
+}
+
+pub view InContext(context: Context) {
+  <div class="context">
+    <span class="before"><span>{context.before}</span></span>
+    <mark>{context.word}</mark>
+    <span class="after">{context.after}</span>
+  </div>
 }
 
 view LineLink(row: Row) {

@@ -3,7 +3,7 @@ import fields
 import extra/data_table { Column }
 import widgets/tabs
 import ../counts as own_counts { plain_column }
-import ../../rules/groups { Row }
+import ../../rules/groups { Cell }
 import ../../rules/tally { percent }
 import ../../state/study
 import ../../state/study_findings as findings
@@ -61,15 +61,17 @@ fn columns_for(detail_name: Text?, variants: [Text]) -> List<Column> {
     + figures.map(it => Column { ..it, numeric: true })
 }
 
-// A row of the table, by its position.
-data Place { at: Int }
-Place is fields.Fields
+// A data table's row, by its position. The study's rows can be too many to copy at each tick.
+pub data Place { at: Int }
+pub Place is fields.Fields
+
+pub fn places(count: Size) -> List<Place> { List.filled_by(count, at => Place { at }) }
 
 view CountsTable() {
   live rows = findings.table.rows + [findings.table.everyone]
-  live places = List.filled_by(@rows.size, at => Place { at })
+  live positions = places(@rows.size)
   live columns = columns_for(findings.detail?.name, findings.table.variants)
-  live table = data_table.table(@places, place => "{place.at}", @columns, is_paged: false)
+  live table = data_table.table(@positions, place => "{place.at}", @columns, is_paged: false)
 
   <data_table.Table
     table={@table}
@@ -79,15 +81,18 @@ view CountsTable() {
   >
     view cell(place, field) {
       row = @rows.get(place.at) else return
+      total = Cell { variable: findings.variable, group: row.group }
       match field {
         "label" => <span class="row-label" class.not-given={row.group == :not_given}>
           {row.label}
         </span>
         "speakers" => "{row.speaker_count}"
-        "total" => <Count count={row.total}/>
+        "total" => <Count cell={total} count={row.total}/>
         else => {
-          count = row.counts.get(field.to_int() else -1) else return
-          <Count count={count}/>
+          at = field.to_int() else return
+          variant = findings.table.variants.get(at) else return
+          count = row.counts[at]
+          <Count cell={Cell { ..total, variant }} count={count}/>
           <span class="percent">
             if row.total > 0 { " ({percent(count, row.total)}%)" }
           </span>
@@ -97,6 +102,23 @@ view CountsTable() {
   </data_table.Table>
 }
 
-view Count(count: Int) {
-  <span class="count" class.zero={count == 0}>"{count}"</span>
+// Says whose examples a cell counts, and of what.
+pub fn describe(cell: Cell) -> Text {
+  who = findings.grouping.headings.first_where(it => it.group == cell.group)?.label else "Everyone"
+  own_counts.count_name(who, cell.variable, cell.variant)
+}
+
+view Count(cell: Cell, count: Int) {
+  if count == 0 {
+    <span class="count zero">"0"</span>
+  } else {
+    <button
+      class="count"
+      aria-label="{describe(cell)}: {count}"
+      aria-pressed={findings.is_chosen(cell)}
+      on.click={findings.toggle_cell(cell)}
+    >
+      "{count}"
+    </button>
+  }
 }

@@ -3,6 +3,7 @@ import extra/panes { Pane, Panes }
 import widgets/tabs
 import ./conversations { ConversationsPanel }
 import ./counts { CountsPanel }
+import ./examples { ExamplesPanel }
 import ./speakers { SpeakersPanel }
 import ../../state/screen { StudyPart }
 import ../../state/study
@@ -15,6 +16,11 @@ const sides = [
 const choosing_panes = [
   Pane { label: "Conversations in the study", size: 300, least: 140 },
   Pane { label: "Speakers", least: 180 },
+]
+
+const counting_panes = [
+  Pane { label: "The study's counts", least: 140 },
+  Pane { label: "The study's examples", least: 140 },
 ]
 
 pub view Study() {
@@ -31,7 +37,7 @@ pub view Study() {
 view Desk() {
   <Panes panes={sides}>
     view pane(side) {
-      if side == 0 { <Choosing/> } else { <CountsPanel/> }
+      if side == 0 { <Choosing/> } else { <Counting/> }
     }
   </Panes>
 }
@@ -44,12 +50,23 @@ view Choosing() {
   </Panes>
 }
 
+view Counting() {
+  <Panes panes={counting_panes} is_stacked={true}>
+    view pane(half) {
+      if half == 0 { <CountsPanel/> } else { <ExamplesPanel/> }
+    }
+  </Panes>
+}
+
 view Phone() {
   <div class="phone">
     <tabs.Panel id="study-parts" class="parts">
       <div class.away={screen.study_part is not :conversations}><ConversationsPanel/></div>
       <div class.away={screen.study_part is not :speakers}><SpeakersPanel/></div>
-      <div class.away={screen.study_part is not :counts}><CountsPanel/></div>
+      <div class="halves" class.away={screen.study_part is not :counts}>
+        <CountsPanel/>
+        <ExamplesPanel/>
+      </div>
     </tabs.Panel>
     <tabs.Tabs
       id="study-parts"
