@@ -7,6 +7,7 @@ import ./views/export_menu { ExportMenu }
 import ./views/guide { GuideButton }
 import ./views/layouts { Desk, Phone }
 import ./views/shelf { Shelf }
+import ./views/study/export_menu as study_menu { StudyExportMenu }
 import ./views/study/study { Study }
 
 view Page() {
@@ -30,6 +31,7 @@ view Controls() {
       <Icon name={icons.arrow_left}/>
       "Conversation"
     </button>
+    <StudyExportMenu/>
   } else {
     <Shelf/>
     <button class="ghost" aria-label="Study" on.click={screen.enter_study()}>

@@ -1,9 +1,9 @@
 // The files that a transcript can be saved as.
 import csv
 import unicode
-import ./context { context_of }
+import ./context { Context, context_of }
 import ./systems { Row, System }
-import ./tally { Cell, examples_in, headings, variables }
+import ./tally { Cell, Example, examples_in, headings, variables }
 import ./transcript { Transcript }
 
 pub const counts_columns: List<Text> = ["variable", "speaker", "variant", "count"]
@@ -62,16 +62,19 @@ pub fn examples_csv(transcript: Transcript) -> Text {
   var sheet = csv.Writer.for_people(',')
   sheet.write_row(examples_columns)
   for example in examples_in(transcript.lines) {
-    (tag, context) = (example.tag, context_of(example, transcript))
-    status = if tag.is_uncertain { "uncertain" } else { "counted" }
-    sheet.write_row([
-      "{example.line}", example.speaker, tag.variable, tag.variant, status,
-      context.before.trim(), context.word, context.after.trim(),
-    ])
+    sheet.write_row(example_cells(example, example.speaker, context_of(example, transcript)))
   }
 
   for_excel(sheet)
 }
 
+pub fn example_cells(example: Example, speaker: Str, context: Context) -> List<Text> {
+  status = if example.tag.is_uncertain { "uncertain" } else { "counted" }
+  [
+    "{example.line}", speaker, example.tag.variable, example.tag.variant, status,
+    context.before.trim(), context.word, context.after.trim(),
+  ]
+}
+
 // Without a byte order mark, Excel garbles phonetic symbols.
-fn for_excel(take sheet: csv.Writer) -> Text { "\u{feff}{sheet.take_text()}" }
+pub fn for_excel(take sheet: csv.Writer) -> Text { "\u{feff}{sheet.take_text()}" }

@@ -39,6 +39,13 @@ pub fn Grouping.of(study: Study, detail: read Detail?) -> Grouping {
 
 pub fn Grouping.group_of(self, citation: Citation) -> read Group? { @groups.get(citation.speaker) }
 
+// The heading of a speaker's row, if that's a detail's value.
+pub fn Grouping.value_of(self, speaker: Str) -> Text? {
+  group = try @groups.get(speaker)
+  if group is not :value(_) { return none }
+  @headings.first_where(it => it.group == group)?.label
+}
+
 // Names one count in a table. A total leaves out the group, the variant or both.
 pub data Cell { variable: Text, group: Group? = none, variant: Text? = none }
 

@@ -81,7 +81,9 @@ fn speakers_in(ticked: [Conversation], left_out: Set<Text>) -> List<Speaker> {
 // The variables that have a table, in the order that they're first tagged.
 pub fn Study.variables(self) -> List<Text> { tally.variables(@citations.map(it => it.example)) }
 
-pub fn Study.uncertain(self) -> List<Citation> { @citations.filter(it => it.example.tag.is_uncertain) }
+pub fn Study.uncertain(self) -> List<Citation> {
+  @citations.filter(it => it.example.tag.is_uncertain)
+}
 
 // The ticked conversations' titles, by their ids.
 pub fn Study.titles(self) -> Map<Text, Text> { Map.of(@ticked, it => (it.id, it.title)) }

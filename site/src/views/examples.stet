@@ -85,7 +85,9 @@ view ExampleTable(examples: [Example], empty: Str) {
       match field {
         "line" => <LineLink row={row}/>
         "speaker" => <Speaker name={row.speaker}/>
-        "word" => <InContext context={Context { before: row.before, word: row.word, after: row.after }}/>
+        "word" => <InContext
+          context={Context { before: row.before, word: row.word, after: row.after }}
+        />
         else => <span class="tag">{row.tag}</span>
       }
     }
