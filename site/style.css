@@ -35,6 +35,11 @@
   .layer.away { visibility: hidden; content-visibility: hidden }
 }
 
+@media print {
+  .layer { height: 90vh }
+  .layer.away, .layer.away:has(#score) { display: none !important }
+}
+
 .top-bar {
   display: flex;
   align-items: center;
@@ -50,6 +55,9 @@
 @media (width < 760px) {
   .top-bar { gap: 0.125rem; padding-inline: 0.5rem }
   .top-bar h1 { margin: 0 }
+}
+
+@media (width < 900px) {
   .wordmark { position: absolute; clip-path: inset(50%) }
 }
 
@@ -114,8 +122,16 @@ button.count[aria-pressed="true"] { color: var(--paper); background: var(--tag) 
   .examples thead { display: none }
   .examples tr:has(.context) { display: grid; grid-template-columns: auto 1fr auto; padding: 0.375rem 1rem; border-bottom: 1px solid var(--border) }
   .panel .examples tr:has(.context) td { padding: 0 0.5rem 0 0; border: 0; box-shadow: none }
-  .examples td:has(.context) { grid-area: 2 / 1 / 3 / -1 }
-  .citations tr:has(.context) { grid-template-columns: minmax(0, max-content) auto 1fr auto }
+  .examples td:has(.context) { grid-area: 2 / 1 / 3 / 4 }
+}
+
+/* A study's examples have a column more, so they need that sooner. */
+@media (width < 1200px) {
+  .citations thead { display: none }
+  .citations tr:has(.context) { display: grid; grid-template-columns: auto auto minmax(0, 1fr) auto; padding: 0.375rem 1rem; border-bottom: 1px solid var(--border) }
+  .panel .citations tr:has(.context) td { padding: 0 0.5rem 0 0; border: 0; box-shadow: none }
+  .citations td:nth-child(2)::before { content: "line " }
+  .citations td:has(.context) { grid-area: 2 / 1 / 3 / 5 }
 }
 
 /* A phone has one part showing, above a row of tabs. */

@@ -25,22 +25,31 @@ view Page() {
 }
 
 view Controls() {
+  if screen.is_in_study { <h2>"Study"</h2> } else { <Shelf/> }
+  <StudyButton/>
   if screen.is_in_study {
-    <h2>"Study"</h2>
-    <button class="ghost" on.click={screen.leave_study()}>
-      <Icon name={icons.arrow_left}/>
-      "Conversation"
-    </button>
     <StudyExportMenu/>
   } else {
-    <Shelf/>
-    <button class="ghost" aria-label="Study" on.click={screen.enter_study()}>
-      <Icon name={icons.chart_column}/>
-      <span class="wide-only">"Study"</span>
-    </button>
     <GuideButton/>
     <ExportMenu/>
   }
+}
+
+// One button leads both ways, so that it keeps the focus.
+view StudyButton() {
+  <button
+    class="ghost"
+    aria-label={if screen.is_in_study { "Back to the conversation" } else { "Study" }}
+    on.click={if screen.is_in_study { screen.leave_study() } else { screen.enter_study() }}
+  >
+    if screen.is_in_study {
+      <Icon name={icons.arrow_left}/>
+      <span class="wide-only">"Back to the conversation"</span>
+    } else {
+      <Icon name={icons.chart_column}/>
+      <span class="wide-only">"Study"</span>
+    }
+  </button>
 }
 
 // Whichever isn't showing is only hidden, so that it's found as it was left.

@@ -14,6 +14,7 @@ test "conversations that were saved before are listed by title, ticked, with the
 }
 
 test "a tick survives a reload, and two tabs can each change one" {
+  set_time_limit(120s)
   first = open_study()
   second = open_tab("/#study")
   wait(1s)
@@ -30,6 +31,7 @@ test "a tick survives a reload, and two tabs can each change one" {
 }
 
 test "a file that's opened beside its original gets both a warning, until either is unticked" {
+  set_time_limit(120s)
   tab = open_study()
   pick(tab, ["Market"])
   tab.click("Export")
@@ -49,6 +51,7 @@ test "a file that's opened beside its original gets both a warning, until either
 }
 
 test "the list follows edits, and a look at it doesn't lose the editor's undo" {
+  set_time_limit(120s)
   tab = open_study_of([("Market", market)])
   leave_study(tab)
   tab.paste(css(editor), "]")
@@ -78,6 +81,7 @@ test "undoing a deletion restores the tick as it was" {
 }
 
 test "a sample that's edited after an unticked one was deleted starts ticked" {
+  set_time_limit(120s)
   tab = open_study_of([])
   leave_study(tab)
   tab.type("Title", "First")

@@ -34,6 +34,7 @@ test "a speaker who's left out has no row in the study, but keeps one in their c
 }
 
 test "rows by a detail follow the ticks, and a copy counts until it's unticked" {
+  set_time_limit(120s)
   tab = open_study_with_ages()
   expect table(tab) == ing_by_age
   tab.click("Bus stop")

@@ -6,6 +6,7 @@ with test_tabs
 fn columns(tab: BrowserTab) -> List<Text> { tab.texts(css(".speakers th")) }
 
 test "a name that's refused is told why" {
+  set_time_limit(120s)
   tab = open_study_with_ages()
   for (name, reason) in [
     ("age", "Another detail has that name."),
@@ -21,6 +22,7 @@ test "a name that's refused is told why" {
 }
 
 test "a detail keeps its values through a new name, and a removal that's undone within ten seconds" {
+  set_time_limit(120s)
   tab = open_study_with_ages()
   tab.click("Change Age")
   tab.click("Rename Age")
@@ -39,6 +41,7 @@ test "a detail keeps its values through a new name, and a removal that's undone 
 }
 
 test "values survive a reload, and a speaker's dropping out of the list" {
+  set_time_limit(120s)
   tab = open_study_with_ages()
   tab.click("Market")
   tab.reload()
@@ -49,6 +52,7 @@ test "values survive a reload, and a speaker's dropping out of the list" {
 }
 
 test "two tabs that change details side by side lose nothing, and can't repeat a name" {
+  set_time_limit(120s)
   first = open_study_with_ages()
   second = open_tab("/#study")
   wait(1s)

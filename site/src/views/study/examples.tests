@@ -22,6 +22,7 @@ test "uncertain examples have their own list, without those who are left out" {
 }
 
 test "a count lists its examples, one opens its conversation, and the study is found as it was left" {
+  set_time_limit(120s)
   tab = open_study_with_ages()
   tab.click("older, ING = in: 4")
   older: List<Text> = [

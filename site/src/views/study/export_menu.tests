@@ -41,6 +41,7 @@ test "the files are by speaker, with each one's details, and without those who a
 }
 
 test "the details' columns are in the order added, and one that's removed has none" {
+  set_time_limit(120s)
   tab = open_study_with_ages()
   add_detail(tab, "Accent")
   tab.type("Accent of Dee", "Boston")

@@ -37,7 +37,7 @@ pub fn enter_study(tab: BrowserTab) {
   wait(1s)
 }
 
-pub fn leave_study(tab: BrowserTab) { tab.click(css(".top-bar button", text: "Conversation")) }
+pub fn leave_study(tab: BrowserTab) { tab.click("Back to the conversation") }
 
 // Leaves the study, and picks each of these from the menu of conversations.
 pub fn pick(tab: BrowserTab, items: [Str]) {
