@@ -19,8 +19,17 @@ pub type Digest {
   pub readonly names: List<Text>,
   pub readonly citations: List<Citation>,
 }
+  // It has the very examples that the conversation's own tables count.
+  claim @citations.map(it => it.example) == examples_in(Transcript.read(@source).lines)
+  claim every citation in @citations {
+    citation.speaker == speaker_key(citation.example.speaker)
+      and any name in @names { unicode.name_key(name) == citation.speaker }
+  }
 
 pub fn Digest.read(id: Str, source: Str) -> Digest {
+  claim result.source == source
+    and every citation in result.citations { citation.conversation == id }
+
   transcript = Transcript.read(source)
   examples = examples_in(transcript.lines)
   names = Set.of(transcript.speakers + examples.map(example => example.speaker))

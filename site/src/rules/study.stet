@@ -53,23 +53,57 @@ pub type Study {
   pub readonly citations: List<Citation>,
   pub readonly left_out_count: Int,
 }
+  claim every citation in @citations {
+    any speaker in @speakers { speaker.id == citation.speaker and not speaker.is_left_out }
+  }
+
+// It has the ticked conversations' examples in order, less just those that it says are left out.
+pub spec fn Study.is_of(self, conversations: [Conversation], selection: Selection) -> Bool {
+  said = conversations
+    .filter(it => not selection.unticked.has(it.id))
+    .flat_map(it => it.digest.citations)
+  @citations == said.filter(it => not selection.left_out.has(it.speaker))
+    and @left_out_count == said.count(it => selection.left_out.has(it.speaker))
+}
 
 pub fn Study.of(conversations: [Conversation], selection: Selection) -> Study {
+  claim result.is_of(conversations, selection)
+
+  // Nobody who's left out is quoted.
+  claim every citation in result.citations { not selection.left_out.has(citation.speaker) }
+  claim every speaker in result.speakers {
+    speaker.is_left_out == selection.left_out.has(speaker.id)
+  }
+
   ticked = conversations.filter(it => selection.is_ticked(it.id))
   all = ticked.flat_map(it => it.digest.citations)
   citations = all.filter(it => not selection.left_out.has(it.speaker))
-  Study {
-    ticked,
-    speakers: speakers_in(ticked, selection.left_out),
-    citations,
-    left_out_count: all.size - citations.size,
+  speakers = speakers_in(ticked, selection.left_out)
+  prove every citation in all {
+    any name in ticked.flat_map(it => it.digest.names) {
+      unicode.name_key(name) == citation.speaker
+    }
   }
+
+  prove every citation in all {
+    any speaker in speakers { speaker.id == citation.speaker }
+  }
+
+  Study { ticked, speakers, citations, left_out_count: all.size - citations.size }
 }
 
 // A name is spelled as in the first conversation that has it.
 fn speakers_in(ticked: [Conversation], left_out: Set<Text>) -> List<Speaker> {
+  claim every speaker in result { speaker.is_left_out == left_out.has(speaker.id) }
+  claim every name in ticked.flat_map(it => it.digest.names) {
+    any speaker in result { speaker.id == unicode.name_key(name) }
+  }
+
   var found = Map<Text, Text>()
-  for name in ticked.flat_map(it => it.digest.names) {
+  names = ticked.flat_map(it => it.digest.names)
+  for at, name in names {
+    invariant every done in names[..at] { found.has(unicode.name_key(done)) }
+
     _ = found.get_or_insert(unicode.name_key(name), name)
   }
 

@@ -102,13 +102,13 @@ pub fn headings(variable: Str, examples: [Example], speakers: [Text]) -> Heading
   }
 }
 
-spec fn are_distinct(names: [Text]) -> Bool {
+pub spec fn are_distinct<N: Exact>(names: [N]) -> Bool {
   every j in 0..names.size {
     every i in 0..j { names[i] != names[j] }
   }
 }
 
-fn distinct(names: [Text]) -> List<Text> {
+pub fn distinct(names: [Text]) -> List<Text> {
   claim are_distinct(result) and every name in names { result.has(name) }
 
   var found = List<Text>()

@@ -75,12 +75,12 @@ pub proof fn tables_add_up(examples: [Example], names: [Text]) {
 }
 
 // If each part counts the examples that have one name, the parts add up to the whole.
-proof fn parts_add_up(
-  examples: [Example],
-  names: [Text],
-  name_of: fn(Example) -> Text,
-  is_in_whole: fn(Example) -> Bool,
-  part: fn(Text) -> Int,
+pub proof fn parts_add_up<T: Exact, N: Exact>(
+  examples: [T],
+  names: [N],
+  name_of: fn(T) -> N,
+  is_in_whole: fn(T) -> Bool,
+  part: fn(N) -> Int,
 ) {
   require are_distinct(names)
   require every name in names {
