@@ -3,12 +3,17 @@ import widgets/toasts
 import widgets/tooltips
 import ./state/library
 import ./state/screen
+import ./views/editor { EditorPanel }
 import ./views/export_menu { ExportMenu }
 import ./views/guide { GuideButton }
 import ./views/layouts { Desk, Phone }
 import ./views/shelf { Shelf }
 import ./views/study/export_menu as study_menu { StudyExportMenu }
 import ./views/study/study { Study }
+
+// Only the editor and the shelf write or remove a conversation, so nothing in the study can.
+claim never uses library.save except [EditorPanel, Shelf]
+claim never uses library.remove_open except [Shelf]
 
 view Page() {
   <div class="app">
