@@ -1,7 +1,11 @@
 import test_tabs { css, role, wait }
-import ./study_helpers { ing_by_age, leave_study, open_study, open_study_with_ages, save, table }
+import ./study_helpers {
+  open_study_of, ing_by_age, leave_study, open_study, open_study_with_ages, save, table,
+}
 
 with test_tabs
+
+const sample: Str = embed "../../sample.txt"
 
 test "a phone shows one part of the study at a time, and a table by a detail fits it" {
   tab = open_study_with_ages()
@@ -46,4 +50,17 @@ test "the keyboard goes out of the study and back without losing its place" {
   expect tab.is_focused("Study") and tab.is_visible(css("#score"))
   tab.press("enter")
   expect tab.is_visible("2 of 2 ticked") and not tab.is_visible(css("#score"))
+}
+
+// The sample has 25 lines, with 10 examples of "in" and 7 of "ing".
+test "forty hours of talk are counted, ticked and listed" {
+  set_time_limit(300s)
+  tab = open_study_of([])
+  hour = "{sample.trim_end()}\n".repeat(60)
+  for number in 1..=40 { save(tab, "{number}", "Talk {number}", "{hour}(({number}))") }
+  wait(5s)
+  expect table(tab).last() == "Everyone|24000 (59%)|16800 (41%)|40800"
+  tab.click("Talk 1")
+  tab.click("June, ING = in: 2340")
+  expect tab.texts(css(".citations .source")).first() == "Talk 2"
 }
