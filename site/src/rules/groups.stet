@@ -60,12 +60,6 @@ pub fn Grouping.of(study: Study, detail: read Detail?) -> Grouping {
       group == group_for(id, detail) and any it in headings { it.group == group }
     }
 
-    invariant every it in headings {
-      any done in study.speakers {
-        not done.is_left_out and it.group == group_for(done.id, detail)
-      }
-    }
-
     if speaker.is_left_out { continue }
     heading = heading_for(speaker, detail)
     groups[speaker.id] = heading.group

@@ -43,6 +43,7 @@ pub proof fn rows_add_up_to_everyone(
     == table.everyone.counts[at]
     == tags.count(tag => tag.variant == table.variants[at])
 
+  // No example is in two rows or in none, so each column is shared out among them.
   each_example_has_one_row(study, detail, variable, table, grouping)
   column_adds_up(table.rows, row => row.total, variable, none, study, grouping)
   column_adds_up(

@@ -35,6 +35,7 @@ pub proof fn counts_are_sums(
       ticked.sum(it => count_in(it.digest.citations, speaker, variable, variant))
     }
 
+  // By speaker, a row has just that speaker's examples.
   prove count == count_in(study.citations, speaker, variable, variant)
   leaving_out_spares_others(
     ticked.flat_map(it => it.digest.citations),
