@@ -2,7 +2,8 @@
 
 A page for transcribing people who talk over one another. You type a conversation with a few marks.
 It's set out like a musical score, with simultaneous words above each other, and the pronunciations
-that you tag are counted for each speaker. There's no server, and conversations stay in your browser.
+that you tag are counted for each speaker, in one conversation or across a whole study. There's no
+server, and conversations stay in your browser.
 
 It's written in Stet, whose pages are experimental. It has only been tried in Chromium.
 
@@ -95,13 +96,25 @@ tested, as are the percentages and the words shown round an example.
 **No variant has a space in it.** A variant's type allows none of Unicode's spaces, and that's
 checked each time a tag is read.
 
-**A speaker's count in the study is the sum of their counts in the ticked conversations' own tables,**
-unless they're left out.
+**A speaker's count in the study is the sum of their counts in the ticked conversations' own tables,
+unless they're left out.** That's proved, for each variant and for the total, of the conversations
+that the study is given. It's also proved that the study has no example of someone who's left out,
+and that it counts how many those are. It's only tested that it's given the latest text of every
+saved conversation, and which names match.
 
-**However rows are grouped, each counted example is in just one.** The rows add up to the same
-"Everyone", and a count leads to just the examples it counts.
+**However rows are grouped, each counted example is in just one.** It's proved that it's in its
+speaker's row or their value's, and in one column. It's also proved that the rows add up to
+"Everyone", whose counts don't depend on the grouping, and that a count leads to just the examples it
+counts. Which values match, how rows are spelled and ordered, their numbers of speakers, the
+percentages, the uncertain list and the study's files are only tested.
 
-**Nothing set in the study changes a conversation's text.**
+**Nothing set in the study changes a conversation's text.** The compiler checks that only the editor
+and the top bar's controls for conversations can save or delete one. The study's settings are saved
+apart from them.
+
+**No two of the files' columns share a name.** It's proved that adding, renaming or restoring a
+detail never gives it a blank name or one that's taken, and that a restored one has its values. That
+a good name is accepted is only tested.
 
 **Where the proofs stop.** It's proved that reading and setting a conversation always end, but not
 that they never panic. Indexes and sums that aren't proved safe are checked as the page runs.
@@ -115,6 +128,9 @@ drawn, saved or exported. Tests cover those:
 - rules/transcript.tests checks that a note's row is between its neighbors, in runs of any shape.
 - rules/words.tests parts words in every way, and checks which one each tag, example and button gets.
 - rules/sizes.tests reads conversations with thousands of overlaps in one turn or one run.
+- rules/study_model.tests compares made-up studies' tables, lists and files with a slow model.
+- views/study has page tests of the study, on a desk and a phone, in two tabs, and with 40
+  conversations of 1,500 lines.
 - views/system.tests measures that labels are whole and cover nothing, on a desk, a phone and paper.
 - Page tests in Chromium read back the transcript, the tables and the lists, and measure that paired
   brackets are at the same pixel. They also try undo and deletion in two tabs, and restoring a backup.
@@ -155,6 +171,17 @@ drawn, saved or exported. Tests cover those:
 - The strip above the transcript estimates time from the words' lengths and the timed pauses.
 - Each tab keeps to its own conversation, until that's deleted. If two tabs edit one at the same
   moment, the later save wins.
+- A study's alphabetical order ignores accents as well as case, and puts "Talk 9" before "Talk 10".
+  Its tables are in the order that their variables are first tagged. Titles that differ only in case
+  count as shared, and so do two blank ones.
+- In a study, "Unnamed" is a speaker like any other, and is written so in its files. Anyone who's
+  typed as `Unnamed:` is that speaker too.
+- Someone who's left out gives a study no row, column or table. "Not given" is only there if it has a
+  speaker, and is in italics, unlike a value that's typed that way.
+- If a removed detail's name is taken before the removal is undone, it comes back as "Age 2".
+- The study's address ends in `#study`, so Back returns to it from an example. The table, the grouping
+  and the count that are chosen belong to the tab, and start over on a reload.
+- The sample is only in the study once it's been edited, since that's when it's saved.
 
 ## Limits
 
@@ -187,15 +214,23 @@ drawn, saved or exported. Tests cover those:
 - Each key press reads the whole conversation again, which took over a tenth of a second for an hour
   of talk (1,500 lines) on a modest machine. The time for one unbroken run of overlaps grows with its
   square, and 1,500 in a row took up to a second. A file over 250 KB is only opened if you insist.
+- A study reads every conversation when it's first shown, and after that only those that have
+  changed. With 40 of 1,500 lines, the first showing took about four seconds, a tick or a regrouping
+  about a third of one, and typing was as fast as with no study.
+- A printout of the study has only what fits its panes. Its files have everything.
 
 ## The code
 
 site/src/rules has no vars or views. Text goes through `tokens`, `pieces`, `lines`, `pairing`, `bars`,
 `wrap` and `systems`, in that order. `transcript` and `score` join those steps, `captions` places the
 labels, `tally` does the counting, and the files that end in `_proofs` have the lemmas.
+For a study, `digest` keeps what's needed of each conversation, `study` joins those by the `settings`,
+and `groups` makes the tables, by speaker or by one of the `details`.
 site/src/state has the vars, and site/src/views draws them.
 
 It uses Stet's look, panes, data tables, tabs, menus, dialog, toasts, tooltips, icons and file
-button. Two parts that might have fitted were left. code_view's `CodeField` doesn't wrap lines or
+button. Four parts that might have fitted were left. code_view's `CodeField` doesn't wrap lines or
 know these marks, and a turn is often a paragraph long. widgets/shortcuts had nothing to do, since
-each mark is only a key or two to type.
+each mark is only a key or two to type. The data table's grid edits a row's fixed fields behind a cell
+cursor, where details come and go, and plain fields are easier on a phone. extra/undo steps back
+through a whole value, so undoing a detail's removal would also take back what was set since.
