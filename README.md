@@ -33,6 +33,22 @@ Export gives the aligned text, a printout, CSV files of the counts and the examp
 conversation as it was typed, which is the way to back one up or share it. If anything is flagged,
 the aligned text ends with "Things to fix:" and a line for every flag, in the page's order.
 
+## Quoting an excerpt
+
+"Copy an excerpt…", in a conversation's Export menu, asks for a first and a last line, which both
+start at the editor's cursor. It copies that stretch as aligned text, at the transcript's width.
+
+- Lines keep their numbers, and names are spelled as in the transcript. The margins are only as wide
+  as the excerpt needs, and it neither begins nor ends with a blank line.
+- "Things to fix:" lists the flags of its own lines, if there are any.
+- It's refused, with the reason, if either number isn't a whole number from 1 to the editor's last
+  line, if the first is after the last, or if those lines have nothing to show. What was typed is
+  kept, and so is what's on the clipboard.
+- **An excerpt may cut an overlap in two,** which the ticket doesn't speak of. Just the lines that
+  were asked for are copied, paired and placed as in the transcript. A `[` that's left with no partner
+  gets "This overlap's partner is outside the excerpt" under "Things to fix:", since an unmatched mark
+  is always flagged. If two of three voices are quoted, they're level, and get no flag.
+
 ## Counting a study
 
 Study, in the top bar, counts the saved conversations together.
