@@ -2,6 +2,8 @@
 import csv
 import unicode
 import ./context { Context, context_of }
+import ./excerpt { Excerpt }
+import ./problems { Problem }
 import ./systems { Row, System }
 import ./tally { Cell, Example, examples_in, headings, variables }
 import ./transcript { Transcript }
@@ -12,27 +14,45 @@ pub const examples_columns: List<Text> = [
   "line", "speaker", "variable", "variant", "status", "before", "word", "after",
 ]
 
-// The score for a fixed-width font, and then its flags. A system of several rows has a blank line
-// on each side.
 pub fn aligned_text(systems: [System], transcript: Transcript) -> Text {
   // Whoever is sent the file sees every flag.
   claim every problem in transcript.problems { result.contains(problem.headline()) }
 
-  name_width = transcript.speakers.map(name => unicode.display_width(name) + 1).max() else 0
+  set_out(systems, transcript.speakers, transcript.problems)
+}
+
+pub fn excerpt_text(excerpt: Excerpt) -> Text {
+  claim every problem in excerpt.problems { result.contains(problem.headline()) }
+
+  names = excerpt.systems.flat_map(system => system.rows.map(row => row.speaker))
+  set_out(excerpt.systems, names.filter(name => not name.is_empty()), excerpt.problems)
+}
+
+// The score for a fixed-width font, with room for each of these names, and then its flags.
+fn set_out(systems: [System], names: [Text], problems: [Problem]) -> Text {
+  claim every problem in problems { result.contains(problem.headline()) }
+
+  name_width = names.map(name => unicode.display_width(name) + 1).max() else 0
   number_width = systems.flat_map(system => system.rows.map(row => "{row.line}".size)).max() else 0
 
   var text = ""
   for at, system in systems {
-    if at > 0 and (system.rows.size > 1 or systems[at - 1].rows.size > 1) { text.add("\n") }
+    if at > 0 and (is_set_apart(system) or is_set_apart(systems[at - 1])) { text.add("\n") }
     for row in system.rows {
       number = "{row.line}".pad_start(number_width)
       text.add("{number}  {unicode.pad_end(heading(row), name_width)} {row.text()}\n")
     }
   }
 
-  if not transcript.problems.is_empty() { text.add("\nThings to fix:\n") }
-  for problem in transcript.problems { text.add("{problem.headline()}\n") }
+  if not problems.is_empty() { text.add("\nThings to fix:\n") }
+  for problem in problems { text.add("{problem.headline()}\n") }
   text
+}
+
+// A system of several rows has a blank line on each side. So does what an excerpt has of an
+// overlap, or halves of two different ones would read as a pair.
+fn is_set_apart(system: System) -> Bool {
+  system.rows.size > 1 or system.bands.any(band => band.lines.size > 1)
 }
 
 fn heading(row: Row) -> Text {
