@@ -5,7 +5,7 @@ import ./problems { Problem }
 import ./score { score_of }
 import ./systems { System }
 import ./transcript { Transcript }
-import ./wrap { Columns }
+import ./wrap { Columns, Run }
 
 pub type Refusal = bad_first | bad_last | backwards | nothing_to_show
 
@@ -37,12 +37,15 @@ pub fn Excerpt.of(transcript: Transcript, first: Str, last: Str, page: Columns) 
   }
 
   if extent.first > extent.last { fail Refusal.backwards }
-  systems = score_of(transcript, page)
-    .map(system => cut_down(system, extent))
-    .filter(system => not system.rows.is_empty())
+  score = score_of(transcript, page)
+  systems =
+    score.map(system => cut_down(system, extent)).filter(system => not system.rows.is_empty())
   if systems.is_empty() { fail Refusal.nothing_to_show }
 
-  Excerpt { extent, systems, problems: transcript.problems.filter(it => extent.has(it.line)) }
+  var problems = transcript.problems.filter(problem => extent.has(problem.line))
+    + score.flat_map(system => cut_off_in(system, extent))
+  problems.sort_by(problem => (problem.line, problem.start))
+  Excerpt { extent, systems, problems }
 }
 
 fn line_number(typed: Str, transcript: Transcript) -> Int? {
@@ -53,4 +56,22 @@ fn line_number(typed: Str, transcript: Transcript) -> Int? {
 // The bands stay, so a row is still known to overlap one that's been left out.
 fn cut_down(system: System, extent: Extent) -> System {
   System { rows: system.rows.filter(row => extent.has(row.line)), bands: system.bands }
+}
+
+// An unmatched mark is always flagged, even if it's the excerpt that has left it so.
+fn cut_off_in(system: System, extent: Extent) -> List<Problem> {
+  openings = system.rows.flat_map(row => row.runs).filter(opens_overlap)
+  quoted = openings.filter(run => extent.has(run.line))
+  quoted.filter(run => has_partner(run, openings) and not has_partner(run, quoted)).map(flag)
+}
+
+fn opens_overlap(run: Run) -> Bool { run.pieces.first()?.style is some(:opening(_)) }
+
+fn has_partner(run: Run, openings: [Run]) -> Bool {
+  openings.any(other => other.line != run.line and other.spot.column == run.spot.column)
+}
+
+fn flag(run: Run) -> Problem {
+  start = run.pieces[0].start
+  Problem { line: run.line, start, end: start + 1, flaw: :cut_off }
 }

@@ -77,3 +77,26 @@ test "each refusal has its reason" {
 test "a number may have spaces round it, and the editor's last line may be blank" {
   expect quoted("A: so\n", " 01", "2\u{a0}") == "1  A: so\n"
 }
+
+const cut_off = "This overlap's partner is outside the excerpt."
+
+test "an overlap that's cut in two keeps its place, and is flagged" {
+  expect quoted(at_the_stop, "3", "3")
+    == "3  Al:        [no car at all today]\n\nThings to fix:\nLine 3: {cut_off}\n"
+  expect quoted(at_the_stop, "9", "9") == "9  Dee: [no]\n\nThings to fix:\nLine 9: {cut_off}\n"
+}
+
+test "halves of two different overlaps aren't set out as a pair" {
+  expect quoted("A: [w]\nB: [x]\nC: [y]\nD: [z]", "2", "3")
+    == "2  B: [x]\n\n3  C: [y]\n\nThings to fix:\nLine 2: {cut_off}\nLine 3: {cut_off}\n"
+}
+
+test "two of three voices are level, and need no flag" {
+  chorus = "A: [#1 hip]\nB: [#1 hip]\nC: [#1 hooray]"
+  expect quoted(chorus, "2", "3") == "2  B: [hip]\n3  C: [hooray]\n"
+}
+
+test "a mark that never had a partner is told so once, and flags are in the order typed" {
+  expect quoted("A: [so]\nB: )) [oh] [no]", "2", "2").cut_text("Things to fix:\n").1
+    == "Line 2: This )) closes nothing.\nLine 2: {cut_off}\nLine 2: This overlap has no partner.\n"
+}

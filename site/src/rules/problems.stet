@@ -1,4 +1,4 @@
-// The mistakes that a transcript can have, and what to tell someone about each.
+// The mistakes that a transcript or an excerpt can have, and what to tell someone about each.
 import ./tokens { Kind, Token }
 
 pub table Flaw     | title: Str                     | advice: Str {
@@ -10,6 +10,7 @@ pub table Flaw     | title: Str                     | advice: Str {
   unopened_note    | "This )) closes nothing"       | "Add (( where the note begins."
   broken_tag       | "This tag can't be read"       | `It isn't counted until it's written like {ING=in}. If its variant has spaces, join the words, as in be-like.`
   no_speaker       | "Nobody is named on this line" | "Begin it with a name and a colon."
+  cut_off          | "This overlap's partner is outside the excerpt" | "Quote its partner's line too."
 }
 
 // `start` and `end` count bytes from the beginning of the line.
@@ -38,7 +39,7 @@ pub spec fn has_flaw(tokens: [Token], at: Int, flaw: Flaw) -> Bool {
     :unopened_note =>
       kind is :note_end and before.last_where(is_note_mark)?.kind is not some(:note_start)
     :broken_tag => kind is :broken_tag
-    :unanswered | :crossed | :no_speaker => false
+    :unanswered | :crossed | :no_speaker | :cut_off => false
   }
 }
 

@@ -52,7 +52,7 @@ const every_flaw = """
 test "the aligned text has the page's flags in its order, and those that it has no room for" {
   tab = open_with(every_flaw.repeat(7))
   shown = tab.texts(css("footer strong"))
-  expect Flaw.all.all(flaw => shown.any(text => text.contains(flaw.title)))
+  expect Flaw.all.filter(flaw => not shown.any(text => text.contains(flaw.title))) == [:cut_off]
   expect shown.size == 50 and tab.is_visible("63 things to fix")
   for item in ["Aligned transcript (.txt)", "Copy the aligned transcript"] {
     tab.click("Export")
