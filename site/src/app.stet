@@ -1,6 +1,7 @@
 import icons { Icon }
 import widgets/toasts
 import widgets/tooltips
+import ./state/copier { BrowserCopier, Copier }
 import ./state/library
 import ./state/screen
 import ./views/editor { EditorPanel }
@@ -10,6 +11,8 @@ import ./views/layouts { Desk, Phone }
 import ./views/shelf { Shelf }
 import ./views/study/export_menu as study_menu { StudyExportMenu }
 import ./views/study/study { Study }
+
+with Copier = BrowserCopier {}
 
 // Only the editor and the shelf write or remove a conversation, so nothing in the study can.
 claim never uses library.save except [EditorPanel, Shelf]

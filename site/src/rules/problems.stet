@@ -1,15 +1,15 @@
 // The mistakes that a transcript or an excerpt can have, and what to tell someone about each.
 import ./tokens { Kind, Token }
 
-pub table Flaw     | title: Str                     | advice: Str {
-  unanswered       | "This overlap has no partner"  | "Bracket what someone else said just then, on the next line. For three voices, begin each with [#1."
-  crossed          | "These overlaps cross"         | "Lining this one up would put someone's words out of order. Check its # number."
-  unclosed_overlap | "This [ is never closed"       | "Add a ] where the overlap ends."
-  unopened_overlap | "This ] closes nothing"        | "Add a [ where the overlap begins."
-  unclosed_note    | "This (( is never closed"      | "Add )) where the note ends."
-  unopened_note    | "This )) closes nothing"       | "Add (( where the note begins."
-  broken_tag       | "This tag can't be read"       | `It isn't counted until it's written like {ING=in}. If its variant has spaces, join the words, as in be-like.`
-  no_speaker       | "Nobody is named on this line" | "Begin it with a name and a colon."
+pub table Flaw     | title: Str                                      | advice: Str {
+  unanswered       | "This overlap has no partner"                   | "Bracket what someone else said just then, on the next line. For three voices, begin each with [#1."
+  crossed          | "These overlaps cross"                          | "Lining this one up would put someone's words out of order. Check its # number."
+  unclosed_overlap | "This [ is never closed"                        | "Add a ] where the overlap ends."
+  unopened_overlap | "This ] closes nothing"                         | "Add a [ where the overlap begins."
+  unclosed_note    | "This (( is never closed"                       | "Add )) where the note ends."
+  unopened_note    | "This )) closes nothing"                        | "Add (( where the note begins."
+  broken_tag       | "This tag can't be read"                        | `It isn't counted until it's written like {ING=in}. If its variant has spaces, join the words, as in be-like.`
+  no_speaker       | "Nobody is named on this line"                  | "Begin it with a name and a colon."
   cut_off          | "This overlap's partner is outside the excerpt" | "Quote its partner's line too."
 }
 

@@ -14,11 +14,18 @@ fn to_bytes(text: Str, units: Int) -> Size { String.slice(text, 0, units).size }
 
 fn to_units(text: Str, bytes: Int) -> Int { text.first_bytes(bytes).utf16_size() }
 
+fn line_in(source: HTMLTextAreaElement) -> Int {
+  String.slice(source.value, 0, source.selection_start).count("\n") + 1
+}
+
+// The caret's line, even while the focus is elsewhere.
+pub fn line() -> Int { field().map(source => line_in(source)) else 1 }
+
 // Has the transcript follow the caret.
 pub fn follow() {
   source = field() else return
   if not source.matches(":focus") { return }
-  reading.follow(String.slice(source.value, 0, source.selection_start).count("\n") + 1)
+  reading.follow(line_in(source))
 }
 
 // Goes to the editor from elsewhere on the page, and selects some bytes of one line.

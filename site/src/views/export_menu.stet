@@ -2,18 +2,23 @@ import browser
 import icons { Icon }
 import widgets/menus { Menu, MenuItem }
 import widgets/toasts
+import ./excerpt { ExcerptDialog }
 import ../rules/exports { aligned_text, counts_csv, examples_csv }
+import ../state/caret
 import ../state/conversation
 import ../state/library
 import ../state/paper
 
 pub view ExportMenu() {
+  var excerpt_from: Int? = none
+
   <Menu class="primary" aria-label="Export">
     view label() {
       <Icon name={icons.download}/>
       <span class="wide-only">"Export"</span>
     }
     <MenuItem on.click={copy_transcript()}>"Copy the aligned transcript"</MenuItem>
+    <MenuItem on.click={@excerpt_from = caret.line()}>"Copy an excerpt…"</MenuItem>
     <MenuItem on.click={Window.print()}>"Print the transcript"</MenuItem>
     <hr/>
     <MenuItem on.click={download(" (aligned).txt", aligned())}>
@@ -29,6 +34,9 @@ pub view ExportMenu() {
       "As typed, to open again (.txt)"
     </MenuItem>
   </Menu>
+  if @excerpt_from is some(line) {
+    <ExcerptDialog line={line} on.close={@excerpt_from = none}/>
+  }
 }
 
 fn aligned() -> Text { aligned_text(paper.systems, conversation.transcript) }
