@@ -1,7 +1,8 @@
 // Makes up untidy conversations, with every kind of mark and word in any order, and reads the
 // exported transcript back as a person would.
 import ./context { context_of }
-import ./exports { aligned_text }
+import ./excerpt { Excerpt, Refusal }
+import ./exports { aligned_text, excerpt_text }
 import ./score { score_of }
 import ./systems { System }
 import ./tally { examples_in }
@@ -255,4 +256,110 @@ test "brackets line up after every kind of word and mark" {
       }
     }
   }
+}
+
+// The name that a line goes by, with its colon. That's as its speaker was first typed.
+fn heading_of(turn: Turn, turns: [Turn]) -> Text {
+  :spoken(own, _) = turn else return ""
+  for other in turns {
+    if other is :spoken(voice, _) and voice.person == own.person {
+      return "{voice.typed.replace("\t", " ")}:"
+    }
+  }
+
+  panic("a turn is among the turns")
+}
+
+// What someone would make of these rows of the whole transcript, by trimming their margins.
+fn trimmed_by_hand(rows: [Printed], turns: [Turn]) -> List<Text> {
+  digits = rows.map(row => "{row.line}".size).max() else 0
+  widest = rows.map(row => width_of(heading_of(turns[row.line - 1], turns))).max() else 0
+  rows.map(row => {
+    name = heading_of(turns[row.line - 1], turns)
+    "{"{row.line}".pad_start(digits)}  {name}{" ".repeat(widest - width_of(name))} {row.text}"
+  })
+}
+
+// A line's own flags, and one for each bracket that's only level with rows that were left out.
+fn flags_by_hand(
+  index: Int,
+  line: Typed,
+  whole: [Printed],
+  quoted: [Printed],
+  transcript: Transcript,
+) -> List<Text> {
+  var flags = transcript.problems
+    .filter(problem => problem.line == index + 1)
+    .map(problem => (Int(problem.start), Text(problem.flaw.title)))
+  for at, spot in spots(rows_of(index, quoted), c => c == '[') {
+    if spots(whole, c => c == '[').count(other => other == spot) > 1
+        and spots(quoted, c => c == '[').count(other => other == spot) == 1 {
+      flags.push((line.brackets[at], "This overlap's partner is outside the excerpt"))
+    }
+  }
+
+  flags.sorted_by(flag => flag.0).map(flag => "Line {index + 1}: {flag.1}.\n")
+}
+
+// Rows of one system are together, and rows that overlap anyone have a blank line on each side.
+fn parts_systems(text: Str, whole: [Printed], quoted: [Printed]) {
+  blocks = text.split_text("\n\n").list().map(block => block.lines())
+  expect blocks.all(block => block.size > 0 and block.all(row => not row.is_blank()))
+  var from = 0
+  for block in blocks {
+    rows = quoted[from..from + block.size]
+    from += block.size
+    expect quoted.get(from)?.system != rows[0].system
+    if rows.all(row => row.system == rows[0].system) { continue }
+    for spot in spots(rows, c => c == '[') {
+      expect spots(whole, c => c == '[').count(other => other == spot) == 1
+    }
+
+    expect Set.of(rows.map(row => row.system)).size == rows.size
+  }
+}
+
+// Tries every stretch of the conversation.
+fn excerpts_read_back(turns: [Turn], page: Columns) {
+  lines = turns.map(type_out)
+  transcript = Transcript.read(lines.map(line => line.text).join("\n"))
+  whole = read_off(score_of(transcript, page), transcript)
+  for last in 1..=lines.size {
+    for first in 1..=last {
+      if lines[first - 1..last].all(line => line.shown.is_blank() and line.tags.is_empty()) {
+        expect Excerpt.of(transcript, "{first}", "{last}", page) fails Refusal.nothing_to_show
+        continue
+      }
+
+      file = excerpt_text(Excerpt.of(transcript, "{first}", "{last}", page))
+      (text, flags) = file.cut_text("\nThings to fix:\n")
+      quoted = whole.filter(row => first <= row.line <= last)
+      expect text.lines().filter(row => not row.is_empty()).map(row => Text(row))
+        == trimmed_by_hand(quoted, turns)
+      parts_systems(text, whole, quoted)
+
+      var listed = ""
+      for index in first - 1..last {
+        expect unspaced(rows_of(index, quoted).map(row => row.text).join(""))
+          == unspaced(lines[index].shown)
+        listed.add(flags_by_hand(index, lines[index], whole, quoted, transcript).join(""))
+      }
+
+      expect (flags is none) == listed.is_empty() and (flags else "") == listed
+    }
+  }
+}
+
+test "any excerpt is the transcript, cut down by hand" (turns: Turns, page: Columns) {
+  set_time_limit(120s)
+  excerpts_read_back(turns, page)
+}
+
+test "so is any excerpt of a long run of overlaps that wraps" {
+  items: Items = [
+    (:overlap(:plain, 12), :space), (:word(:wide, 3), :space), (:overlap(:plain, 1), :space),
+  ]
+  opener: Turn = :spoken(:loud_zoe, [(:overlap(:plain, 25), :space)])
+  run: List<Turn> = [:spoken(:tokyo, items), :blank, :spoken(:zoe, items), :spoken(:tabbed, items)]
+  excerpts_read_back([opener] + run + run + [opener, opener], each(20, 33, 60))
 }

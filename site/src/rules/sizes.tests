@@ -1,6 +1,8 @@
 // Reads, sets and lists conversations of several shapes, each an hour or more long. A run takes a
 // few seconds, and work that grows too fast with one turn or one run of overlaps takes minutes.
 import ./context { context_of }
+import ./excerpt { Excerpt }
+import ./exports { excerpt_text }
 import ./score { score_of }
 import ./tally { examples_in }
 import ./transcript { Transcript }
@@ -28,4 +30,13 @@ test "a long conversation is set out and listed in good time, whatever its shape
   for example in examples_in(transcript.lines) {
     expect context_of(example, transcript).word is "then" | "we" | "walkin'"
   }
+}
+
+test "all but the first line of a long conversation is quoted in good time, whatever its shape" {
+  set_time_limit(120s)
+  shape = each(Shape.all)
+  transcript = Transcript.read(type_out(shape))
+  text = excerpt_text(Excerpt.of(transcript, "2", "{transcript.lines.size}", 240))
+  cut = if shape is :chain_of_turns { 1 } else { overlaps }
+  expect text.count("[") == 2 * overlaps - cut and text.count("outside the excerpt") == cut
 }
