@@ -1,6 +1,7 @@
 import icons { Icon }
 import widgets/toasts
 import widgets/tooltips
+import ./rules/exports { excerpt_text }
 import ./state/copier { BrowserCopier, Copier }
 import ./state/library
 import ./state/screen
@@ -14,9 +15,12 @@ import ./views/study/study { Study }
 
 with Copier = BrowserCopier {}
 
-// Only the editor and the shelf write or remove a conversation, so nothing in the study can.
+// Only the editor and the shelf write or remove a conversation, so the study and the exports can't.
 claim never uses library.save except [EditorPanel, Shelf]
 claim never uses library.remove_open except [Shelf]
+
+// What's copied is an excerpt's text as it is, and a refusal gives no excerpt to copy.
+claim before Copier.write(text) { excerpt_text returned text }
 
 view Page() {
   <div class="app">

@@ -64,9 +64,11 @@ fn passage_systems(passage: Passage, page: Columns) -> List<System> {
   systems
 }
 
-spec fn said_by(speaker: Text, all: [Said]) -> [Said] { all.filter(it => it.speaker == speaker) }
+pub spec fn said_by(speaker: Text, all: [Said]) -> [Said] {
+  all.filter(it => it.speaker == speaker)
+}
 
-spec fn said_in(systems: [System]) -> [Said] {
+pub spec fn said_in(systems: [System]) -> [Said] {
   runs_in(systems).flat_map(run => said(run.line, run.speaker, run.pieces))
 }
 
@@ -81,7 +83,7 @@ pub spec fn lines_up(systems: [System], bar: Bar) -> Bool {
 }
 
 // The piece is drawn at this column, in the row for that line.
-spec fn has_at(system: System, column: Int, line: Int, piece: Piece) -> Bool {
+pub spec fn has_at(system: System, column: Int, line: Int, piece: Piece) -> Bool {
   any run in system.runs() {
     run.line == line and run.spot.column == column and run.pieces.first() == piece
   }
@@ -132,11 +134,12 @@ spec fn is_said_in(run: Run, bar: Bar) -> Bool {
   }
 }
 
-// Each run is in its own line's row and within the page, and a speaker's go from left to right.
-spec fn is_legible(system: System, page: Columns) -> Bool {
+// No row is empty. Each run is in its own line's row and within the page, and a speaker's go from
+// left to right.
+pub spec fn is_legible(system: System, page: Columns) -> Bool {
   runs = system.runs()
   (every row in system.rows {
-    every run in row.runs {
+    row.runs.size > 0 and every run in row.runs {
       run.line == row.line and run.speaker == row.speaker and fits(run, page)
     }
   })

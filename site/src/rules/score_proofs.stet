@@ -5,7 +5,7 @@ spec fn bars_in(passages: [Passage]) -> [Bar] { passages.flat_map(passage => pas
 
 spec fn cues_in(bars: [Bar]) -> [Cue] { bars.flat_map(bar => bar.cues) }
 
-spec fn said_on(runs: [Run]) -> [Said] {
+pub spec fn said_on(runs: [Run]) -> [Said] {
   runs.flat_map(run => said(run.line, run.speaker, run.pieces))
 }
 
