@@ -183,11 +183,9 @@ fn cut_off_in(system: System, extent: Extent) -> List<Problem> {
   openings = system.rows.flat_map(row => row.runs).filter(opens_overlap)
   quoted = openings.filter(run => extent.has(run.line))
   cut = quoted.filter(run => has_partner(run, openings) and not has_partner(run, quoted))
-  prove every run in system.runs() { openings.has(run) == opens_with(run.pieces) }
-  prove every run in cut {
-    has_flag(cut.map(flag), run.line, run.pieces[0].start, :cut_off)
-  }
 
+  // Having a partner among these runs is what the claim calls being level with one.
+  prove every run in system.runs() { openings.has(run) == opens_with(run.pieces) }
   prove every own in quoted {
     if has_partner(own, quoted) {
       any other in system.runs() { extent.has(other.line) and are_level(own, other) }

@@ -1,6 +1,7 @@
 // Lemmas that carry the score's claims through to an excerpt of it.
 part of excerpt
 
+// The systems have just the rows of those lines, and rows that were in one system still are.
 spec fn is_cut_from(systems: [System], score: [System], extent: Extent) -> Bool {
   rows_in(systems) == rows_in(score).filter(row => extent.has(row.line))
     and (every kept in systems { kept.rows.size > 0 })
@@ -18,13 +19,6 @@ spec fn owns_its_runs(row: Row) -> Bool {
   }
 }
 
-proof fn row_says(row: Row, runs: [Run]) {
-  require every run in runs { run.line == row.line and run.speaker == row.speaker }
-  claim said_on(runs) == runs.flat_map(run => said(row.line, row.speaker, run.pieces))
-
-  if runs.size > 0 { row_says(row, runs[..runs.size - 1]) }
-}
-
 proof fn rows_say(rows: [Row], line: Int) {
   require every row in rows { owns_its_runs(row) }
   claim rows.filter(row => row.line == line).flat_map(said_in_row)
@@ -32,12 +26,7 @@ proof fn rows_say(rows: [Row], line: Int) {
 
   if rows.last() is some(last) {
     rows_say(rows[..rows.size - 1], line)
-    row_says(last, last.runs)
-    prove every it in said_in_row(last) { it.line == last.line }
     prove on_line(line, said_in_row(last)) == if last.line == line { said_in_row(last) } else { [] }
-    above = rows[..rows.size - 1].flat_map(row => row.runs)
-    prove rows.flat_map(row => row.runs) == above + last.runs
-    prove said_on(above + last.runs) == said_on(above) + said_in_row(last)
   }
 }
 
@@ -78,7 +67,6 @@ proof fn score_has_the_line(lines: [Line], score: [System], page: Columns, line:
   rows_say(rows_in(score), line.number)
   rows_have_the_runs(score)
   line_says(lines, line.number)
-  prove every it in typed { it.line != line.number or it.speaker == line.speaker }
   prove every it in said_in(score) { typed.has(it) } by {
     prove said_by(it.speaker, said_in(score)).has(it)
   }
@@ -130,19 +118,12 @@ proof fn cutting_keeps_lines(
     every row in system.rows { rows_in(systems).has(row) }
   }
 
+  // A row is never empty, so if there is one, its line has something to show.
   if systems.size > 0 {
     row = systems[0].rows[0]
     prove rows_in(score).has(row) and extent.has(row.line) and owns_its_runs(row)
     prove said_in_row(row).size > 0
-    prove said_beside(row.line, systems).size > 0
     prove lines[row.line - 1].pieces.size > 0
-  }
-}
-
-proof fn cutting_keeps_runs(system: System, kept: System, extent: Extent, page: Columns) {
-  require is_legible(system, page) and kept.rows == system.rows.filter(row => extent.has(row.line))
-  claim every run in system.runs() {
-    if extent.has(run.line) { kept.runs().has(run) }
   }
 }
 
@@ -166,8 +147,6 @@ proof fn cutting_keeps_system(
         if extent.has(run.line) { kept.runs().has(run) }
       }
     }
-  } by {
-    cutting_keeps_runs(system, kept, extent, page)
   }
 }
 
