@@ -157,3 +157,12 @@ test "the page says so if the browser won't copy" with Copier = Refusing {} {
   )
   expect not says_copied(tab, "lines 2 to 3")
 }
+
+test "an hour of talk is quoted whole" {
+  set_time_limit(120s)
+  tab = open_with("Dee: so I'm [walkin'\{ING=in} home]\nAl: [no car] at all\n".repeat(750))
+  quote(tab, "1", "1501")
+  copied = tab.copied() else ""
+  expect copied.starts_with("   1  Dee: so I'm [walkin' home]\n") and copied.count("[") == 1500
+  expect copied.ends_with("\n1500  Al:         [no car]       at all\n")
+}
