@@ -109,6 +109,19 @@ the examples it counts. The tags that are counted are the ones in the transcript
 example is found on its own line. Reading a tag's variable and variant and choosing its word are only
 tested, as are the percentages and the words shown round an example.
 
+**An excerpt has all the words of each line that it quotes, once and in order, beside that line's
+number.** That's proved of its rows, which also have each line's speaker, and no other line. It's
+proved that it's refused just if its numbers or its lines are as described above, that the partners
+in it begin in one column, and that each `[` in it is flagged or level with one on another of its
+lines. It's also proved that it's given its own lines' flags and no other line's, and that its text
+has each of them. The rest of turning it into text is only tested, margins and blank lines included.
+So is that a partner is only called outside if it is, which reason a refusal gives, and that the page
+passes on the numbers and the width.
+
+**Copying an excerpt changes no conversation, transcript or count.** The compiler checks that it can't
+save or delete a conversation, from which the others are worked out. That the page shows the same
+afterward is tested, as is that a refusal or cancelling leaves the clipboard alone.
+
 **No variant has a space in it.** A variant's type allows none of Unicode's spaces, and that's
 checked each time a tag is read.
 
@@ -139,7 +152,8 @@ about where a note's row comes, the bands behind overlaps, the strip, the editor
 drawn, saved or exported. Tests cover those:
 
 - rules/read_back.tests makes up conversations with every kind of mark, and with wide, accented and
-  very long words, and reads the exported text back at random widths.
+  very long words, and reads the exported text back at random widths. It also compares each of their
+  excerpts with the transcript, cut down by a slow model.
 - rules/model.tests compares what's paired and flagged with a slow model of the rules below.
 - rules/transcript.tests checks that a note's row is between its neighbors, in runs of any shape.
 - rules/words.tests parts words in every way, and checks which one each tag, example and button gets.
@@ -184,6 +198,12 @@ drawn, saved or exported. Tests cover those:
   than the page, which takes 30 letters or more.
 - A word or a broken tag that's wider than 20 columns may be split when it wraps.
 - A tab in a broken tag is shown as a space.
+- An excerpt's words wrap and stand where they do in the transcript, so one that begins inside a run
+  of overlaps may be indented. Half of an overlap keeps a blank line on each side, so that it isn't
+  read as the partner of the next row.
+- An excerpt's numbers start at the first line of a selection. Until the editor has been used, its
+  cursor is on the last line, and it goes back there whenever its undo is lost. Following an example
+  doesn't move it. A line with only a name has nothing to show, and takes no room in the margin.
 - The strip above the transcript estimates time from the words' lengths and the timed pauses.
 - Each tab keeps to its own conversation, until that's deleted. If two tabs edit one at the same
   moment, the later save wins.
@@ -239,7 +259,8 @@ drawn, saved or exported. Tests cover those:
 
 site/src/rules has no vars or views. Text goes through `tokens`, `pieces`, `lines`, `pairing`, `bars`,
 `wrap` and `systems`, in that order. `transcript` and `score` join those steps, `captions` places the
-labels, `tally` does the counting, and the files that end in `_proofs` have the lemmas.
+labels, `excerpt` cuts a stretch from the score, `tally` does the counting, and the files that end in
+`_proofs` have the lemmas.
 For a study, `digest` keeps what's needed of each conversation, `study` joins those by the `settings`,
 and `groups` makes the tables, by speaker or by one of the `details`.
 site/src/state has the vars, and site/src/views draws them.
