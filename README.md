@@ -73,83 +73,89 @@ drops out of the list keeps their settings, and undoing a conversation's deletio
 
 ## The rules that it keeps
 
-The proofs go from the typed text to the rows that the page is given to draw and export, at any
-width from 20 to 240 columns. Most are stated on `Transcript`, `Transcript.read` and `score_of`.
+The proofs follow the typed text as far as the transcript's rows and the counts, at any width from 20
+to 240 columns. Most are stated on `Transcript`, `Transcript.read` and `score_of`. These gaps apply to
+every rule:
 
-**Paired overlaps begin in the same column at every page width.** It's proved that marks are paired
-just as the next section says, and that partners begin in one column of one system. The exception is
-a run of lines whose overlaps cross, where it's proved that any mark which isn't lined up is
-flagged. It's only tested that the run's other overlaps are spared. It's also proved that no word
-passes the page's edge, and that words are never above each other unless they overlap. Reading a
-mark's number, finding where its overlap ends and telling a line of notes are only tested. So is how
-many columns a word takes, and that adding or removing a line of notes changes no pair.
+- **Showing and saving are only tested.** That covers what's on the screen, on paper, on the clipboard,
+  in a file or in the browser's storage, unless a rule says otherwise. It also covers passing on what
+  you chose, such as a width, a line number or a tick.
+- **Some of the reading is only tested:** whether a line has a name or is a line of notes, what a name
+  or a tag says, which word a tag belongs to, whether a tag is broken, a mark's number, where an
+  overlap ends, and telling `((` from speech. It's proved that a name ends at its line's first colon,
+  and a tag at its first closing brace.
+- **The page could still stop with an error.** It's proved that reading and laying out a conversation
+  never go on forever. Indexes and sums that aren't proved safe are checked as the page runs.
 
-**An unmatched mark is flagged.** It's proved that every `[` outside a tag's braces is either
-flagged or level with one on another line. It's only flagged as having no partner if it has none,
-and as crossing if its run's overlaps can't all have happened as they're marked. If two people's
-lines use no numbers, and have only lines of notes or blank ones between them, they're never both
-told that a partner is missing. It's also proved that a `[` with no `]`, a stray `]`, `((` or `))`,
-and a broken tag are flagged, and that sound ones aren't. Telling a broken tag from a good one and
-`((` from speech are only tested, as is flagging a line that names nobody.
+A *run*, below, is a stretch of lines that are joined by overlaps.
 
-**Every flag is in the aligned text.** It's proved that the text has each flag's line number and
-title. Their order and their place at its end are only tested.
+**Paired overlaps begin in the same column at every page width.**
+- Proved: marks are paired as the next section says, and partners begin in one column and wrap
+  together. If a run's overlaps cross, any mark that isn't lined up is flagged. No word passes the
+  page's edge. In rows that wrap together, words are only above each other if they overlap.
+- Only tested: how many columns a word takes, that a crossing spares the run's other overlaps, and that
+  adding or removing a line of notes changes no pair.
 
-**Each speaker's words stay in order.** It's proved that the rows have all that each speaker says,
-once and in order, from left to right and beside its own line's number. Names that differ only in
-case are one speaker, by Unicode's general rules, which don't suit Turkish. It's proved that a name
-ends at its line's first colon, and a tag at its first closing brace. Whether a line has a name, how
-that's read and where the spaces between words go are only tested.
+**An unmatched mark is flagged.**
+- Proved: every `[` outside a tag is flagged, or level with one on another line. It's only said to have
+  no partner if it has none, and to cross if its run can't have happened as it's marked. Two people's
+  neighboring lines that use no numbers are never both told that a partner is missing. An unclosed `[`
+  or `((`, a stray `]` or `))` and a broken tag are flagged, and sound ones aren't.
+- Only tested: flagging a line that names nobody.
 
-**Every tagged example counts once, and uncertain ones are listed separately.** It's proved that
-each tag that's been read is one example, credited to its line's speaker, and that it's in just one
-cell of one table or else in the uncertain list. It's uncertain just if it has a `?` or a
-full-width `？` in it. The rows, columns and tables add up to their totals, and a count leads to just
-the examples it counts. The tags that are counted are the ones in the transcript's rows, and each
-example is found on its own line. Reading a tag's variable and variant and choosing its word are only
-tested, as are the percentages and the words shown round an example.
+**Every flag is in the aligned text.**
+- Proved: the text has each flag's line number and title.
+- Only tested: that they come at its end, in order, with a line for each.
+
+**Each speaker's words stay in order.**
+- Proved: the rows have all that each speaker says, once and in order, beside its own line's number.
+  Names that differ only in case are one speaker, by Unicode's general rules, which don't suit Turkish.
+- Only tested: where the spaces between words go.
+
+**Every tagged example counts once, and uncertain ones are listed separately.**
+- Proved: each tag in the transcript is one example, of its line's speaker. It's in the uncertain list
+  if it has a `?` or a full-width `？`, and otherwise in just one cell of one table. The totals add up,
+  a count leads to just the examples that it counts, and each example is found on its own line.
+- Only tested: the percentages, and the words shown round an example.
+
+**No variant has a space in it.** That's checked each time a tag is read, for all of Unicode's spaces.
 
 **An excerpt has all the words of each line that it quotes, once and in order, beside that line's
-number.** That's proved of its rows, which also have each line's speaker, and no other line. It's
-proved that it's refused just if its numbers or its lines are as described above, that the partners
-in it begin in one column, and that each `[` in it is flagged or level with one on another of its
-lines. It's also proved that it's given its own lines' flags and no other line's, and that its text
-has each of them. The rest of turning it into text is only tested, margins and blank lines included.
-So is that a partner is only called outside if it is, which reason a refusal gives, and that the page
-passes on the numbers and the width.
-
-**Copying an excerpt changes no conversation, transcript or count.** The compiler checks that it can't
-save or delete a conversation, from which the others are worked out. That the page shows the same
-afterward is tested, as is that a refusal or cancelling leaves the clipboard alone.
-
-**No variant has a space in it.** A variant's type allows none of Unicode's spaces, and that's
-checked each time a tag is read.
+number.**
+- Proved: its rows have those words, under the right names, and no other line's. It's refused in just
+  the cases given above. Partners that are level in the transcript stay level, and each `[` is level
+  with another or flagged. Its text lists its own lines' flags, and it's given no other line's.
+- Only tested: the rest of turning its rows into text, which reason a refusal gives, and that a partner
+  is only called outside if it is.
 
 **A speaker's count in the study is the sum of their counts in the ticked conversations' own tables,
-unless they're left out.** That's proved, for each variant and for the total, of the conversations
-that the study is given. It's also proved that the study has no example of someone who's left out,
-and that it counts how many those are. It's only tested that it's given the latest text of every
-saved conversation, and which names match.
+unless they're left out.**
+- Proved: that holds for each variant and for the total. The study has no example of someone who's
+  left out, and its number of left-out examples is right.
+- Only tested: that the study has the latest text of every saved conversation, and which names match.
 
-**However rows are grouped, each counted example is in just one.** It's proved that it's in its
-speaker's row or their value's, and in one column. It's also proved that the rows add up to
-"Everyone", whose counts don't depend on the grouping, and that a count leads to just the examples it
-counts. Which values match, how rows are spelled and ordered, their numbers of speakers, the
-percentages, the uncertain list and the study's files are only tested.
+**However a study's rows are grouped, each counted example is in just one.**
+- Proved: it's in one column, and in its speaker's row or the row for their value of the detail. The
+  rows add up to "Everyone", whose counts don't depend on the grouping. A count leads to just the
+  examples that it counts.
+- Only tested: that every variable gets a table, which values match, how rows are spelled and ordered,
+  their numbers of speakers, the percentages and the uncertain list.
 
-**Nothing set in the study changes a conversation's text.** The compiler checks that only the editor
-and the top bar's controls for conversations can save or delete one. The study's settings are saved
-apart from them.
+**No two columns of a study's file share a name.**
+- Proved: adding, renaming or restoring a detail never gives it a blank name or one that's taken, and a
+  restored one has its values.
+- Only tested: that a good name is accepted.
 
-**No two of the files' columns share a name.** It's proved that adding, renaming or restoring a
-detail never gives it a blank name or one that's taken, and that a restored one has its values. That
-a good name is accepted is only tested.
+**Copying an excerpt, or setting anything in the study, changes no conversation.**
+- Checked by the compiler: only the editor and the top bar's controls for conversations call the code
+  that saves or deletes one. That doesn't stop the editor from saving while it's out of sight, and
+  **today Ctrl+Z in the study does change the open conversation** (see REVIEWS.md).
+- Only tested: that the transcript and the counts are the same after copying, and that a refusal or
+  cancelling leaves the clipboard alone.
 
-**Where the proofs stop.** It's proved that reading and setting a conversation always end, but not
-that they never panic. Indexes and sums that aren't proved safe are checked as the page runs.
-It's proved that a row's labels are never given the same place. Nothing else is proved about them, or
-about where a note's row comes, the bands behind overlaps, the strip, the editor's buttons, or what's
-drawn, saved or exported. Tests cover those:
+Of the labels under tagged words, it's only proved that two never take the same place. Nothing is proved
+about where a note's row comes, the bands behind overlaps, the strip above the transcript or the
+editor's buttons. These are the main tests:
 
 - rules/read_back.tests makes up conversations with every kind of mark, and with wide, accented and
   very long words, and reads the exported text back at random widths. It also compares each of their
