@@ -17,3 +17,12 @@ pub fn open_with(typed: Str) -> BrowserTab {
   tab.paste(css(editor), typed)
   tab
 }
+
+// Opens the page, begins a new conversation, and pastes this into it.
+pub fn open_new(typed: Str) -> BrowserTab {
+  tab = open_page()
+  tab.click("Conversations")
+  tab.click("New conversation")
+  tab.paste(css(editor), typed)
+  tab
+}
