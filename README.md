@@ -148,10 +148,12 @@ unless they're left out.**
 
 **Copying an excerpt, or setting anything in the study, changes no conversation.**
 - Checked by the compiler: only the editor and the top bar's controls for conversations call the code
-  that saves or deletes one. That doesn't stop the editor from saving while it's out of sight, and
-  **today Ctrl+Z in the study does change the open conversation** (see REVIEWS.md).
-- Only tested: that the transcript and the counts are the same after copying, and that a refusal or
-  cancelling leaves the clipboard alone.
+  that saves or deletes one.
+- Only tested: that the editor doesn't save while it's out of sight, that the transcript and the counts
+  are the same after copying, and that a refusal or cancelling leaves the clipboard alone.
+
+**Undo and redo change only the field that has the focus, and only to a text that it has had.** That's
+only tested, in state/undo.tests, and rests on the browser's saying which field an undo is for.
 
 Of the labels under tagged words, it's only proved that two never take the same place. Nothing is proved
 about where a note's row comes, the bands behind overlaps, the strip above the transcript or the
@@ -251,7 +253,12 @@ editor's buttons. These are the main tests:
   speaker has words to say first, or if the page ends there.
 - There's no bin and no history. A deletion can be undone for ten seconds. The editor's undo is the
   browser's, and is lost on a reload, on switching conversations, when another tab changes the text,
-  and when the window crosses 760 pixels, as a phone's does when it's turned.
+  and when the window crosses 760 pixels, as a phone's does when it's turned. A detail's is lost when
+  another tab changes its value, and the title's on going to the study too.
+- Chromium keeps one history for all the fields, so **undo does nothing while the latest edit is another
+  field's.** After typing a title or an age, the editor can undo what you type next, but nothing
+  earlier until that title or age has been undone in its own field. Redo likewise waits its turn, and
+  typing in any field ends it. Typing in a dialog stops counting once that's closed.
 - There's no right-to-left script. Overlaps in Arabic or Hebrew line up, but words run left to right.
 - Each key press reads the whole conversation again, which took over a tenth of a second for an hour
   of talk (1,500 lines) on a modest machine. The time for one unbroken run of overlaps grows with its

@@ -5,6 +5,7 @@ import ./rules/exports { excerpt_text }
 import ./state/copier { BrowserCopier, Copier }
 import ./state/library
 import ./state/screen
+import ./state/undo
 import ./views/editor { EditorPanel }
 import ./views/export_menu { ExportMenu }
 import ./views/guide { GuideButton }
@@ -23,7 +24,7 @@ claim never uses library.remove_open except [Shelf]
 claim before Copier.write(text) { excerpt_text returned text }
 
 view Page() {
-  <div class="app">
+  <div class="app" on.mount={undo.keep_to_focus()}>
     <header class="top-bar">
       <h1><img class="logo" src="/logo.svg" alt=""/><span class="wordmark">"Crosstalk"</span></h1>
       if not library.is_loading { <Controls/> }

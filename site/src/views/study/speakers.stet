@@ -51,14 +51,33 @@ view Tick(row: Row) {
 }
 
 view Value(row: Row, id: Int) {
+  live saved: Text = study.details.get(id)?.values.get(row.id) else ""
+
+  // As in the editor, the field starts afresh when its text is replaced other than by typing in it.
+  // Otherwise undo would replay its old edits on the new text.
+  var seen: Text = @saved
+  var edition = 0
+
+  task count_editions {
+    restart on @saved
+
+    if @seen != @saved { (@seen, @edition) = (@saved, @edition + 1) }
+  }
+
+  fn save(typed: Text) {
+    @seen = typed
+    study.set_value(id, row.id, typed)
+  }
+
   detail = study.details.get(id) else return
 
   <input
     class="value"
+    key={@edition}
     aria-label="{detail.name} of {row.name}"
     autocomplete="off"
-    value={detail.values.get(row.id) else ""}
-    on.input={study.set_value(id, row.id, value)}
+    value={@saved}
+    on.input={save(value)}
   />
 }
 
