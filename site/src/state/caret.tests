@@ -1,5 +1,5 @@
 import test_tabs { BrowserTab, css, role, wait }
-import ../helpers { editor, open_new }
+import ../helpers { editor, open_new, open_page }
 import ../views/study/study_helpers { enter_study }
 
 with test_tabs
@@ -41,4 +41,65 @@ test "the Tag menu and an excerpt go by the example that was clicked" {
   expect excerpt_numbers(tab) == ["1", "1"]
   toggle_doubt(tab)
   expect tab.value(css(editor)) == "Dee: thinkin'\{ING=in}\{TH=f?} of home\nAl: talking\{ING=ing}"
+}
+
+// Its tags touch each other, notes, brackets, dashes and other words, or nothing at all. Their
+// variants count up, so the first in the list is always the lowest that's left.
+const crowded = """
+  Zoë: 😀 né\{R=1}\{R=2} [car]\{R=3}[far\{R=4}]((hm\{R=5}))
+
+  Al: \{R=6} forty\{R=7}-four\{R=8} so—\{R=9}her
+  Zoë: mm
+  """
+
+type Way = on_a_desk | editor_shut | on_a_phone | then_turned | then_retitled_elsewhere | from_study
+
+fn follow_first_example(tab: BrowserTab, way: Way) {
+  if way is :on_a_phone | :then_turned {
+    tab.resize(360, 740)
+    wait(200ms)
+    tab.click(role(:tab, "Counts"))
+  }
+
+  if way is :editor_shut { shut_or_open_editor(tab) }
+  if way is :from_study {
+    open_another(tab)
+    enter_study(tab)
+  }
+
+  tab.click(css(".examples tbody tr[aria-rowindex='2'] .row-link"))
+  wait(200ms)
+  expect tab.is_visible(css(".followed")) and tab.count(css("textarea:focus")) == 0
+}
+
+fn shut_or_open_editor(tab: BrowserTab) {
+  tab.press_in(css("[role=separator][aria-label='Conversation']"), "enter")
+  wait(200ms)
+}
+
+test "however an example was reached, the Tag menu changes that very tag and no other" {
+  set_time_limit(120s)
+  way = each(Way.all)
+  tab = open_new(crowded)
+  var expected = Text(crowded)
+  for variant in 1..=9 {
+    follow_first_example(tab, way)
+    match way {
+      :on_a_desk | :from_study => {}
+      :editor_shut => shut_or_open_editor(tab)
+      :on_a_phone => tab.click(role(:tab, "Write"))
+      :then_turned => tab.resize(900, 740)
+      :then_retitled_elsewhere => {
+        other = open_page()
+        other.type("Title", "{variant}")
+        wait(1s)
+        other.close()
+      }
+    }
+
+    wait(200ms)
+    toggle_doubt(tab)
+    expected = expected.replace("R={variant}", "R={variant}?")
+    expect tab.value(css(editor)) == expected
+  }
 }
