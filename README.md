@@ -28,7 +28,9 @@ It's written in Stet, whose pages are experimental. It has only been tried in Ch
 | `walkin'{ING=in?}` | An uncertain example |
 
 Drag a divider or the width slider, and the speakers wrap together. Click a count to list its
-examples, and an example to see its line. Click a line's number, or double-click a word, to edit it.
+examples, and an example to see its line. That also puts the editor's cursor straight after its tag,
+without moving the focus, so the buttons act there. Click a line's number, or double-click a word, to
+edit it.
 Export gives the aligned text, a printout, CSV files of the counts and the examples, and the
 conversation as it was typed, which is the way to back one up or share it. If anything is flagged,
 the aligned text ends with "Things to fix:" and a line for every flag, in the page's order.
@@ -210,8 +212,9 @@ editor's buttons. These are the main tests:
   of overlaps may be indented. Half of an overlap keeps a blank line on each side, so that it isn't
   read as the partner of the next row.
 - An excerpt's numbers start at the first line of a selection. Until the editor has been used, its
-  cursor is on the last line, and it goes back there whenever its undo is lost. Following an example
-  doesn't move it. A line with only a name has nothing to show, and takes no room in the margin.
+  cursor is on the last line, and it goes back there whenever its undo is lost, unless an example is
+  being followed. Clicking the strip above the transcript doesn't move it. A line with only a name has
+  nothing to show, and takes no room in the margin.
 - The strip above the transcript estimates time from the words' lengths and the timed pauses.
 - Each tab keeps to its own conversation, until that's deleted. If two tabs edit one at the same
   moment, the later save wins.

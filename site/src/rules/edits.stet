@@ -71,7 +71,9 @@ fn add_pause(line: Str, at: Int) -> Edit {
 // The tokens of the word that's at a position, or else of the nearest one before it.
 fn word_at(position: Int, tokens: [Token]) -> List<Token> {
   spoken = words_of(tokens).filter(word => word.any(token => token.kind is :speech | :tag(_)))
-  at = spoken.find_last_where(word => word[0].start <= position) else 0
+  at = spoken.find_where(word => word.any(it => it.kind is :tag(_) and it.end() == position))
+    else spoken.find_last_where(word => word[0].start <= position)
+    else 0
   spoken.get(at) else []
 }
 

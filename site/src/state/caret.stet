@@ -2,6 +2,7 @@
 // bytes.
 import browser
 import ./conversation
+import ./library
 import ./reading
 import ./screen
 import ../rules/edits { Command, Span, edit_for }
@@ -28,6 +29,18 @@ pub fn follow() {
   reading.follow(line_in(source))
 }
 
+// The example that's been followed has the caret straight after its tag, but not the focus. A field
+// that's made afresh would otherwise start with the caret on its last line.
+task keep_to_example {
+  restart on reading.example, library.edition, screen.is_narrow
+
+  await next_draw()
+  (line, start) = reading.example else return
+  tokens = conversation.transcript.lines.get(line - 1)?.tokens else return
+  tag = tokens.first_where(token => token.start == start and token.kind is :tag(_)) else return
+  place(line, tag.end(), tag.end())
+}
+
 // Goes to the editor from elsewhere on the page, and selects some bytes of one line.
 pub action jump_to(line: Int, start: Int, end: Int) {
   restart if running
@@ -39,14 +52,19 @@ pub action jump_to(line: Int, start: Int, end: Int) {
 
 fn select(line: Int, start: Int, end: Int) {
   source = field() else return
+  source.focus(prevent_scroll: true)
+  place(line, start, end)
+  Window.scroll_into_view("typed-{line}")
+}
+
+fn place(line: Int, start: Int, end: Int) {
+  source = field() else return
   above = conversation.transcript.lines.first_items(line - 1)
   offset = above.sum(earlier => earlier.typed_size() + 1)
-  source.focus(prevent_scroll: true)
   source.set_selection_range(
     to_units(source.value, offset + start),
     to_units(source.value, offset + end),
   )
-  Window.scroll_into_view("typed-{line}")
 }
 
 pub fn move_to_end(line: Int) {

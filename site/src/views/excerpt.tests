@@ -78,14 +78,16 @@ test "both numbers start at the cursor's line, even once the editor is out of si
   tab.click("Edit line 7")
   wait(200ms)
   if width == 360 { tab.click(role(:tab, "Counts")) }
-
-  // Following an example marks its line, but doesn't move the cursor.
-  tab.click("Show walkin' in line 2")
   ask(tab)
   expect numbers(tab) == ["7", "7"]
   tab.press("enter")
   wait(100ms)
   expect tab.copied() == "7  Dee: why would I\n" and says_copied(tab, "line 7")
+
+  // Following an example moves the cursor.
+  tab.click("Show walkin' in line 2")
+  ask(tab)
+  expect numbers(tab) == ["2", "2"]
 }
 
 test "cancelling copies nothing, and the numbers start over" {
