@@ -26,3 +26,13 @@ pub fn open_new(typed: Str) -> BrowserTab {
   tab.paste(css(editor), typed)
   tab
 }
+
+// Double-clicks the second letter of a word on line 1, however the page has grouped its letters.
+pub fn double_click_word(tab: BrowserTab, word: Str) {
+  run = css(".staff[data-line='1'] .run")
+  before = tab.texts(run)[0].cut_text(word).0.char_count()
+  column = tab.bounding_box(css(".ruler")).width / 100.0
+  tab.point_at(run, (F64(before) + 1.5) * column, 10.0)
+  tab.double_click(run)
+  wait(100ms)
+}

@@ -1,5 +1,5 @@
-import test_tabs { css }
-import ../helpers { editor, open_with }
+import test_tabs { BrowserTab, css, wait }
+import ../helpers { double_click_word, editor, open_new, open_with }
 
 with test_tabs
 
@@ -47,4 +47,51 @@ test "doubting a word that has no tag explains what to do" {
   tab.click("Mark as uncertain, or as certain")
   expect tab.is_visible("Put the caret on a word that's tagged with a variant.")
   expect tab.value(css(editor)) == "A: car"
+}
+
+// Line 2 puts "R = ah" in the Tag menu.
+fn open_line(line: Str) -> BrowserTab { open_new("{line}\nAl: far\{R=ah}") }
+
+fn first_line(tab: BrowserTab) -> Text { tab.value(css(editor)).cut('\n').0 }
+
+fn choose(tab: BrowserTab, item: Str) {
+  tab.click("Tag")
+  tab.click(item)
+}
+
+test "tagging the word after a dash leaves the tag of the word before it" {
+  set_time_limit(120s)
+  dash = each("—", "–", "--", "…", "...")
+  tab = open_line("Dee: my car\{R=r}{dash}her father")
+  double_click_word(tab, "her")
+  choose(tab, "R = ah")
+  expect first_line(tab) == "Dee: my car\{R=r}{dash}her\{R=ah} father"
+  for (count, word) in [("Dee, R = r: 1", "car"), ("Dee, R = ah: 1", "her")] {
+    tab.click(count)
+    expect tab.texts(css("mark")) == [word] and tab.texts(css(".highlighted")) == [word]
+  }
+
+  tab.click("Export")
+  tab.click("Copy the aligned transcript")
+  wait(100ms)
+  expect tab.copied() == "1  Dee: my car{dash}her father\n2  Al:  far\n"
+}
+
+test "either word beside a dash can be tagged by itself" {
+  (word, tagged) = each(("car", `car{R=ah}—it`), ("it", `car—it{R=ah}`))
+  tab = open_line("Dee: the car—it is far")
+  double_click_word(tab, word)
+  choose(tab, "R = ah")
+  expect first_line(tab) == "Dee: the {tagged} is far"
+  expect tab.texts(css("mark")) == [word, "far"] and tab.texts(css(".tagged")) == [word, "far"]
+}
+
+test "a later part of a hyphenated word gets a tag of its own" {
+  tab = open_line(`Dee: forty{R=r}-four`)
+  double_click_word(tab, "four")
+  choose(tab, "R = ah")
+  expect first_line(tab) == `Dee: forty{R=r}-four{R=ah}`
+  expect tab.texts(css("mark")) == ["forty-four", "forty-four", "far"]
+  choose(tab, "R = r")
+  expect first_line(tab) == `Dee: forty{R=r}-four{R=r}`
 }
