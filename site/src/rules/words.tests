@@ -2,9 +2,12 @@
 // and what the editor's buttons change. These try each way of parting words on all three.
 import ./context { context_of }
 import ./edits { Command, Span, edit_for }
+import ./exports { aligned_text }
+import ./score { score_of }
 import ./tally { examples_in }
 import ./tokens { Tag }
 import ./transcript { Transcript }
+import ./wrap { Columns }
 
 table Parting     | typed: Str {
   space           | " "
@@ -16,7 +19,14 @@ table Parting     | typed: Str {
   space_then_open | " ["
   open_then_space | "[ "
   close           | "], "
+  em_dash         | "—"
+  en_dash         | "–"
+  two_hyphens     | "--"
+  ellipsis        | "…"
+  three_dots      | "..."
 }
+
+const dashes: List<Parting> = [:em_dash, :en_dash, :two_hyphens, :ellipsis, :three_dots]
 
 // Each example's word and tag.
 fn listed(line: Str) -> List<Text> {
@@ -36,8 +46,32 @@ test "an example is listed under its own word, whatever parts that from the next
 }
 
 test "a tag that's parted from the word before it is on no word" {
-  parting = each(Parting.all.filter(parting => parting is not :note))
+  parting = each(Parting.all.filter(parting => parting is not :note and not dashes.has(parting)))
   expect listed("A: she{parting.typed}\{BE=zero} nice") == [`∅{BE=zero}`]
+}
+
+test "a tag that's straight after a dash is on the word before it" {
+  dash = each(dashes).typed
+  expect listed("A: so{dash}car{dash}\{R=r}her{dash}\{R=ah} far") == [`car{R=r}`, `her{R=ah}`]
+}
+
+test "a dash gives a line no new place to wrap" (lengths: List<u8>, page: Columns) {
+  dash = each(dashes).typed
+  letters = "x".repeat(dash.char_count())
+  line =
+    lengths.map(it => "a".repeat(1 + Int(it) % 12) + if it % 3 == 0 { " " } else { dash }).join("")
+  aligned = [line, line.replace(dash, letters)].map(typed => {
+    transcript = Transcript.read("A: {typed}")
+    aligned_text(score_of(transcript, page), transcript)
+  })
+
+  expect aligned[0]
+      .replace("—", "x")
+      .replace("–", "x")
+      .replace("…", "x")
+      .replace("-", "x")
+      .replace(".", "x")
+    == aligned[1]
 }
 
 test "a button changes the tag of the word that the caret is in, and no other" {
@@ -54,4 +88,106 @@ test "a button changes the tag of the word that the caret is in, and no other" {
     edited = "{line[..change.replaced.from]}{change.text}{line[change.replaced.to..]}"
     expect edited == three([`car{R=r}`, after, `jar{R=r}`], first, second)
   }
+}
+
+// A word's parts, which hyphens join. The longest ends just where a piece has to be cut.
+table Stem   | parts: List<Text> {
+  plain      | ["car"]
+  clipped    | ["walkin'"]
+  accented   | ["e\u{301}ðə"]
+  long       | ["antidisestablishmen"]
+  hyphenated | ["forty", "four"]
+}
+
+type Variant = r | ah
+type Tags = List<Variant> where it.size <= 2
+
+// Each of its parts has these tags.
+data Spoken { stem: Stem, tags: Tags, parting: Parting }
+type Talk = List<Spoken> where it.size <= 4
+
+// One part of a word in a line, with the bytes of its letters, and where each of its tags ends.
+data Part { word: Int, letters: Span, tag_ends: List<Int> }
+
+// What a line should be, worked out from how it was put together. `examples` is by part.
+data Typed { line: Text = "A: ", parts: List<Part> = [], examples: List<List<Text>> = [] }
+
+fn type_out(talk: Talk) -> Typed {
+  var typed = Typed {}
+  for word, spoken in talk {
+    for at, letters in spoken.stem.parts {
+      if at > 0 { typed.line.add("-") }
+      var part = Part {
+        word,
+        letters: Span { from: typed.line.size, to: typed.line.size + letters.size },
+        tag_ends: [],
+      }
+
+      typed.line.add(letters)
+      for variant in spoken.tags {
+        typed.line.add("\{R={variant.name}}")
+        part.tag_ends.push(typed.line.size)
+      }
+
+      typed.parts.push(part)
+      typed.examples.push(spoken.tags.map(it => "{spoken.stem.parts.join("-")}\{R={it.name}}"))
+    }
+
+    typed.line.add(spoken.parting.typed)
+  }
+
+  typed
+}
+
+fn edited(command: Command, line: Str, selection: Span) -> Text {
+  change = edit_for(command, line, selection) else return line
+  "{line[..change.replaced.from]}{change.text}{line[change.replaced.to..]}"
+}
+
+fn cursor(at: Int) -> Span { Span { from: at, to: at } }
+
+// Each way to choose a part, and which of its tags that points to.
+fn ways_to_choose(part: Part, line: Str) -> List<(Span, Int)> {
+  (from, to) = (part.letters.from, part.letters.to)
+  var ways: List<(Span, Int)> = [
+    (part.letters, 0),
+    (cursor(from), 0),
+    (cursor(from + 1), 0),
+    (cursor(to), 0),
+  ]
+  if line[from - 1] is ' ' | '-' { ways.push((Span { from: from - 1, to }, 0)) }
+  for at, end in part.tag_ends { ways.extend([(cursor(end - 2), at), (cursor(end), at)]) }
+  ways
+}
+
+test "however a word is chosen, the Tag menu changes one of its examples and no other" (
+  talk: Talk,
+) {
+  typed = type_out(talk)
+  expect listed(typed.line) == typed.examples.flat_map(it => it)
+  for at, part in typed.parts {
+    word = talk[part.word].stem.parts.join("-")
+    for (selection, tag) in ways_to_choose(part, typed.line) {
+      var chosen = copy typed.examples, doubted = copy typed.examples
+      if part.tag_ends.is_empty() {
+        chosen[at].push("{word}\{R=0}")
+      } else {
+        chosen[at][tag] = "{word}\{R=0}"
+        doubted[at][tag] = doubted[at][tag].replace("}", "?}")
+      }
+
+      choose = Command.tag(Tag { variable: "R", variant: "0" })
+      expect listed(edited(choose, typed.line, selection)) == chosen.flat_map(it => it)
+      expect listed(edited(:toggle_doubt, typed.line, selection)) == doubted.flat_map(it => it)
+    }
+  }
+}
+
+test "tagging a later part never replaces an earlier part's tag" {
+  hyphen = each("-", "\u{2010}", "\u{2011}")
+  before = each("A: forty\{R=r}{hyphen}", "A: forty{hyphen}\{R=r}", "A: [forty\{R=r}]{hyphen}[")
+  (from, to) = each((0, 4), (1, 1), (4, 4))
+  selection = Span { from: before.size + from, to: before.size + to }
+  choose = Command.tag(Tag { variable: "R", variant: "0" })
+  expect edited(choose, "{before}four", selection) == "{before}four\{R=0}"
 }
