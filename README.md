@@ -196,6 +196,12 @@ editor's buttons. These are the main tests:
 - A doubled colon, as in `no::`, or one in a time such as `5:30`, is speech and doesn't end a name.
 - Every kind of space counts as one, even a no-break space or several in a row. A pause, a note or
   `][` also ends a word.
+- A dash (—, – or --) or an ellipsis (… or ...) parts two words for the Tag menu, a double-click, a
+  label and an example's word, but gives a line no new place to wrap. A tag that's straight after one
+  belongs to the word before it. A hyphenated word is one word, but tagging a later part never replaces
+  an earlier part's tag.
+- The Tag menu goes by the first word that's selected. A cursor straight after a word or a tag is in
+  that word, even if a note follows at once. Between words, it goes by the one before.
 - Speakers and variables ignore case. Variants don't, since phonetic alphabets tell N from n.
 - In a name or a tag, a curly `’` is read and shown as `'`. The words of the talk stay as typed.
 - Each tag is one example, so a word can have several. One that touches no word is shown as ∅, and
@@ -276,7 +282,8 @@ editor's buttons. These are the main tests:
 site/src/rules has no vars or views. Text goes through `tokens`, `pieces`, `lines`, `pairing`, `bars`,
 `wrap` and `systems`, in that order. `transcript` and `score` join those steps, `captions` places the
 labels, `excerpt` cuts a stretch from the score, `tally` does the counting, and the files that end in
-`_proofs` have the lemmas.
+`_proofs` have the lemmas. `dashes` cuts laid-out pieces into words, and `words` finds a line's words for
+the buttons' `edits`.
 For a study, `digest` keeps what's needed of each conversation, `study` joins those by the `settings`,
 and `groups` makes the tables, by speaker or by one of the `details`.
 site/src/state has the vars, and site/src/views draws them.

@@ -1,4 +1,5 @@
 // Shows an example among the words on either side of it.
+import ./dashes { cut_at_dashes }
 import ./lines { Line }
 import ./pieces { Piece, begins_word }
 import ./tally { Example, examples_in }
@@ -11,11 +12,13 @@ pub data Context { before: Text, word: Text, after: Text }
 
 pub fn context_of(example: Example, transcript: Transcript) -> Context {
   line = transcript.lines[example.line - 1]
-  pieces = line.pieces
   tagged = tagged_piece(line, example.start) else panic("the example is from this transcript")
-  (from, to) = whole_word(pieces, tagged)
-  before = last_words(spelled(last_few(pieces[..from])))
-  after = first_words(spelled(first_few(pieces[to..])))
+  pieces = cut_at_dashes(around(line.pieces, tagged))
+  at = pieces.find_where(piece => piece.has_tag_at(example.start))
+    else panic("cutting keeps every tag")
+  (from, to) = whole_word(pieces, at)
+  before = last_words(spelled(pieces[..from]))
+  after = first_words(spelled(pieces[to..]))
   Context {
     before: if from > 0 and pieces[from - 1].has_space_after { "{before} " } else { before },
     word: spelled(pieces[from..to]).trim(),
@@ -30,7 +33,7 @@ fn tagged_piece(line: Line, start: Size) -> Int? {
     if token.kind is :tag(_) and token.start == start { result is not none }
   }
 
-  line.pieces.find_where(piece => piece.labels.any(label => label.start == start))
+  line.pieces.find_where(piece => piece.has_tag_at(start))
 }
 
 // Each example of a transcript is on a piece of its own line, so `context_of` always finds it.
@@ -49,14 +52,21 @@ fn whole_word(pieces: [Piece], at: Int) -> (Int, Int) {
   claim 0 <= result.0 <= at < result.1 <= pieces.size
 
   var from = at, to = at + 1
-  while not begins_word(pieces, from) { from -= 1 }
-  while to < pieces.size and not begins_word(pieces, to) { to += 1 }
+  while not begins_word(pieces, from) and not pieces[from - 1].is_dash { from -= 1 }
+  while to < pieces.size and not begins_word(pieces, to) and not pieces[to].is_dash { to += 1 }
   while pieces[from].is_punctuation() { from += 1 }
   while pieces[to - 1].is_punctuation() { to -= 1 }
   (from, to)
 }
 
-// These keep a few more words than are shown, so that a long line isn't spelled out for each tag.
+// Keeps a few more words than are shown, so that a long line isn't spelled out for each tag.
+fn around(pieces: [Piece], tagged: Int) -> [Piece] {
+  proved require 0 <= tagged < pieces.size and not pieces[tagged].labels.is_empty()
+
+  (from, to) = whole_word(pieces, tagged)
+  pieces[from - last_few(pieces[..from]).size..to + first_few(pieces[to..]).size]
+}
+
 fn last_few(pieces: [Piece]) -> [Piece] {
   var spaces = 0
   for at, piece in reverse pieces {

@@ -1,10 +1,6 @@
 // What the editor's buttons do to a line. All positions count bytes from the line's beginning.
-import ./pieces { begins_word, pieces_of }
 import ./tokens { Tag, Token, tokenize }
-
-const trailing_punctuation = ascii_set(".,?!;)\"")
-
-pub data Span { from: Int, to: Int }
+import ./words { Span, Word, WordTag, cursor, words_of }
 
 // `selected` is what's selected afterward.
 pub data Edit { replaced: Span, text: Text, selected: Span }
@@ -14,15 +10,21 @@ pub type Command = overlap | note | pause | tag(Tag) | new_tag | toggle_doubt
 // Gives none if there's nothing for the command to do there.
 pub fn edit_for(command: Command, line: Str, selection: Span) -> Edit? {
   tokens = tokenize(line)
+  words = words_of(line, tokens)
   span = snapped(selection, tokens)
+  at = chosen_byte(line, selection, words)
+  word = word_at(at, words)
   match command {
     :overlap => enclose(line, span, "[", "]")
     :note => enclose(line, span, "((", "))")
     :pause => add_pause(line, span.to)
-    :tag(tag) => set_tag(word_at(span.from, tokens), span.from, tag)
-    :new_tag =>
-      insert(tag_position(word_at(span.from, tokens)) else span.from, "\{", "NAME", "=variant}")
-    :toggle_doubt => toggle_doubt(word_at(span.from, tokens), span.from)
+    :tag(tag) => if word is some(chosen) {
+      set_tag(chosen, Span { from: at, to: max(at + 1, selection.to) }, tag)
+    } else {
+      replacing(cursor(span.from), tag.typed())
+    }
+    :new_tag => insert(word?.tag_position() else span.from, "\{", "NAME", "=variant}")
+    :toggle_doubt => toggle_doubt(try word, at)
   }
 }
 
@@ -41,14 +43,14 @@ fn snapped(selection: Span, tokens: [Token]) -> Span {
 
 fn replacing(replaced: Span, text: Str) -> Edit {
   end = replaced.from + text.size
-  Edit { replaced, text, selected: Span { from: end, to: end } }
+  Edit { replaced, text, selected: cursor(end) }
 }
 
 // The placeholder is left selected, ready to be typed over.
 fn insert(at: Int, before: Str, placeholder: Str, after: Str) -> Edit {
   from = at + before.size
   Edit {
-    replaced: Span { from: at, to: at },
+    replaced: cursor(at),
     text: "{before}{placeholder}{after}",
     selected: Span { from, to: from + placeholder.size },
   }
@@ -68,61 +70,45 @@ fn add_pause(line: Str, at: Int) -> Edit {
   insert(at, before, "0.5", after)
 }
 
-// The tokens of the word that's at a position, or else of the nearest one before it.
-fn word_at(position: Int, tokens: [Token]) -> List<Token> {
-  spoken = words_of(tokens).filter(word => word.any(token => token.kind is :speech | :tag(_)))
-  at = spoken.find_where(word => word.any(it => it.kind is :tag(_) and it.end() == position))
-    else spoken.find_last_where(word => word[0].start <= position)
-    else 0
-  spoken.get(at) else []
+// The byte that the Tag menu goes by. That's a selection's first letter, or the one before a cursor
+// that's straight after a word.
+fn chosen_byte(line: Str, selection: Span, words: [Word]) -> Int {
+  Span { from, to } = selection
+  parts = words.flat_map(word => word.parts())
+  if from < to {
+    first = parts.filter(part => part.from < to and from < part.to).map(part => part.from).min()
+    return max(from, first else from)
+  }
+
+  // Past a closing mark, a word that begins at the cursor has the better claim, but a note doesn't.
+  is_closed = line[..from].ends_with("]") or line[..from].ends_with("))")
+  is_at_end =
+    words.any(word => word.span().to == from) and (not is_closed or line[from..].starts_with("(("))
+  if is_at_end or parts.any(part => part.has(from - 1)) { from - 1 } else { from }
 }
 
-// Words are parted just as they are in the transcript.
-fn words_of(tokens: [Token]) -> List<List<Token>> {
-  pieces = pieces_of(tokens)
-  var starts = Set<Size>(), words = List<List<Token>>()
-  for at, piece in pieces {
-    if begins_word(pieces, at) { starts.add(piece.start) }
-  }
-
-  for token in tokens {
-    if starts.has(token.start) { words.push([]) }
-    if edit words.last() is some(word) { word.push(token) }
-  }
-
-  words
-}
-
-// A new tag goes after any that the word has, and otherwise before its punctuation.
-fn tag_position(word: [Token]) -> Int? {
-  for token in reverse word {
-    if token.kind is :tag(_) { return token.end() }
-    letters = token.text.trim_end_chars(trailing_punctuation)
-    if token.kind is :speech and not letters.is_empty() { return token.start + letters.size }
-  }
-
-  none
+// The word that has this byte, or else the nearest one before it.
+fn word_at(at: Int, words: [Word]) -> read Word? {
+  words.first_where(word => word.tags.any(tag => tag.span.has(at)))
+    else words.last_where(word => word.span().from <= at)
+    else words.first()
 }
 
 // A word's tag for the same variable is replaced, so choosing twice doesn't count it twice.
-fn set_tag(word: [Token], position: Int, tag: Tag) -> Edit {
-  rivals = word.filter(token => token.kind is :tag(other) and other.variable == tag.variable)
-  if nearest(rivals, position) is some(rival) { return replacing(span_of(rival), tag.typed()) }
-  at = tag_position(word) else position
-  replacing(Span { from: at, to: at }, tag.typed())
+fn set_tag(word: Word, chosen: Span, tag: Tag) -> Edit {
+  rivals =
+    word.tags.filter(it => it.tag.variable == tag.variable and not word.is_on_earlier_part(it, chosen))
+  replacing(nearest(rivals, chosen.from)?.span else cursor(word.tag_position()), tag.typed())
 }
 
-fn toggle_doubt(word: [Token], position: Int) -> Edit? {
-  token = try nearest(word.filter(token => token.kind is :tag(_)), position)
-  :tag(tag) = token.kind else return none
+fn toggle_doubt(word: Word, at: Int) -> Edit? {
+  WordTag { tag, span, .. } = try nearest(word.tags, at)
 
   // A tag that names no variant can't be made certain.
   if tag.variant.is_empty() { return none }
-  replacing(span_of(token), Tag { ..tag, is_uncertain: not tag.is_uncertain }.typed())
+  replacing(span, Tag { ..tag, is_uncertain: not tag.is_uncertain }.typed())
 }
 
-fn nearest(tags: [Token], position: Int) -> read Token? {
-  tags.first_where(tag => position <= tag.end()) else tags.last()
+fn nearest(tags: [WordTag], at: Int) -> read WordTag? {
+  tags.first_where(tag => at < tag.span.to) else tags.last()
 }
-
-fn span_of(token: Token) -> Span { Span { from: token.start, to: token.end() } }

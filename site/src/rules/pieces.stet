@@ -20,6 +20,7 @@ pub type Style =
 // A tag, and where it starts in its line.
 pub data Label { start: Size, tag: Tag }
 
+// `is_dash` is only set by `cut_at_dashes`.
 pub data Piece {
   style: Style,
   start: Size,
@@ -27,6 +28,7 @@ pub data Piece {
   width: Width,
   has_space_after: Bool = false,
   labels: List<Label> = [],
+  is_dash: Bool = false,
 }
 
 // The columns that a piece takes up, with the space after it.
@@ -40,6 +42,8 @@ pub fn Piece.typed_size(self) -> Size {
 pub fn Piece.spaced_text(self) -> Text {
   if @has_space_after { "{@text} " } else { @text }
 }
+
+pub fn Piece.has_tag_at(self, start: Size) -> Bool { @labels.any(label => label.start == start) }
 
 pub fn Piece.is_punctuation(self) -> Bool {
   @labels.is_empty() and not @text.chars.any(c => unicode.is_letter(c) or unicode.is_digit(c))
@@ -106,12 +110,12 @@ pub fn pieces_of(tokens: [Token]) -> List<Piece> {
       :space => add_space(edit pieces)
       :speech =>
         pieces.append(cut_to_fit(if is_in_note { :note } else { :speech }, token.start, token.text))
-      :pause(length) => pieces.push(piece(:pause(length), token.start, token.text))
-      :overlap_start(number) => pieces.push(piece(:opening(number), token.start, "["))
-      :overlap_end => pieces.push(piece(:closing, token.start, "]"))
+      :pause(length) => pieces.push(piece_of(:pause(length), token.start, token.text))
+      :overlap_start(number) => pieces.push(piece_of(:opening(number), token.start, "["))
+      :overlap_end => pieces.push(piece_of(:closing, token.start, "]"))
       :note_start | :note_end => {
         is_in_note = token.kind is :note_start
-        pieces.push(piece(:note, token.start, token.text))
+        pieces.push(piece_of(:note, token.start, token.text))
       }
       :tag(tag) => add_label(edit pieces, Label { start: token.start, tag })
       :broken_tag => pieces.append(cut_to_fit(:broken, token.start, without_tabs(token.text)))
@@ -125,7 +129,7 @@ pub fn pieces_of(tokens: [Token]) -> List<Piece> {
 // A tab has no set width, so it would push what follows out of its column.
 fn without_tabs(text: Str) -> Text { text.replace("\t", " ") }
 
-fn piece(style: Style, start: Size, text: Str) -> Piece {
+pub fn piece_of(style: Style, start: Size, text: Str) -> Piece {
   Piece { style, start, text, width: unicode.display_width(text).clamp(1, widest_piece) }
 }
 
@@ -150,7 +154,7 @@ fn add_label(edit pieces: List<Piece>, label: Label) {
   if touched_by_tag(pieces) is some(at) {
     pieces[at].labels.push(label)
   } else {
-    pieces.push(Piece { ..piece(:silent, label.start, "∅"), labels: [label] })
+    pieces.push(Piece { ..piece_of(:silent, label.start, "∅"), labels: [label] })
   }
 }
 
@@ -178,7 +182,7 @@ fn cut_to_fit(style: Style, start: Size, word: Str) -> List<Piece> {
   var pieces = List<Piece>(), at = 0
   while at < word.size {
     text = fitting_prefix(word[at..])
-    pieces.push(piece(style, start + at, text))
+    pieces.push(piece_of(style, start + at, text))
     at += text.size
   }
 

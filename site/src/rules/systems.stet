@@ -166,5 +166,5 @@ pub fn Row.text(self) -> Text {
 }
 
 pub fn Row.has_tag_at(self, start: Size) -> Bool {
-  @runs.any(run => run.pieces.any(piece => piece.labels.any(label => label.start == start)))
+  @runs.any(run => run.pieces.any(piece => piece.has_tag_at(start)))
 }

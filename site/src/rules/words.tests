@@ -1,7 +1,7 @@
 // Where one word ends and the next begins decides which word a tag is on, how its example is listed
 // and what the editor's buttons change. These try each way of parting words on all three.
 import ./context { context_of }
-import ./edits { Command, Span, edit_for }
+import ./edits { Command, edit_for }
 import ./exports { aligned_text }
 import ./score { score_of }
 import ./tally { examples_in }
@@ -26,7 +26,7 @@ table Parting     | typed: Str {
   three_dots      | "..."
 }
 
-const dashes: List<Parting> = [:em_dash, :en_dash, :two_hyphens, :ellipsis, :three_dots]
+const dash_partings: List<Parting> = [:em_dash, :en_dash, :two_hyphens, :ellipsis, :three_dots]
 
 // Each example's word and tag.
 fn listed(line: Str) -> List<Text> {
@@ -46,17 +46,18 @@ test "an example is listed under its own word, whatever parts that from the next
 }
 
 test "a tag that's parted from the word before it is on no word" {
-  parting = each(Parting.all.filter(parting => parting is not :note and not dashes.has(parting)))
+  parting =
+    each(Parting.all.filter(parting => parting is not :note and not dash_partings.has(parting)))
   expect listed("A: she{parting.typed}\{BE=zero} nice") == [`∅{BE=zero}`]
 }
 
 test "a tag that's straight after a dash is on the word before it" {
-  dash = each(dashes).typed
+  dash = each(dash_partings).typed
   expect listed("A: so{dash}car{dash}\{R=r}her{dash}\{R=ah} far") == [`car{R=r}`, `her{R=ah}`]
 }
 
 test "a dash gives a line no new place to wrap" (lengths: List<u8>, page: Columns) {
-  dash = each(dashes).typed
+  dash = each(dash_partings).typed
   letters = "x".repeat(dash.char_count())
   line =
     lengths.map(it => "a".repeat(1 + Int(it) % 12) + if it % 3 == 0 { " " } else { dash }).join("")
@@ -143,8 +144,6 @@ fn edited(command: Command, line: Str, selection: Span) -> Text {
   change = edit_for(command, line, selection) else return line
   "{line[..change.replaced.from]}{change.text}{line[change.replaced.to..]}"
 }
-
-fn cursor(at: Int) -> Span { Span { from: at, to: at } }
 
 // Each way to choose a part, and which of its tags that points to.
 fn ways_to_choose(part: Part, line: Str) -> List<(Span, Int)> {

@@ -5,7 +5,8 @@ import ./conversation
 import ./library
 import ./reading
 import ./screen
-import ../rules/edits { Command, Span, edit_for }
+import ../rules/edits { Command, edit_for }
+import ../rules/words { Span }
 
 fn field() -> HTMLTextAreaElement? {
   document.get_element_by_id("source")?.as<HTMLTextAreaElement>()

@@ -2,6 +2,7 @@
 // overlaps line up even where the font has to borrow a character from another.
 import ./speaker { voice_class }
 import ../rules/captions { Caption, captions_of }
+import ../rules/dashes { cut_at_dashes }
 import ../rules/pieces { Piece }
 import ../rules/systems { Band, Row, System }
 import ../rules/wrap { Run }
@@ -17,7 +18,10 @@ live flagged =
 // A row as it's drawn. It's made taller by `depth` tiers, for the captions that have stepped down.
 data Staff { row: Row, captions: List<Caption>, depth: Int }
 
-fn staff_for(row: Row) -> Staff {
+// A word that a dash joins to the next is underlined, labeled and double-clicked by itself.
+fn staff_for(laid_out: Row) -> Staff {
+  runs = laid_out.runs.map(run => Run { ..run, pieces: cut_at_dashes(run.pieces) })
+  row = Row { ..laid_out, runs }
   captions = captions_of(row, paper.columns)
   Staff { row, captions, depth: captions.map(caption => caption.tier).max() else 0 }
 }

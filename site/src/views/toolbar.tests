@@ -95,3 +95,10 @@ test "a later part of a hyphenated word gets a tag of its own" {
   choose(tab, "R = r")
   expect first_line(tab) == `Dee: forty{R=r}-four{R=r}`
 }
+
+test "a tag inside an earlier part is left alone too" {
+  tab = open_line(`Dee: for{R=r}ty-four`)
+  double_click_word(tab, "four")
+  choose(tab, "R = ah")
+  expect first_line(tab) == `Dee: for{R=r}ty-four{R=ah}`
+}

@@ -1,0 +1,69 @@
+// A dash or an ellipsis parts two words, but gives a line no place to wrap. So the score is laid
+// out from whole pieces, and they're cut here for whatever goes by words.
+import unicode
+import ./pieces { Piece, piece_of, text_on }
+
+const dashes: List<Text> = ["—", "–", "--", "…", "..."]
+
+// Each dash becomes a piece of its own.
+pub fn cut_at_dashes(pieces: [Piece]) -> List<Piece> {
+  // A dash may straddle two pieces.
+  shown = pieces.map(piece => piece.spaced_text()).join("")
+  if not dashes.any(dash => shown.contains(dash)) { return pieces }
+
+  var cut = List<Piece>(), offset = 0
+  for piece in pieces {
+    if piece.style is :speech | :note {
+      cut.append(parts_of(piece, shown, offset))
+    } else {
+      cut.push(piece)
+    }
+
+    offset += piece.spaced_text().size
+  }
+
+  cut
+}
+
+// The piece begins at `offset` in `shown`. A tag that's straight after a dash is on the word
+// before.
+fn parts_of(piece: Piece, shown: Str, offset: Int) -> List<Piece> {
+  var parts = List<Piece>(), from = 0, at = 0, is_dash: Bool? = none
+  for grapheme in unicode.graphemes(piece.text) {
+    // What takes no column can't be a piece by itself.
+    if unicode.display_width(grapheme) > 0 {
+      is_dash_here = is_in_dash(shown, offset + at)
+      if is_dash == not is_dash_here {
+        parts.push(part(piece, from, at, not is_dash_here))
+        from = at
+      }
+
+      is_dash = is_dash_here
+    }
+
+    at += grapheme.size
+  }
+
+  parts.push(Piece {
+    ..part(piece, from, piece.text.size, is_dash == true),
+    has_space_after: piece.has_space_after,
+  })
+
+  tagged = parts.find_last_where(it => not it.is_punctuation()) else parts.size - 1
+  parts[tagged].labels = piece.labels
+  parts
+}
+
+fn part(piece: Piece, from: Int, to: Int, is_dash: Bool) -> Piece {
+  Piece { ..piece_of(piece.style, piece.start + from, piece.text[from..to]), is_dash }
+}
+
+fn is_in_dash(shown: [u8], at: Int) -> Bool {
+  for dash in dashes {
+    for start in max(at + 1 - dash.size, 0)..=at {
+      if shown[start..].starts_with(dash) { return true }
+    }
+  }
+
+  false
+}

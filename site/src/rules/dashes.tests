@@ -1,0 +1,40 @@
+import ./pieces { pieces_of }
+import ./tokens { tokenize }
+
+// Each piece, with a star for each of its tags.
+fn cut(line: Str) -> List<Text> {
+  cut_at_dashes(pieces_of(tokenize(line))).map(it => it.spaced_text() + "*".repeat(it.labels.size))
+}
+
+test "a dash is a piece of its own, and a tag stays on its word" {
+  expect cut(`so—car...{R=r} ((a–b))`) == ["so", "—", "car*", "... ", "((", "a", "–", "b", ")) "]
+}
+
+test "a hyphen, two dots and a broken tag aren't cut" {
+  expect cut(`forty-two..so {a--b}`) == ["forty-two..so ", `{a--b} `]
+}
+
+const scraps = [
+  "a",
+  "語",
+  "e\u{301}",
+  "\u{301}",
+  "\u{200b}",
+  "—",
+  "…",
+  "-",
+  ".",
+  " ",
+  "((",
+  `{R=0}`,
+]
+
+test "cutting moves nothing, on the page or in the typed line" (picks: List<u8>) {
+  line = picks.map(pick => Text(scraps[Int(pick) % scraps.size])).join("")
+  whole = pieces_of(tokenize(line))
+  pieces = cut_at_dashes(whole)
+  expect pieces.map(it => it.spaced_text()).join("") == whole.map(it => it.spaced_text()).join("")
+  expect pieces.sum(it => it.advance()) == whole.sum(it => it.advance())
+  expect pieces.flat_map(it => it.labels) == whole.flat_map(it => it.labels)
+  expect pieces.all(it => it.style is :silent or line[it.start..].starts_with(it.text))
+}
