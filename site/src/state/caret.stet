@@ -23,10 +23,12 @@ fn line_in(source: HTMLTextAreaElement) -> Int {
 // The caret's line, even while the focus is elsewhere.
 pub fn line() -> Int { field().map(source => line_in(source)) else 1 }
 
-// Has the transcript follow the caret.
+// Has the transcript follow the caret, unless that's still at the example which it's showing.
 pub fn follow() {
   source = field() else return
   if not source.matches(":focus") { return }
+  at = after_example(source)
+  if at == source.selection_start and at == source.selection_end { return }
   reading.follow(line_in(source))
 }
 
@@ -36,10 +38,21 @@ task keep_to_example {
   restart on reading.example, library.edition, screen.is_narrow
 
   await next_draw()
-  (line, start) = reading.example else return
-  tokens = conversation.transcript.lines.get(line - 1)?.tokens else return
-  tag = tokens.first_where(token => token.start == start and token.kind is :tag(_)) else return
-  place(line, tag.end(), tag.end())
+  source = field() else return
+  at = after_example(source) else return
+  source.set_selection_range(at, at)
+}
+
+fn after_example(source: HTMLTextAreaElement) -> Int? {
+  (line, start) = try reading.example
+  tokens = try conversation.transcript.lines.get(line - 1)?.tokens
+  tag = try tokens.first_where(token => token.start == start and token.kind is :tag(_))
+  position_in(source, line, tag.end())
+}
+
+fn position_in(source: HTMLTextAreaElement, line: Int, byte: Int) -> Int {
+  above = conversation.transcript.lines.first_items(line - 1)
+  to_units(source.value, above.sum(earlier => earlier.typed_size() + 1) + byte)
 }
 
 // Goes to the editor from elsewhere on the page, and selects some bytes of one line.
@@ -54,18 +67,8 @@ pub action jump_to(line: Int, start: Int, end: Int) {
 fn select(line: Int, start: Int, end: Int) {
   source = field() else return
   source.focus(prevent_scroll: true)
-  place(line, start, end)
+  source.set_selection_range(position_in(source, line, start), position_in(source, line, end))
   Window.scroll_into_view("typed-{line}")
-}
-
-fn place(line: Int, start: Int, end: Int) {
-  source = field() else return
-  above = conversation.transcript.lines.first_items(line - 1)
-  offset = above.sum(earlier => earlier.typed_size() + 1)
-  source.set_selection_range(
-    to_units(source.value, offset + start),
-    to_units(source.value, offset + end),
-  )
 }
 
 pub fn move_to_end(line: Int) {

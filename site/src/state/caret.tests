@@ -43,6 +43,18 @@ test "the Tag menu and an excerpt go by the example that was clicked" {
   expect tab.value(css(editor)) == "Dee: thinkin'\{ING=in}\{TH=f?} of home\nAl: talking\{ING=ing}"
 }
 
+// A tablet's browser may leave the focus in the editor when a button is tapped.
+test "an example stays marked if the editor has the focus, until the cursor leaves it" {
+  tab = open_new("Dee: car\{R=r} park\nAl: mm")
+  tab.fire_event("Show car in line 1", "click")
+  wait(200ms)
+  expect tab.is_focused(css(editor)) and tab.texts(css(".followed")) == ["car"]
+  tab.press("s")
+  wait(200ms)
+  expect tab.value(css(editor)) == "Dee: car\{R=r}s park\nAl: mm"
+    and tab.count(css(".followed")) == 0
+}
+
 // Its tags touch each other, notes, brackets, dashes and other words, or nothing at all. Their
 // variants count up, so the first in the list is always the lowest that's left.
 const crowded = """
