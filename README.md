@@ -9,6 +9,7 @@ It's written in Stet, whose pages are experimental. It has only been tried in Ch
 
     stet run --watch    # serves it at http://127.0.0.1:8080, and needs Node 22.15 or later
     stet test           # needs Chromium too
+    stet test --scripts # also prints the page, and needs Python 3.10 or later
     stet prove
     stet release        # writes the site to site/dist
 
@@ -153,6 +154,9 @@ unless they're left out.**
   that saves or deletes one.
 - Only tested: that the editor doesn't save while it's out of sight, that the transcript and the counts
   are the same after copying, and that a refusal or cancelling leaves the clipboard alone.
+
+**Every word and mark of the transcript can be read on its printout,** with backgrounds on or off, and
+what's flagged is in a box. That's only tested: test/printout.py prints from Chromium, and reads the PDF.
 
 **Undo and redo change only the field that has the focus, and only to a text that it has had.** That's
 only tested, in state/undo.tests, and rests on the browser's saying which field an undo is for.

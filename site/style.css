@@ -162,7 +162,7 @@ button.count[aria-pressed="true"] { color: var(--paper); background: var(--tag) 
     background: none;
   }
 
-  main :has(#score) > :not(:has(#score), #score), .top-bar :is(h1, button) { display: none !important }
+  main :has(#score) > :not(:has(#score), #score), .top-bar :is(h1, button), dialog { display: none !important }
   body { background: none }
   .top-bar { padding-inline: 0; margin-bottom: 1rem }
 }

@@ -120,5 +120,10 @@
 @media print {
   .system { font-size: min(10pt, 100cqw / (var(--columns) + var(--name-width) + 7) / 0.62) }
   .staff.current { background: none }
-  .followed { color: inherit }
+  .followed:not(.flagged) { color: inherit }
+  .followed::before { background: var(--tag-wash) }
+
+  /* Without "Background graphics", any background is printed solid white, so it has to be behind
+     the letters. The type may be small, and a thick box would run into its neighbors. */
+  .flagged::before { z-index: -1; outline-width: 1px }
 }
