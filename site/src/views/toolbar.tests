@@ -102,3 +102,28 @@ test "a tag inside an earlier part is left alone too" {
   choose(tab, "R = ah")
   expect first_line(tab) == `Dee: for{R=r}ty-four{R=ah}`
 }
+
+test "Pause and Overlap keep a double-clicked word with its tag" {
+  (button, outcome) = each(("Pause", `walkin'{ING=in} (0.5)`), ("Overlap", `[walkin'{ING=in}]`))
+  tab = open_new(`Dee: so I'm walkin'{ING=in} home`)
+  double_click_word(tab, "walkin'")
+  tab.click(button)
+  expect first_line(tab) == "Dee: so I'm {outcome} home" and tab.texts(css("mark")) == ["walkin'"]
+}
+
+test "a note goes after a tag that the cursor is just before" {
+  tab = open_new(`Dee: so I'm walkin'{ING=in} home`)
+  for _ in 0..`{ING=in} home`.size { tab.press("left") }
+  tab.click("Note")
+  tab.paste(css(editor), "laughs")
+  expect first_line(tab) == `Dee: so I'm walkin'{ING=in}((laughs)) home`
+  expect tab.texts(css("mark")) == ["walkin'"]
+}
+
+test "a tag goes before a note that follows the cursor at once" {
+  tab = open_line("Dee: my car((laughs))")
+  tab.press("ctrl+home")
+  for _ in 0.."Dee: my car".size { tab.press("right") }
+  choose(tab, "R = ah")
+  expect first_line(tab) == `Dee: my car{R=ah}((laughs))`
+}
