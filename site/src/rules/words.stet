@@ -101,7 +101,8 @@ pub fn Word.tag_position(self) -> Int {
 pub fn Word.is_on_earlier_part(self, tag: WordTag, chosen: Span) -> Bool {
   last_letter = @pieces.filter_map(letters_of).last() else return false
   between = Span { from: tag.letters_end, to: min(chosen.to, last_letter.to) }
-  tag.span.to <= chosen.from and @pieces.any(piece => hyphens_in(piece).any(hyphen => between.has(hyphen)))
+  tag.span.to <= chosen.from
+    and @pieces.any(piece => hyphens_in(piece).any(hyphen => between.has(hyphen)))
 }
 
 fn hyphens_in(piece: Piece) -> List<Int> {

@@ -190,3 +190,45 @@ test "tagging a later part never replaces an earlier part's tag" {
   choose = Command.tag(Tag { variable: "R", variant: "0" })
   expect edited(choose, "{before}four", selection) == "{before}four\{R=0}"
 }
+
+// What may be typed between a word's last letter and its tag. A tag after it is still that word's.
+table Gap    | typed: Str {
+  nothing    | ""
+  apostrophe | "'"
+  comma      | ","
+  bracket    | "]"
+  dash       | "—"
+  dots       | "..."
+}
+
+test "a mark that's added between a word and its tags goes after them" {
+  (first, second) = (each(Gap.all).typed, each(Gap.all).typed)
+  command = each(Command.pause, Command.note, Command.overlap)
+  tagged = "A: my car{first}\{R=r}{second}\{V=a}"
+  line = "{tagged} home"
+  for at in "A: my car".size..tagged.size {
+    if not line.is_boundary(at) { continue }
+    for (selection, meant) in [
+      (cursor(at), cursor(tagged.size)),
+      (Span { from: 6, to: at }, Span { from: 6, to: tagged.size }),
+      (Span { from: at, to: line.size }, Span { from: tagged.size, to: line.size }),
+    ] {
+      expect edited(command, line, selection) == edited(command, line, meant)
+    }
+  }
+}
+
+test "no mark changes an example's word, unless it's put among that word's letters" (talk: Talk) {
+  typed = type_out(talk.filter(spoken => spoken.stem is not :hyphenated))
+  line = "{typed.line} \{R=r}\{R=ah}"
+  ends = typed.parts.flat_map(part => [part.letters.from, part.letters.to] + part.tag_ends)
+    + [typed.line.size + 1, line.size - 6, line.size]
+  for command in [Command.pause, :note, :overlap] {
+    for from in ends {
+      for to in ends.filter(end => end >= from).first_items(4) {
+        after = edited(command, line, Span { from, to }).replace("(())", "((laughs))")
+        expect listed(after).map(it => it.replace("[", "").replace("]", "")) == listed(line)
+      }
+    }
+  }
+}
