@@ -206,6 +206,9 @@ editor's buttons. These are the main tests:
   an earlier part's tag.
 - The Tag menu goes by the first word that's selected. A cursor straight after a word or a tag is in
   that word, even if a note follows at once. Between words, it goes by the one before.
+- For Pause, Note and Overlap, a cursor or a selection's end that's between a word's last letter and its
+  tags counts as after those tags. Empty brackets that go just before a tag with no word get a space
+  after them, so that it stays ∅.
 - Speakers and variables ignore case. Variants don't, since phonetic alphabets tell N from n.
 - In a name or a tag, a curly `’` is read and shown as `'`. The words of the talk stay as typed.
 - Each tag is one example, so a word can have several. One that touches no word is shown as ∅, and

@@ -26,6 +26,12 @@ test "a pause is spaced, and its length is ready to be typed over" {
   expect after(:pause, "<>") == "(<0.5>)"
 }
 
+test "a mark can go before a tag that has no word, or round it" {
+  expect after(:pause, `A: she <>{BE=zero}`) == `A: she (<0.5>) {BE=zero}`
+  expect after(:note, `A: she <>{BE=zero}`) == `A: she ((<>)) {BE=zero}`
+  expect after(:overlap, `A: she <{BE=zero}>`) == `A: she [{BE=zero}]<>`
+}
+
 test "a tag goes at the end of the word, inside its brackets and punctuation" {
   expect after(tag("ING", "in"), "A: [wal<>kin',] so") == `A: [walkin'{ING=in}<>,] so`
   expect after(tag("R", "0"), "A: my <car >now") == `A: my car{R=0}<> now`
@@ -43,6 +49,17 @@ test "tagging a word again changes its variant, and leaves its other variables a
 test "tagging a word leaves the tag of the word before it alone" {
   expect after(tag("R", "0"), `A: car{R=r}(.)f<>ar`) == `A: car{R=r}(.)far{R=0}<>`
   expect after(tag("R", "0"), `A: [car{R=r}][f<>ar]`) == `A: [car{R=r}][far{R=0}<>]`
+}
+
+test "a cursor just before a tag that has no word chooses that tag" {
+  expect after(tag("R", "0"), `A: car{R=r} <>{R=ah}`) == `A: car{R=r} {R=0}<>`
+  expect after(:toggle_doubt, `A: car{R=r}(.)<>{R=ah}`) == `A: car{R=r}(.){R=ah?}<>`
+}
+
+test "a cursor beside a mark, and in no word, goes by the word that follows the mark" {
+  expect after(tag("R", "0"), `A: car{R=r}(.<>)far`) == `A: car{R=r}(.)far{R=0}<>`
+  expect after(tag("R", "0"), `A: [car{R=r}]<>[far]`) == `A: [car{R=r}][far{R=0}<>]`
+  expect after(tag("R", "0"), `A: car{R=r} <>—far`) == `A: car{R=r} —far{R=0}<>`
 }
 
 test "doubt is added to a tag, and taken off again" {

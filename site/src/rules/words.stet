@@ -13,7 +13,8 @@ pub fn cursor(at: Int) -> Span { Span { from: at, to: at } }
 
 pub fn Span.has(self, at: Int) -> Bool { @from <= at < @to }
 
-// A tag that was typed at `span`, for the letters that end at `letters_end`.
+// A tag that was typed at `span`, for the letters that end at `letters_end`. A ∅ has none, and
+// is taken to end inside its first tag, so that a mark can still go before it.
 pub data WordTag { tag: Tag, span: Span, letters_end: Int }
 
 pub type Word { pieces: List<Piece>, pub readonly tags: List<WordTag> } where pieces.size > 0
@@ -59,7 +60,7 @@ fn tags_on(piece: Piece, line: Str) -> List<WordTag> {
   piece.labels.map(label => WordTag {
     tag: label.tag,
     span: Span { from: label.start, to: label.start + line[label.start..].cut('}').0.size + 1 },
-    letters_end: letters_of(piece)?.to else piece.start,
+    letters_end: letters_of(piece)?.to else piece.start + 1,
   })
 }
 
@@ -88,13 +89,13 @@ pub fn Word.parts(self) -> List<Span> {
 }
 
 // A new tag goes after any that the word has, and otherwise before its punctuation.
-pub fn Word.tag_position(self) -> Int {
+pub fn Word.tag_position(self) -> Int? {
   speech_ends = @pieces.filter(is_speech).filter_map(piece => {
     size = piece.text.trim_end_chars(trailing_punctuation).size
     if size == 0 { none } else { some(piece.start + size) }
   })
 
-  (speech_ends + @tags.map(tag => tag.span.to)).max() else @span().to
+  (speech_ends + @tags.map(tag => tag.span.to)).max()
 }
 
 // Whether a tag is on an earlier part of a hyphenated word than what's been chosen.
