@@ -13,7 +13,7 @@ pub fn cut_at_dashes(pieces: [Piece]) -> List<Piece> {
 
   var cut = List<Piece>(), offset = 0
   for piece in pieces {
-    if piece.style is :speech | :note {
+    if piece.style is :speech | :note and has_dash(shown, offset, offset + piece.text.size) {
       cut.append(parts_of(piece, shown, offset))
     } else {
       cut.push(piece)
@@ -32,7 +32,7 @@ fn parts_of(piece: Piece, shown: Str, offset: Int) -> List<Piece> {
   for grapheme in unicode.graphemes(piece.text) {
     // What takes no column can't be a piece by itself.
     if unicode.display_width(grapheme) > 0 {
-      is_dash_here = is_in_dash(shown, offset + at)
+      is_dash_here = has_dash(shown, offset + at, offset + at + 1)
       if is_dash == not is_dash_here {
         parts.push(part(piece, from, at, not is_dash_here))
         from = at
@@ -58,12 +58,9 @@ fn part(piece: Piece, from: Int, to: Int, is_dash: Bool) -> Piece {
   Piece { ..piece_of(piece.style, piece.start + from, piece.text[from..to]), is_dash }
 }
 
-fn is_in_dash(shown: [u8], at: Int) -> Bool {
-  for dash in dashes {
-    for start in max(at + 1 - dash.size, 0)..=at {
-      if shown[start..].starts_with(dash) { return true }
-    }
-  }
-
-  false
+// Whether any of these bytes is part of a dash.
+fn has_dash(shown: [u8], from: Int, to: Int) -> Bool {
+  dashes.any(
+    dash => shown[max(from + 1 - dash.size, 0)..min(to - 1 + dash.size, shown.size)].contains(dash)
+  )
 }
