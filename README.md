@@ -112,7 +112,7 @@ A *run*, below, is a stretch of lines that are joined by overlaps.
 
 **Each speaker's words stay in order.**
 - Proved: the rows have all that each speaker says, once and in order, beside its own line's number.
-  Names that differ only in case are one speaker, by Unicode's general rules, which don't suit Turkish.
+  Cutting words apart at dashes loses or reorders no letter or tag. Names that differ only in case are one speaker, by Unicode's general rules, which don't suit Turkish.
 - Only tested: where the spaces between words go.
 
 **Every tagged example counts once, and uncertain ones are listed separately.**

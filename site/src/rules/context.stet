@@ -13,7 +13,7 @@ pub data Context { before: Text, word: Text, after: Text }
 pub fn context_of(example: Example, transcript: Transcript) -> Context {
   line = transcript.lines[example.line - 1]
   tagged = tagged_piece(line, example.start) else panic("the example is from this transcript")
-  pieces = cut_at_dashes(around(line.pieces, tagged))
+  pieces = cut_around(line.pieces, tagged)
   at = pieces.find_where(piece => piece.has_tag_at(example.start))
     else panic("cutting keeps every tag")
   (from, to) = whole_word(pieces, at)
@@ -60,11 +60,14 @@ fn whole_word(pieces: [Piece], at: Int) -> (Int, Int) {
 }
 
 // Keeps a few more words than are shown, so that a long line isn't spelled out for each tag.
-fn around(pieces: [Piece], tagged: Int) -> [Piece] {
+fn cut_around(pieces: [Piece], tagged: Int) -> List<Piece> {
   proved require 0 <= tagged < pieces.size and not pieces[tagged].labels.is_empty()
+  claim every label in pieces[tagged].labels {
+    any piece in result { piece.has_tag_at(label.start) }
+  }
 
   (from, to) = whole_word(pieces, tagged)
-  pieces[from - last_few(pieces[..from]).size..to + first_few(pieces[to..]).size]
+  cut_at_dashes(pieces[from - last_few(pieces[..from]).size..to + first_few(pieces[to..]).size])
 }
 
 fn last_few(pieces: [Piece]) -> [Piece] {
