@@ -28,13 +28,12 @@ It's written in Stet, whose pages are experimental. It has only been tried in Ch
 | `walkin'{ING=in}` | An example of the variant "in" of the variable ING. A variant is one word |
 | `walkin'{ING=in?}` | An uncertain example |
 
-Drag a divider or the width slider, and the speakers wrap together. Click a count to list its
-examples, and an example to see its line. That also puts the editor's cursor straight after its tag,
-without moving the focus, so the buttons act there. Click a line's number, or double-click a word, to
-edit it.
+Drag a divider or the width slider, and the speakers wrap together. Click a count to list its examples,
+and an example to see its line. That also puts the editor's cursor straight after its tag, without
+moving the focus, so the buttons act there. Click a line's number, or double-click a word, to edit it.
 Export gives the aligned text, a printout, CSV files of the counts and the examples, and the
-conversation as it was typed, which is the way to back one up or share it. If anything is flagged,
-the aligned text ends with "Things to fix:" and a line for every flag, in the page's order.
+conversation as it was typed, which is the way to back one up or share it. If anything is flagged, the
+aligned text ends with "Things to fix:" and a line for every flag, in the page's order.
 
 ## Quoting an excerpt
 
@@ -47,10 +46,10 @@ start at the editor's cursor. It copies that stretch as aligned text, at the tra
 - It's refused, with the reason, if either number isn't a whole number from 1 to the editor's last
   line, if the first is after the last, or if those lines have nothing to show. What was typed is
   kept, and so is what's on the clipboard.
-- **An excerpt may cut an overlap in two,** which the ticket doesn't speak of. Just the lines that
-  were asked for are copied, paired and placed as in the transcript. A `[` that's left with no partner
-  gets "This overlap's partner is outside the excerpt" under "Things to fix:", since an unmatched mark
-  is always flagged. If two of three voices are quoted, they're level, and get no flag.
+- **An excerpt may cut an overlap in two.** Just the lines that were asked for are copied, paired and
+  placed as in the transcript. A `[` that's left with no partner gets "This overlap's partner is
+  outside the excerpt" under "Things to fix:", since an unmatched mark is always flagged. If two of
+  three voices are quoted, they're level, and get no flag.
 
 ## Counting a study
 
@@ -112,7 +111,8 @@ A *run*, below, is a stretch of lines that are joined by overlaps.
 
 **Each speaker's words stay in order.**
 - Proved: the rows have all that each speaker says, once and in order, beside its own line's number.
-  Cutting words apart at dashes loses or reorders no letter or tag. Names that differ only in case are one speaker, by Unicode's general rules, which don't suit Turkish.
+  Cutting words apart at dashes loses or reorders no letter or tag. Names that differ only in case are
+  one speaker, by Unicode's general rules, which don't suit Turkish.
 - Only tested: where the spaces between words go.
 
 **Every tagged example counts once, and uncertain ones are listed separately.**
@@ -155,15 +155,18 @@ unless they're left out.**
 - Only tested: that the editor doesn't save while it's out of sight, that the transcript and the counts
   are the same after copying, and that a refusal or cancelling leaves the clipboard alone.
 
+**The Tag menu changes only the word that's chosen,** and Pause, Note and Overlap never come between a
+word and its tags. That's only tested, as is putting the cursor at an example that's clicked.
+
 **Every word and mark of the transcript can be read on its printout,** with backgrounds on or off, and
 what's flagged is in a box. That's only tested: test/printout.py prints from Chromium, and reads the PDF.
 
 **Undo and redo change only the field that has the focus, and only to a text that it has had.** That's
 only tested, in state/undo.tests, and rests on the browser's saying which field an undo is for.
 
-Of the labels under tagged words, it's only proved that two never take the same place. Nothing is proved
-about where a note's row comes, the bands behind overlaps, the strip above the transcript or the
-editor's buttons. These are the main tests:
+Of the labels under tagged words, it's only proved that two never take the same place. Nothing is
+proved about where a note's row comes, the bands behind overlaps or the strip above the transcript.
+These are the main tests:
 
 - rules/read_back.tests makes up conversations with every kind of mark, and with wide, accented and
   very long words, and reads the exported text back at random widths. It also compares each of their
@@ -202,8 +205,8 @@ editor's buttons. These are the main tests:
   `][` also ends a word.
 - A dash (—, – or --) or an ellipsis (… or ...) parts two words for the Tag menu, a double-click, a
   label and an example's word, but gives a line no new place to wrap. A tag that's straight after one
-  belongs to the word before it. A hyphenated word is one word, but tagging a later part never replaces
-  an earlier part's tag.
+  belongs to the word before it, unless a space comes between them. A hyphenated word is one word, but
+  tagging a later part never replaces an earlier part's tag.
 - The Tag menu goes by the first word that's selected. A cursor straight after a word or a tag is in
   that word, even if a note follows at once. Between words, it goes by the one before.
 - For Pause, Note and Overlap, a cursor or a selection's end that's between a word's last letter and its
@@ -283,6 +286,24 @@ editor's buttons. These are the main tests:
   changed. With 40 of 1,500 lines, the first showing took about four seconds, a tick or a regrouping
   about a third of one, and typing was as fast as with no study.
 - A printout of the study has only what fits its panes. Its files have everything.
+- A printout keeps the screen's columns, and has no smallest type size. So a very wide window with Fit
+  gives very small type.
+- A clicked example can be left beyond its pane's edge, in a tall run of overlaps or a transcript that's
+  wider than its pane.
+- Overlap and Note mark only the first line of a selection.
+- "Copy an excerpt…" stays open if its conversation is deleted in another tab, and then copies from
+  whichever has taken its place.
+- "Open a file" doesn't recognize an aligned transcript. That's no backup: it opens with no tags, and
+  with speakers such as "2 Dee".
+- In the CSV files, a variant such as `-s`, `@` or `+` is written with a `'` before it, so that a
+  spreadsheet won't run it. A statistics program sees that `'` too.
+- A tag inside a note counts, for the line's speaker or for "Unnamed".
+- A tag with a space before it isn't flagged. It's counted with ∅ as its word.
+- Invisible characters, such as a zero-width space, count in a name, so two speakers can look the same.
+- A second name on a line isn't flagged, even after a pasted line separator (U+2028). The whole line is
+  the first speaker's.
+- A variable is shown in capitals, even a phonetic one, so `æ` and `θ` become Æ and Θ.
+- Square brackets always mark an overlap, even in `[inaudible]`. Write that as a note.
 
 ## The code
 

@@ -1,5 +1,8 @@
 # Reviews
 
+Bugs 1 to 6 below have since been mended, and following an example now moves the cursor. The owner has
+kept bug 7 and each of the other questions as they are, and README.md gives them under "Limits".
+
 ## 2027-01-09, second review, of 82f5336
 
 This looked where the first review, below, didn't. The code hasn't changed since that one, so its bugs
