@@ -41,6 +41,20 @@ test "each download has its own name and contents" {
   expect sheets[0].contains("R,A,r,1") and sheets[1].contains("1,A,R,r,counted")
 }
 
+test "a phonetic variable, a variant like a formula and a tag in a note or on no word all count" {
+  tab = open_with(`Dee: cat{æ=raised} runs{S=-s} ((laughs{V=creak})) walkin' {ING=in}`)
+  expect tab.is_visible("0 overlaps, and nothing to fix")
+  tab.click("Export")
+  tab.click("Examples (.csv)")
+  wait(100ms)
+  expect tab.downloads()[0].text().replace("\"", "").lines()[1..] == [
+    "1,Dee,Æ,raised,counted,,cat,runs ((laughs)) walkin' ∅",
+    "1,Dee,S,'-s,counted,cat,runs,((laughs)) walkin' ∅",
+    "1,Dee,V,creak,counted,cat runs ((,laughs,)) walkin' ∅",
+    "1,Dee,ING,in,counted,cat runs ((laughs)) walkin',∅,",
+  ]
+}
+
 const every_flaw = """
   A: [#1 a] [#2 b]
   B: [#2 c] [#1 d]

@@ -1,5 +1,5 @@
 import test_tabs { css, wait }
-import ../helpers { open_with }
+import ../helpers { open_page, open_with }
 
 with test_tabs
 
@@ -18,4 +18,14 @@ test "clicking its middle goes to the middle of the conversation" {
   wait(200ms)
   expect tab.texts(css(".staff.current .line-number")) == ["51"]
   expect tab.bounding_box(css(".staff.current")).overlaps(tab.bounding_box(css("#score")))
+}
+
+test "clicking it marks a line, and leaves the editor's cursor where it was" {
+  tab = open_page()
+  tab.click(css("#overview"))
+  wait(200ms)
+  expect tab.texts(css(".staff.current .line-number")) == ["13"]
+  tab.click("Export")
+  tab.click("Copy an excerpt…")
+  expect [tab.value("First line"), tab.value("Last line")] == ["25", "25"]
 }

@@ -86,6 +86,15 @@ test "either word beside a dash can be tagged by itself" {
   expect tab.texts(css("mark")) == [word, "far"] and tab.texts(css(".tagged")) == [word, "far"]
 }
 
+test "a new tag goes on the word before a dash, ready to be named" {
+  tab = open_new("Dee: my car—her father")
+  double_click_word(tab, "car")
+  choose(tab, "New tag")
+  tab.press("R")
+  expect first_line(tab) == `Dee: my car{R=variant}—her father`
+  expect tab.texts(css("mark")) == ["car"]
+}
+
 test "a later part of a hyphenated word gets a tag of its own" {
   tab = open_line(`Dee: forty{R=r}-four`)
   double_click_word(tab, "four")
