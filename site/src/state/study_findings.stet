@@ -1,5 +1,6 @@
-// Which of the study's tables is showing, how its rows are grouped, and which examples are listed.
-import ./findings { Listing }
+// The study's counts and examples, and which of them have been chosen. Unlike a conversation's, its
+// rows can be grouped by a detail, and an example leads to another conversation.
+import ./choice { choice }
 import ./library
 import ./reading
 import ./screen
@@ -8,11 +9,7 @@ import ../rules/details { Detail }
 import ../rules/digest { Citation }
 import ../rules/groups { Cell, Grouping, Table }
 
-var chosen_variable = ""
 var chosen_detail: Int? = none
-var chosen_cell: Cell? = none
-
-pub var listing = Listing.counted
 
 // The conversation, line and offset of the example that was last opened.
 var opened: (Text, Int, Size)? = none
@@ -20,44 +17,26 @@ var opened: (Text, Int, Size)? = none
 pub live variables = study.current.variables()
 pub live uncertain = study.current.uncertain()
 
-// A choice only holds while what was chosen is there.
-pub live variable: Text = if @variables.has(@chosen_variable) {
-  @chosen_variable
-} else {
-  @variables.first() else ""
-}
-
 pub live detail: Detail? = if @chosen_detail is some(id) { study.details.get(id) } else { none }
 pub live grouping = Grouping.of(study.current, @detail)
-pub live table = Table.of(@variable, study.current, @grouping)
 
-live held_cell: Cell? = if @chosen_cell is some(cell)
-    and cell.variable == @variable
-    and not cell.citations(study.current, @grouping).is_empty() {
-  cell
-} else {
-  none
+pub live chosen = choice<Cell>(@variables, has_examples)
+
+fn has_examples(variable: Text, cell: Cell) -> Bool {
+  cell.variable == variable and not cell.citations(study.current, @grouping).is_empty()
 }
 
-pub live cell = @held_cell else Cell { variable: @variable }
+pub live table = Table.of(@chosen.variable, study.current, @grouping)
+
+// With no count chosen, the list has all of the variable's examples.
+pub live cell = @chosen.held_cell else Cell { variable: @chosen.variable }
 pub live counted = @cell.citations(study.current, @grouping)
 
-pub fn is_chosen(cell: Cell) -> Bool { @listing is :counted and @held_cell == cell }
-
-pub fn show_variable(variable: Str) {
-  (@chosen_variable, @chosen_cell, @listing) = (variable, none, :counted)
-}
-
 // With no detail, the rows are speakers.
-pub fn group_by(detail: Int?) { (@chosen_detail, @chosen_cell) = (detail, none) }
-
-// Choosing a count for a second time lets go of it.
-pub fn toggle_cell(cell: Cell) {
-  @chosen_cell = if is_chosen(cell) { none } else { cell }
-  (@chosen_variable, @listing) = (cell.variable, :counted)
+pub fn group_by(detail: Int?) {
+  @chosen_detail = detail
+  @chosen.forget_cell()
 }
-
-pub fn show_listing(listing: Listing) { @listing = listing }
 
 pub fn was_opened(citation: Citation) -> Bool { @opened == place_of(citation) }
 
@@ -68,8 +47,8 @@ fn place_of(citation: Citation) -> (Text, Int, Size) {
 pub action open(citation: Citation) {
   restart if running
 
-  // An edit may change which variable comes first.
-  (@chosen_variable, @opened) = (@variable, place_of(citation))
+  @chosen.keep_variable()
+  @opened = place_of(citation)
   library.choose(citation.conversation)
   screen.leave_study()
 

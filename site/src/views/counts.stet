@@ -22,8 +22,8 @@ pub view CountsPanel() {
           id="variables"
           aria-label="Variables"
           items={findings.variables}
-          selected={findings.variable}
-          on.select={findings.show_variable(value)}
+          selected={findings.chosen.variable}
+          on.select={findings.chosen.show_variable(value)}
         >
           view label(variable) { "({variable})" }
         </tabs.Tabs>
@@ -39,7 +39,7 @@ pub view CountsPanel() {
       </p>
     } else {
       <tabs.Panel id="variables" class="panel-body">
-        <CountsTable key={findings.variable} variable={findings.variable}/>
+        <CountsTable key={findings.chosen.variable} variable={findings.chosen.variable}/>
         <Footnote/>
       </tabs.Panel>
     }
@@ -87,12 +87,12 @@ view CountsTable(variable: Str) {
 }
 
 view Footnote() {
-  left_out = findings.uncertain.count(example => example.tag.variable == findings.variable)
+  left_out = findings.uncertain.count(example => example.tag.variable == findings.chosen.variable)
 
   <p class="footnote">
     "Click a count to see its examples. "
     if left_out > 0 {
-      <button class="link" on.click={findings.show_listing(:uncertain)}>
+      <button class="link" on.click={findings.chosen.show_listing(:uncertain)}>
         "{left_out} uncertain, left out"
       </button>
     }
@@ -118,8 +118,8 @@ view Count(cell: Cell) {
     <button
       class="count"
       aria-label="{describe(cell)}: {count}"
-      aria-pressed={findings.is_chosen(cell)}
-      on.click={findings.toggle_cell(cell)}
+      aria-pressed={findings.chosen.is_chosen(cell)}
+      on.click={findings.chosen.toggle_cell(cell)}
     >
       "{count}"
     </button>

@@ -6,8 +6,9 @@ import ./counts { describe }
 import ./speaker { Speaker }
 import ../rules/context { Context, context_of }
 import ../rules/tally { Example }
+import ../state/choice { Listing }
 import ../state/conversation
-import ../state/findings { Listing }
+import ../state/findings
 import ../state/reading
 
 data Row { line: Int, start: Size, speaker: Text, before: Text, word: Text, after: Text, tag: Text }
@@ -36,8 +37,8 @@ pub view ExamplesPanel() {
         id="listings"
         aria-label="Examples"
         items={Listing.all}
-        selected={findings.listing}
-        on.select={findings.show_listing(value)}
+        selected={findings.chosen.listing}
+        on.select={findings.chosen.show_listing(value)}
       >
         view label(listing) {
           match listing {
@@ -49,7 +50,7 @@ pub view ExamplesPanel() {
       </tabs.Tabs>
     </header>
     <tabs.Panel id="listings" class="panel-body">
-      match findings.listing {
+      match findings.chosen.listing {
         :counted => <ExampleTable
           key={findings.cell}
           examples={findings.counted}

@@ -6,19 +6,19 @@ import ../counts as own_counts { plain_column }
 import ../../rules/groups { Cell }
 import ../../rules/tally { percent }
 import ../../state/study
-import ../../state/study_findings as findings
+import ../../state/study_findings
 
 pub view CountsPanel() {
   <section class="panel" aria-label="The study's counts">
     <header>
       <h2>"Counts"</h2>
-      if not findings.variables.is_empty() {
+      if not study_findings.variables.is_empty() {
         <tabs.Tabs
           id="study-variables"
           aria-label="Variables"
-          items={findings.variables}
-          selected={findings.variable}
-          on.select={findings.show_variable(value)}
+          items={study_findings.variables}
+          selected={study_findings.chosen.variable}
+          on.select={study_findings.chosen.show_variable(value)}
         >
           view label(variable) { "({variable})" }
         </tabs.Tabs>
@@ -27,13 +27,13 @@ pub view CountsPanel() {
     </header>
     if study.current.ticked.is_empty() {
       <p class="empty">"No conversation is ticked, so there's nothing to count."</p>
-    } else if findings.variables.is_empty() {
+    } else if study_findings.variables.is_empty() {
       <p class="empty">
         "There's nothing to count, since no speaker who counts has a certain example."
       </p>
     } else {
       <tabs.Panel id="study-variables" class="panel-body">
-        <CountsTable key={findings.variable}/>
+        <CountsTable key={study_findings.chosen.variable}/>
       </tabs.Panel>
     }
   </section>
@@ -43,8 +43,8 @@ view GroupingChoice() {
   <label class="rows-by">
     "Rows by"
     <select
-      value={if findings.detail is some(detail) { "{detail.id}" } else { "speaker" }}
-      on.change={findings.group_by(value.to_int())}
+      value={if study_findings.detail is some(detail) { "{detail.id}" } else { "speaker" }}
+      on.change={study_findings.group_by(value.to_int())}
     >
       <option value="speaker">"Speaker"</option>
       for detail in study.details.all { <option value="{detail.id}">{detail.name}</option> }
@@ -68,20 +68,20 @@ pub Place is fields.Fields
 pub fn places(count: Size) -> List<Place> { List.filled_by(count, at => Place { at }) }
 
 view CountsTable() {
-  live rows = findings.table.rows + [findings.table.everyone]
+  live rows = study_findings.table.rows + [study_findings.table.everyone]
   live positions = places(@rows.size)
-  live columns = columns_for(findings.detail?.name, findings.table.variants)
+  live columns = columns_for(study_findings.detail?.name, study_findings.table.variants)
   live table = data_table.table(@positions, place => "{place.at}", @columns, is_paged: false)
 
   <data_table.Table
     table={@table}
-    label="Variants of {findings.variable} in the study"
+    label="Variants of {study_findings.chosen.variable} in the study"
     cards={false}
     class="counts pin-first"
   >
     view cell(place, field) {
       row = @rows.get(place.at) else return
-      total = Cell { variable: findings.variable, group: row.group }
+      total = Cell { variable: study_findings.chosen.variable, group: row.group }
       match field {
         "label" => <span class="row-label" class.not-given={row.group == :not_given}>
           {row.label}
@@ -90,7 +90,7 @@ view CountsTable() {
         "total" => <Count cell={total} count={row.total}/>
         else => {
           at = field.to_int() else return
-          variant = findings.table.variants.get(at) else return
+          variant = study_findings.table.variants.get(at) else return
           count = row.counts[at]
           <Count cell={Cell { ..total, variant }} count={count}/>
           <span class="percent">
@@ -104,7 +104,8 @@ view CountsTable() {
 
 // Says whose examples a cell counts, and of what.
 pub fn describe(cell: Cell) -> Text {
-  who = findings.grouping.headings.first_where(it => it.group == cell.group)?.label else "Everyone"
+  who = study_findings.grouping.headings.first_where(it => it.group == cell.group)?.label
+    else "Everyone"
   own_counts.count_name(who, cell.variable, cell.variant)
 }
 
@@ -115,8 +116,8 @@ view Count(cell: Cell, count: Int) {
     <button
       class="count"
       aria-label="{describe(cell)}: {count}"
-      aria-pressed={findings.is_chosen(cell)}
-      on.click={findings.toggle_cell(cell)}
+      aria-pressed={study_findings.chosen.is_chosen(cell)}
+      on.click={study_findings.chosen.toggle_cell(cell)}
     >
       "{count}"
     </button>

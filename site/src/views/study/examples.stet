@@ -5,9 +5,9 @@ import ./counts { describe, places }
 import ../counts as own_counts { plain_column }
 import ../examples as own_examples { InContext, tag_text }
 import ../../rules/digest { Citation }
-import ../../state/findings as own_findings { Listing }
+import ../../state/choice { Listing }
 import ../../state/study
-import ../../state/study_findings as findings
+import ../../state/study_findings
 
 pub view ExamplesPanel() {
   <section class="panel" aria-label="The study's examples">
@@ -17,26 +17,29 @@ pub view ExamplesPanel() {
         id="study-listings"
         aria-label="Examples"
         items={Listing.all}
-        selected={findings.listing}
-        on.select={findings.show_listing(value)}
+        selected={study_findings.chosen.listing}
+        on.select={study_findings.chosen.show_listing(value)}
       >
         view label(listing) {
           match listing {
-            :counted if findings.variables.is_empty() => "Counted (0)"
-            :counted => "{describe(findings.cell)} ({findings.counted.size})"
-            :uncertain => "Uncertain ({findings.uncertain.size})"
+            :counted if study_findings.variables.is_empty() => "Counted (0)"
+            :counted => "{describe(study_findings.cell)} ({study_findings.counted.size})"
+            :uncertain => "Uncertain ({study_findings.uncertain.size})"
           }
         }
       </tabs.Tabs>
     </header>
     <tabs.Panel id="study-listings" class="panel-body">
-      match findings.listing {
+      match study_findings.chosen.listing {
         :counted => <CitationTable
-          key={findings.cell}
-          citations={findings.counted}
+          key={study_findings.cell}
+          citations={study_findings.counted}
           empty="Tagged words will be listed here."
         />
-        :uncertain => <CitationTable citations={findings.uncertain} empty="Nothing is in doubt."/>
+        :uncertain => <CitationTable
+          citations={study_findings.uncertain}
+          empty="Nothing is in doubt."
+        />
       }
     </tabs.Panel>
   </section>
@@ -79,8 +82,8 @@ view OpenLink(citation: Citation) {
   <button
     class="link row-link"
     aria-label="Open {citation.context.word} in {title}, line {citation.example.line}"
-    aria-current={if findings.was_opened(citation) { "true" } else { none }}
-    on.click={findings.open(citation)}
+    aria-current={if study_findings.was_opened(citation) { "true" } else { none }}
+    on.click={study_findings.open(citation)}
   >
     <span class="source">{title}</span>
   </button>
