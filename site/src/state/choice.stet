@@ -5,7 +5,7 @@ pub type Listing = counted | uncertain
 
 // A Cell names one count. `has_examples` says whether a variable's table has any in that cell.
 pub helper choice<Cell: Equal + Owned + Copy>(
-  variables: [Text],
+  all_variables: [Text],
   has_examples: fn(Text, Cell) -> Bool,
 ) {
   var chosen_variable = ""
@@ -13,12 +13,14 @@ pub helper choice<Cell: Equal + Owned + Copy>(
 
   pub var listing = Listing.counted
 
+  pub live variables: List<Text> = all_variables
+
   // An edit or a tick may take away what was chosen, so a choice only holds while it has examples.
   // It isn't forgotten, and comes back if they do.
-  pub live variable: Text = if variables.has(@chosen_variable) {
+  pub live variable: Text = if @variables.has(@chosen_variable) {
     @chosen_variable
   } else {
-    variables.first() else ""
+    @variables.first() else ""
   }
 
   pub live held_cell: Cell? = if @chosen_cell is some(cell) and has_examples(@variable, cell) {

@@ -3,10 +3,9 @@ import ./choice { choice }
 import ./conversation
 import ../rules/tally { Cell, Example }
 
-pub live variables = tally.variables(conversation.examples)
 pub live uncertain = tally.uncertain(conversation.examples)
 
-pub live chosen = choice<Cell>(@variables, has_examples)
+pub live chosen = choice<Cell>(tally.variables(conversation.examples), has_examples)
 
 fn has_examples(variable: Text, cell: Cell) -> Bool {
   cell.variable == variable and count(cell) > 0

@@ -14,13 +14,12 @@ var chosen_detail: Int? = none
 // The conversation, line and offset of the example that was last opened.
 var opened: (Text, Int, Size)? = none
 
-pub live variables = study.current.variables()
 pub live uncertain = study.current.uncertain()
 
 pub live detail: Detail? = if @chosen_detail is some(id) { study.details.get(id) } else { none }
 pub live grouping = Grouping.of(study.current, @detail)
 
-pub live chosen = choice<Cell>(@variables, has_examples)
+pub live chosen = choice<Cell>(study.current.variables(), has_examples)
 
 fn has_examples(variable: Text, cell: Cell) -> Bool {
   cell.variable == variable and not cell.citations(study.current, @grouping).is_empty()

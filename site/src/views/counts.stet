@@ -1,7 +1,10 @@
-// A table for each variable, which counts each speaker's variants.
+// The open conversation's table for each variable. It has a row for each speaker, with a bar that
+// shows their variants' shares.
 import fields
 import extra/data_table { Column }
 import widgets/tabs
+import ./shared/count_parts { Count, VariableTabs, count_name }
+import ./shared/tables { plain_column }
 import ./speaker { Speaker }
 import ../rules/tally { Cell, headings, percent, speaker_name }
 import ../state/conversation
@@ -13,23 +16,15 @@ const shades = 5
 data Row { speaker: Text? }
 Row is fields.Fields
 
-pub view CountsPanel() {
+pub view ConversationCounts() {
   <section class="panel" aria-label="Counts">
     <header>
       <h2>"Counts"</h2>
-      if not findings.variables.is_empty() {
-        <tabs.Tabs
-          id="variables"
-          aria-label="Variables"
-          items={findings.variables}
-          selected={findings.chosen.variable}
-          on.select={findings.chosen.show_variable(value)}
-        >
-          view label(variable) { "({variable})" }
-        </tabs.Tabs>
+      if not findings.chosen.variables.is_empty() {
+        <VariableTabs id="variables" chosen={findings.chosen}/>
       }
     </header>
-    if findings.variables.is_empty() {
+    if findings.chosen.variables.is_empty() {
       <p class="empty">
         <span>
           "Nothing is counted yet. Tag a word like "
@@ -56,10 +51,6 @@ fn columns_for(variants: [Text]) -> List<Column> {
     + [Column { ..plain_column("total", "Total"), numeric: true }, plain_column("share", "Share")]
 }
 
-pub fn plain_column(field: Str, label: Str) -> Column {
-  data_table.column(field, label, sortable: false, searchable: false, has_data: false)
-}
-
 view CountsTable(variable: Str) {
   live heads = headings(variable, conversation.examples, conversation.transcript.speakers)
   live rows = @heads.speakers.map(speaker => Row { speaker }) + [Row { speaker: none }]
@@ -75,11 +66,11 @@ view CountsTable(variable: Str) {
         } else {
           <strong class="everyone">"Everyone"</strong>
         }
-        "total" => <Count cell={total}/>
+        "total" => <CellCount cell={total}/>
         "share" => <Shares total={total} variants={@heads.variants}/>
         else => {
           variant = @heads.variants.get(field.to_int() else -1) else return
-          <Count cell={Cell { ..total, variant }}/>
+          <CellCount cell={Cell { ..total, variant }}/>
         }
       }
     }
@@ -105,25 +96,8 @@ pub fn describe(cell: Cell) -> Text {
   count_name(who, cell.variable, cell.variant)
 }
 
-pub fn count_name(who: Str, variable: Str, variant: Text?) -> Text {
-  if variant is some(one) { "{who}, {variable} = {one}" } else { "{who}, all of {variable}" }
-}
-
-view Count(cell: Cell) {
-  count = findings.count(cell)
-
-  if count == 0 {
-    <span class="count zero">"0"</span>
-  } else {
-    <button
-      class="count"
-      aria-label="{describe(cell)}: {count}"
-      aria-pressed={findings.chosen.is_chosen(cell)}
-      on.click={findings.chosen.toggle_cell(cell)}
-    >
-      "{count}"
-    </button>
-  }
+view CellCount(cell: Cell) {
+  <Count chosen={findings.chosen} cell={cell} count={findings.count(cell)} name_of={describe}/>
 }
 
 view Shares(total: Cell, variants: [Text]) {

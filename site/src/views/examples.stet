@@ -1,12 +1,12 @@
-// Lists the examples behind a count, or the uncertain ones, each among the words round it.
+// The open conversation's examples, each among the words round it. They can be sorted by any
+// column, and each leads to its line.
 import fields
 import extra/data_table { column }
-import widgets/tabs
 import ./counts { describe }
+import ./shared/example_parts { ExamplesPanel, InContext, TaggedAs, nothing_counted, tag_text }
 import ./speaker { Speaker }
 import ../rules/context { Context, context_of }
 import ../rules/tally { Example }
-import ../state/choice { Listing }
 import ../state/conversation
 import ../state/findings
 import ../state/reading
@@ -27,42 +27,27 @@ fn row_for(example: Example) -> Row {
   }
 }
 
-pub fn tag_text(example: Example) -> Text { example.tag.typed().trim_chars(ascii_set("\{}")) }
-
-pub view ExamplesPanel() {
-  <section class="panel" aria-label="Examples">
-    <header>
-      <h2>"Examples"</h2>
-      <tabs.Tabs
-        id="listings"
-        aria-label="Examples"
-        items={Listing.all}
-        selected={findings.chosen.listing}
-        on.select={findings.chosen.show_listing(value)}
-      >
-        view label(listing) {
-          match listing {
-            :counted if findings.variables.is_empty() => "Counted (0)"
-            :counted => "{describe(findings.cell)} ({findings.counted.size})"
-            :uncertain => "Uncertain ({findings.uncertain.size})"
-          }
-        }
-      </tabs.Tabs>
-    </header>
-    <tabs.Panel id="listings" class="panel-body">
-      match findings.chosen.listing {
-        :counted => <ExampleTable
-          key={findings.cell}
-          examples={findings.counted}
-          empty="Tagged words will be listed here."
-        />
-        :uncertain => <ExampleTable
-          examples={findings.uncertain}
-          empty=`Nothing is in doubt. A question mark, as in car{R=ah?}, moves an example here.`
-        />
-      }
-    </tabs.Panel>
-  </section>
+pub view ConversationExamples() {
+  <ExamplesPanel
+    id="listings"
+    label="Examples"
+    chosen={findings.chosen}
+    count_name={describe(findings.cell)}
+    counted={findings.counted.size}
+    uncertain={findings.uncertain.size}
+  >
+    match findings.chosen.listing {
+      :counted => <ExampleTable
+        key={findings.cell}
+        examples={findings.counted}
+        empty={nothing_counted}
+      />
+      :uncertain => <ExampleTable
+        examples={findings.uncertain}
+        empty=`Nothing is in doubt. A question mark, as in car{R=ah?}, moves an example here.`
+      />
+    }
+  </ExamplesPanel>
 }
 
 view ExampleTable(examples: [Example], empty: Str) {
@@ -89,18 +74,10 @@ view ExampleTable(examples: [Example], empty: Str) {
         "word" => <InContext
           context={Context { before: row.before, word: row.word, after: row.after }}
         />
-        else => <span class="tag">{row.tag}</span>
+        else => <TaggedAs text={row.tag}/>
       }
     }
   </data_table.Table>
-}
-
-pub view InContext(context: Context) {
-  <div class="context">
-    <span class="before"><span>{context.before}</span></span>
-    <mark>{context.word}</mark>
-    <span class="after">{context.after}</span>
-  </div>
 }
 
 view LineLink(row: Row) {

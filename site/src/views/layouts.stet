@@ -1,9 +1,9 @@
 // The two ways that the four panels are arranged.
 import extra/panes { Pane, Panes }
 import widgets/tabs
-import ./counts { CountsPanel }
+import ./counts { ConversationCounts }
 import ./editor { EditorPanel }
-import ./examples { ExamplesPanel }
+import ./examples { ConversationExamples }
 import ./score { ScorePanel }
 import ../state/screen { Part }
 
@@ -53,7 +53,7 @@ view Writing() {
 view Counting() {
   <Panes panes={counting_panes}>
     view pane(side) {
-      if side == 0 { <CountsPanel/> } else { <ExamplesPanel/> }
+      if side == 0 { <ConversationCounts/> } else { <ConversationExamples/> }
     }
   </Panes>
 }
@@ -65,8 +65,8 @@ pub view Phone() {
       <div class.away={screen.part is not :write}><EditorPanel/></div>
       <div class.away={screen.part is not :transcript}><ScorePanel/></div>
       <div class="halves" class.away={screen.part is not :counts}>
-        <CountsPanel/>
-        <ExamplesPanel/>
+        <ConversationCounts/>
+        <ConversationExamples/>
       </div>
     </tabs.Panel>
     <tabs.Tabs

@@ -1,33 +1,26 @@
-// The study's table for each variable.
-import fields
+// The study's table for each variable. Its rows are speakers or a detail's values, and each count
+// has a percentage.
 import extra/data_table { Column }
 import widgets/tabs
-import ../counts as own_counts { plain_column }
+import ../shared/count_parts { Count, VariableTabs, count_name }
+import ../shared/tables { plain_column, row_indexes }
 import ../../rules/groups { Cell }
 import ../../rules/tally { percent }
 import ../../state/study
 import ../../state/study_findings
 
-pub view CountsPanel() {
+pub view StudyCounts() {
   <section class="panel" aria-label="The study's counts">
     <header>
       <h2>"Counts"</h2>
-      if not study_findings.variables.is_empty() {
-        <tabs.Tabs
-          id="study-variables"
-          aria-label="Variables"
-          items={study_findings.variables}
-          selected={study_findings.chosen.variable}
-          on.select={study_findings.chosen.show_variable(value)}
-        >
-          view label(variable) { "({variable})" }
-        </tabs.Tabs>
+      if not study_findings.chosen.variables.is_empty() {
+        <VariableTabs id="study-variables" chosen={study_findings.chosen}/>
         <GroupingChoice/>
       }
     </header>
     if study.current.ticked.is_empty() {
       <p class="empty">"No conversation is ticked, so there's nothing to count."</p>
-    } else if study_findings.variables.is_empty() {
+    } else if study_findings.chosen.variables.is_empty() {
       <p class="empty">
         "There's nothing to count, since no speaker who counts has a certain example."
       </p>
@@ -61,17 +54,11 @@ fn columns_for(detail_name: Text?, variants: [Text]) -> List<Column> {
     + figures.map(it => Column { ..it, numeric: true })
 }
 
-// A data table's row, by its position. The study's rows can be too many to copy at each tick.
-pub data Place { at: Int }
-pub Place is fields.Fields
-
-pub fn places(count: Size) -> List<Place> { List.filled_by(count, at => Place { at }) }
-
 view CountsTable() {
   live rows = study_findings.table.rows + [study_findings.table.everyone]
-  live positions = places(@rows.size)
+  live indexes = row_indexes(@rows.size)
   live columns = columns_for(study_findings.detail?.name, study_findings.table.variants)
-  live table = data_table.table(@positions, place => "{place.at}", @columns, is_paged: false)
+  live table = data_table.table(@indexes, index => "{index.at}", @columns, is_paged: false)
 
   <data_table.Table
     table={@table}
@@ -79,20 +66,20 @@ view CountsTable() {
     cards={false}
     class="counts pin-first"
   >
-    view cell(place, field) {
-      row = @rows.get(place.at) else return
+    view cell(index, field) {
+      row = @rows.get(index.at) else return
       total = Cell { variable: study_findings.chosen.variable, group: row.group }
       match field {
         "label" => <span class="row-label" class.not-given={row.group == :not_given}>
           {row.label}
         </span>
         "speakers" => "{row.speaker_count}"
-        "total" => <Count cell={total} count={row.total}/>
+        "total" => <CellCount cell={total} count={row.total}/>
         else => {
           at = field.to_int() else return
           variant = study_findings.table.variants.get(at) else return
           count = row.counts[at]
-          <Count cell={Cell { ..total, variant }} count={count}/>
+          <CellCount cell={Cell { ..total, variant }} count={count}/>
           <span class="percent">
             if row.total > 0 { " ({percent(count, row.total)}%)" }
           </span>
@@ -106,20 +93,9 @@ view CountsTable() {
 pub fn describe(cell: Cell) -> Text {
   who = study_findings.grouping.headings.first_where(it => it.group == cell.group)?.label
     else "Everyone"
-  own_counts.count_name(who, cell.variable, cell.variant)
+  count_name(who, cell.variable, cell.variant)
 }
 
-view Count(cell: Cell, count: Int) {
-  if count == 0 {
-    <span class="count zero">"0"</span>
-  } else {
-    <button
-      class="count"
-      aria-label="{describe(cell)}: {count}"
-      aria-pressed={study_findings.chosen.is_chosen(cell)}
-      on.click={study_findings.chosen.toggle_cell(cell)}
-    >
-      "{count}"
-    </button>
-  }
+view CellCount(cell: Cell, count: Int) {
+  <Count chosen={study_findings.chosen} cell={cell} count={count} name_of={describe}/>
 }

@@ -1,2 +1,1 @@
 .source { display: inline-block; max-width: min(11rem, 28vw); vertical-align: bottom; overflow: hidden; text-overflow: ellipsis; white-space: nowrap }
-.tag { font: 0.8125rem var(--font-typed); color: var(--tag) }

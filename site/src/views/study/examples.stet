@@ -1,52 +1,38 @@
-// Lists the examples behind one of the study's counts, or its uncertain ones.
+// The study's examples, each among the words round it. They stay in the order of their
+// conversations, and each leads to its own.
 import extra/data_table
-import widgets/tabs
-import ./counts { describe, places }
-import ../counts as own_counts { plain_column }
-import ../examples as own_examples { InContext, tag_text }
+import ./counts { describe }
+import ../shared/example_parts { ExamplesPanel, InContext, TaggedAs, nothing_counted, tag_text }
+import ../shared/tables { plain_column, row_indexes }
 import ../../rules/digest { Citation }
-import ../../state/choice { Listing }
 import ../../state/study
 import ../../state/study_findings
 
-pub view ExamplesPanel() {
-  <section class="panel" aria-label="The study's examples">
-    <header>
-      <h2>"Examples"</h2>
-      <tabs.Tabs
-        id="study-listings"
-        aria-label="Examples"
-        items={Listing.all}
-        selected={study_findings.chosen.listing}
-        on.select={study_findings.chosen.show_listing(value)}
-      >
-        view label(listing) {
-          match listing {
-            :counted if study_findings.variables.is_empty() => "Counted (0)"
-            :counted => "{describe(study_findings.cell)} ({study_findings.counted.size})"
-            :uncertain => "Uncertain ({study_findings.uncertain.size})"
-          }
-        }
-      </tabs.Tabs>
-    </header>
-    <tabs.Panel id="study-listings" class="panel-body">
-      match study_findings.chosen.listing {
-        :counted => <CitationTable
-          key={study_findings.cell}
-          citations={study_findings.counted}
-          empty="Tagged words will be listed here."
-        />
-        :uncertain => <CitationTable
-          citations={study_findings.uncertain}
-          empty="Nothing is in doubt."
-        />
-      }
-    </tabs.Panel>
-  </section>
+pub view StudyExamples() {
+  <ExamplesPanel
+    id="study-listings"
+    label="The study's examples"
+    chosen={study_findings.chosen}
+    count_name={describe(study_findings.cell)}
+    counted={study_findings.counted.size}
+    uncertain={study_findings.uncertain.size}
+  >
+    match study_findings.chosen.listing {
+      :counted => <CitationTable
+        key={study_findings.cell}
+        citations={study_findings.counted}
+        empty={nothing_counted}
+      />
+      :uncertain => <CitationTable
+        citations={study_findings.uncertain}
+        empty="Nothing is in doubt."
+      />
+    }
+  </ExamplesPanel>
 }
 
 view CitationTable(citations: [Citation], empty: Str) {
-  live rows = places(citations.size)
+  live indexes = row_indexes(citations.size)
   live columns = [
     plain_column("conversation", "Conversation"),
     plain_column("line", "Line"),
@@ -54,7 +40,7 @@ view CitationTable(citations: [Citation], empty: Str) {
     plain_column("context", "In context"),
     plain_column("tag", "Tagged as"),
   ]
-  live table = data_table.table(@rows, place => "{place.at}", @columns, is_paged: false)
+  live table = data_table.table(@indexes, index => "{index.at}", @columns, is_paged: false)
 
   <data_table.Table
     table={@table}
@@ -63,14 +49,14 @@ view CitationTable(citations: [Citation], empty: Str) {
     cards={false}
     class="examples citations"
   >
-    view cell(place, field) {
-      citation = citations.get(place.at) else return
+    view cell(index, field) {
+      citation = citations.get(index.at) else return
       match field {
         "conversation" => <OpenLink citation={citation}/>
         "line" => "{citation.example.line}"
         "speaker" => <strong>{study.names.get(citation.speaker) else ""}</strong>
         "context" => <InContext context={citation.context}/>
-        else => <span class="tag">{tag_text(citation.example)}</span>
+        else => <TaggedAs text={tag_text(citation.example)}/>
       }
     }
   </data_table.Table>

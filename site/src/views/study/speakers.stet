@@ -2,7 +2,7 @@
 import fields
 import extra/data_table
 import ./details { DetailsBar }
-import ../counts { plain_column }
+import ../shared/tables { plain_column }
 import ../../state/study
 
 data Row { id: Text, name: Text, is_left_out: Bool }

@@ -2,8 +2,8 @@
 import extra/panes { Pane, Panes }
 import widgets/tabs
 import ./conversations { ConversationsPanel }
-import ./counts { CountsPanel }
-import ./examples { ExamplesPanel }
+import ./counts { StudyCounts }
+import ./examples { StudyExamples }
 import ./speakers { SpeakersPanel }
 import ../../state/screen { StudyPart }
 import ../../state/study
@@ -53,7 +53,7 @@ view Choosing() {
 view Counting() {
   <Panes panes={counting_panes} is_stacked={true}>
     view pane(half) {
-      if half == 0 { <CountsPanel/> } else { <ExamplesPanel/> }
+      if half == 0 { <StudyCounts/> } else { <StudyExamples/> }
     }
   </Panes>
 }
@@ -64,8 +64,8 @@ view Phone() {
       <div class.away={screen.study_part is not :conversations}><ConversationsPanel/></div>
       <div class.away={screen.study_part is not :speakers}><SpeakersPanel/></div>
       <div class="halves" class.away={screen.study_part is not :counts}>
-        <CountsPanel/>
-        <ExamplesPanel/>
+        <StudyCounts/>
+        <StudyExamples/>
       </div>
     </tabs.Panel>
     <tabs.Tabs
