@@ -1,9 +1,9 @@
 // Shows an example among the words on either side of it.
-import ./dashes { cut_at_dashes }
 import ./lines { Line }
-import ./pieces { Piece, begins_word }
+import ./pieces { Piece }
 import ./tally { Example, examples_in }
 import ./transcript { Transcript }
+import ./word_ends { Parted, cut_at_dashes }
 
 const words_shown = 6
 
@@ -13,10 +13,11 @@ pub data Context { before: Text, word: Text, after: Text }
 pub fn context_of(example: Example, transcript: Transcript) -> Context {
   line = transcript.lines[example.line - 1]
   tagged = tagged_piece(line, example.start) else panic("the example is from this transcript")
-  pieces = cut_around(line.pieces, tagged)
+  parted = parted_around(line.pieces, tagged)
+  pieces = parted.pieces
   at = pieces.find_where(piece => piece.has_tag_at(example.start))
     else panic("cutting keeps every tag")
-  (from, to) = whole_word(pieces, at)
+  (from, to) = bare_word(parted, at)
   before = last_words(spelled(pieces[..from]))
   after = first_words(spelled(pieces[to..]))
   Context {
@@ -44,30 +45,29 @@ pub proof fn examples_have_a_context(transcript: Transcript) {
   }
 }
 
-// A tag or a bracket may cut a word into pieces. This finds them all, without the punctuation
-// that's round the word.
-fn whole_word(pieces: [Piece], at: Int) -> (Int, Int) {
-  proved require 0 <= at < pieces.size and not pieces[at].labels.is_empty()
+// The pieces of the tagged word, without the punctuation that's round it.
+fn bare_word(parted: Parted, at: Int) -> (Int, Int) {
+  proved require 0 <= at < parted.pieces.size and not parted.pieces[at].labels.is_empty()
   claim never panics
-  claim 0 <= result.0 <= at < result.1 <= pieces.size
+  claim 0 <= result.0 <= at < result.1 <= parted.pieces.size
 
-  var from = at, to = at + 1
-  while not begins_word(pieces, from) and not pieces[from - 1].is_dash { from -= 1 }
-  while to < pieces.size and not begins_word(pieces, to) and not pieces[to].is_dash { to += 1 }
-  while pieces[from].is_punctuation() { from += 1 }
-  while pieces[to - 1].is_punctuation() { to -= 1 }
+  var (from, to) = parted.word_at(at)
+  while parted.pieces[from].is_punctuation() { from += 1 }
+  while parted.pieces[to - 1].is_punctuation() { to -= 1 }
   (from, to)
 }
 
-// Keeps a few more words than are shown, so that a long line isn't spelled out for each tag.
-fn cut_around(pieces: [Piece], tagged: Int) -> List<Piece> {
-  proved require 0 <= tagged < pieces.size and not pieces[tagged].labels.is_empty()
+// Keeps a few more words than are shown, so that a long line isn't cut and spelled for each tag.
+fn parted_around(pieces: [Piece], tagged: Int) -> Parted {
+  proved require 0 <= tagged < pieces.size
   claim every label in pieces[tagged].labels {
-    any piece in result { piece.has_tag_at(label.start) }
+    any piece in result.pieces { piece.has_tag_at(label.start) }
   }
 
-  (from, to) = whole_word(pieces, tagged)
-  cut_at_dashes(pieces[from - last_few(pieces[..from]).size..to + first_few(pieces[to..]).size])
+  from = tagged - last_few(pieces[..tagged]).size
+  nearby = pieces[from..tagged + first_few(pieces[tagged..]).size]
+  prove nearby[tagged - from] == pieces[tagged]
+  cut_at_dashes(nearby)
 }
 
 fn last_few(pieces: [Piece]) -> [Piece] {
@@ -84,7 +84,7 @@ fn first_few(pieces: [Piece]) -> [Piece] {
   var spaces = 0
   for at, piece in pieces {
     spaces += Int(piece.has_space_after)
-    if spaces > words_shown + 1 { return pieces[..at] }
+    if spaces > words_shown + 1 { return pieces[..at + 1] }
   }
 
   pieces

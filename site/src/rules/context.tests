@@ -23,6 +23,8 @@ test "a long line is cut to six words on each side" {
   expect contexts(`A: 1 2 3 4 5 6 7 x{V=a} 1 2 3 4 5 6 7`) == ["…2 3 4 5 6 7 |x| 1 2 3 4 5 6…"]
   expect contexts(`A: 1 2 3 4 5 6 7 8 [9] x{V=a}, [2] 3 4 5 6 7 8 9`)
     == ["…4 5 6 7 8 [9] |x|, [2] 3 4 5 6…"]
+  expect contexts(`A: 1 2 3 4 5 6 7 x[y{V=a}z 1 2 3 4 5 6 7`)
+    == ["…2 3 4 5 6 7 |x[yz| 1 2 3 4 5 6…"]
   expect contexts(`A: 1 2 3 4 5 6 {V=a} 1 2 3 4 5 6`) == ["1 2 3 4 5 6 |∅| 1 2 3 4 5 6"]
 }
 

@@ -20,7 +20,6 @@ pub type Style =
 // A tag, and where it starts in its line.
 pub data Label { start: Size, tag: Tag }
 
-// `is_dash` is only set by `cut_at_dashes`.
 pub data Piece {
   style: Style,
   start: Size,
@@ -28,7 +27,6 @@ pub data Piece {
   width: Width,
   has_space_after: Bool = false,
   labels: List<Label> = [],
-  is_dash: Bool = false,
 }
 
 // The columns that a piece takes up, with the space after it.
@@ -49,9 +47,9 @@ pub fn Piece.is_punctuation(self) -> Bool {
   @labels.is_empty() and not @text.chars.any(c => unicode.is_letter(c) or unicode.is_digit(c))
 }
 
-// A bracket or a tag may be in the middle of a word, but a space, a pause or a note ends it, and so
-// does going straight from one overlap into another.
-pub fn begins_word(pieces: [Piece], at: Int) -> Bool {
+// Whether a piece is parted from the one before it by a space, a pause or a note, or by going
+// straight from one overlap into another. Any other bracket, or a tag, may be inside a word.
+pub fn stands_apart(pieces: [Piece], at: Int) -> Bool {
   require 0 <= at < pieces.size
 
   if at == 0 { return true }
@@ -144,8 +142,8 @@ fn add_space(edit pieces: List<Piece>) {
   }
 }
 
-// A tag belongs to the word that it touches, even from behind a bracket or a comma.
-fn add_label(edit pieces: List<Piece>, label: Label) {
+// A tag belongs to the word that it touches, even from behind a bracket, a comma or a dash.
+pub fn add_label(edit pieces: List<Piece>, label: Label) {
   claim pieces.flat_map(text_on) == (old pieces).flat_map(text_on)
   claim pieces.flat_map(piece => piece.labels)
     == (old pieces).flat_map(piece => piece.labels) + [label]
@@ -167,7 +165,7 @@ fn touched_by_tag(pieces: [Piece]) -> Int? {
   for at, piece in reverse pieces {
     if piece.has_space_after or piece.style is :pause(_) { return none }
     if not piece.is_punctuation() { return at }
-    if begins_word(pieces, at) { return none }
+    if stands_apart(pieces, at) { return none }
   }
 
   none

@@ -1,9 +1,9 @@
-// The words of a line as the editor's buttons see them, each with its tags. They're parted just as
-// they are for an example. All positions count bytes from the line's beginning.
+// The words of a line as the editor's buttons see them, each with its tags. `word_ends` parts them.
+// All positions count bytes from the line's beginning.
 import unicode
-import ./dashes { cut_at_dashes }
-import ./pieces { Piece, begins_word, pieces_of }
+import ./pieces { Piece, pieces_of, stands_apart }
 import ./tokens { Tag, Token }
+import ./word_ends { cut_at_dashes }
 
 const trailing_punctuation = ascii_set(".,?!;)\"")
 
@@ -20,36 +20,22 @@ pub data WordTag { tag: Tag, span: Span, letters_end: Int }
 pub type Word { pieces: List<Piece>, pub readonly tags: List<WordTag> } where pieces.size > 0
 
 pub fn words_of(line: Str, tokens: [Token]) -> List<Word> {
-  pieces = cut_at_dashes(pieces_of(tokens))
-  var words = List<Word>(), from = 0
-  while from < pieces.size {
-    to = word_end(pieces, from)
-    found = pieces[from..to]
+  parted = cut_at_dashes(pieces_of(tokens))
+  var words = List<Word>()
+  for (from, to) in parted.words() {
+    pieces = parted.pieces[from..to]
 
     // Punctuation can be tagged if it stands alone, but not if a dash has cut it from a word.
-    can_be_tagged = found.any(
+    can_be_tagged = pieces.any(
       piece => not piece.labels.is_empty()
-        or (is_speech(piece) and (begins_word(pieces, from) or not piece.is_punctuation()))
+        or (is_speech(piece) and (stands_apart(parted.pieces, from) or not piece.is_punctuation()))
     )
     if can_be_tagged {
-      words.push(Word { pieces: found, tags: found.flat_map(piece => tags_on(piece, line)) })
+      words.push(Word { pieces, tags: pieces.flat_map(piece => tags_on(piece, line)) })
     }
-
-    from = if to < pieces.size and not begins_word(pieces, to) { to + 1 } else { to }
   }
 
   words
-}
-
-// A dash only ends a word that has begun.
-fn word_end(pieces: [Piece], from: Int) -> Int {
-  var has_begun = false
-  for at in from..pieces.size {
-    if at > from and (begins_word(pieces, at) or (has_begun and pieces[at].is_dash)) { return at }
-    has_begun = has_begun or not pieces[at].is_punctuation()
-  }
-
-  pieces.size
 }
 
 fn is_speech(piece: Piece) -> Bool {

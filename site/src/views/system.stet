@@ -2,9 +2,9 @@
 // overlaps line up even where the font has to borrow a character from another.
 import ./speaker { voice_class }
 import ../rules/captions { Caption, captions_of }
-import ../rules/dashes { cut_at_dashes }
 import ../rules/pieces { Piece }
 import ../rules/systems { Band, Row, System }
+import ../rules/word_ends { cut_at_dashes }
 import ../rules/wrap { Run }
 import ../state/caret
 import ../state/conversation
@@ -20,7 +20,7 @@ data Staff { row: Row, captions: List<Caption>, depth: Int }
 
 // A word that a dash joins to the next is underlined, labeled and double-clicked by itself.
 fn staff_for(laid_out: Row) -> Staff {
-  runs = laid_out.runs.map(run => Run { ..run, pieces: cut_at_dashes(run.pieces) })
+  runs = laid_out.runs.map(run => Run { ..run, pieces: cut_at_dashes(run.pieces).pieces })
   row = Row { ..laid_out, runs }
   captions = captions_of(row, paper.columns)
   Staff { row, captions, depth: captions.map(caption => caption.tier).max() else 0 }
