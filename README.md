@@ -164,7 +164,7 @@ what's flagged is in a box. That's only tested: test/printout.py prints from Chr
 **Undo and redo change only the field that has the focus, and only to a text that it has had.** That's
 only tested, in state/undo.tests, and rests on the browser's saying which field an undo is for.
 
-Of the labels under tagged words, it's only proved that two never take the same place. Nothing is
+Of the captions under tagged words, it's only proved that two never take the same place. Nothing is
 proved about where a note's row comes, the bands behind overlaps or the strip above the transcript.
 These are the main tests:
 
@@ -178,7 +178,7 @@ These are the main tests:
 - rules/study_model.tests compares made-up studies' tables, lists and files with a slow model.
 - views/study has page tests of the study, on a desk and a phone, in two tabs, and with 40
   conversations of 1,500 lines.
-- views/system.tests measures that labels are whole and cover nothing, on a desk, a phone and paper.
+- views/system.tests measures that captions are whole and cover nothing, on a desk, a phone and paper.
 - Page tests in Chromium read back the transcript, the tables and the lists, and measure that paired
   brackets are at the same pixel. They also try undo and deletion in two tabs, and restoring a backup.
 
@@ -204,7 +204,7 @@ These are the main tests:
 - Every kind of space counts as one, even a no-break space or several in a row. A pause, a note or
   `][` also ends a word.
 - A dash (—, – or --) or an ellipsis (… or ...) parts two words for the Tag menu, a double-click, a
-  label and an example's word, but gives a line no new place to wrap. A tag that's straight after one
+  caption and an example's word, but gives a line no new place to wrap. A tag that's straight after one
   belongs to the word before it, unless a space comes between them. A hyphenated word is one word, but
   tagging a later part never replaces an earlier part's tag.
 - The Tag menu goes by the first word that's selected. A cursor straight after a word or a tag is in
@@ -219,7 +219,7 @@ These are the main tests:
   neither counted nor listed.
 - A tag with a space inside its variant is broken, so join the words, as in `be-like`. Spaces round a
   variant are fine, and so are phonetic brackets, as in `{ING=[ɪn]}`.
-- A variant's label is under its word. If it would run into the next one, it steps down, and a line
+- A variant's caption is under its word. If it would run into the next one, it steps down, and a line
   joins it to its word. At the page's edge it runs to the left. It's only cut short if it's wider
   than the page, which takes 30 letters or more.
 - A word or a broken tag that's wider than 20 columns may be split when it wraps.
@@ -309,7 +309,7 @@ These are the main tests:
 
 site/src/rules has no vars or views. Text goes through `tokens`, `pieces`, `lines`, `pairing`, `bars`,
 `wrap` and `systems`, in that order. `transcript` and `score` join those steps, `captions` places the
-labels, `excerpt` cuts a stretch from the score, `tally` does the counting, and the files that end in
+captions, `excerpt` cuts a stretch from the score, `tally` does the counting, and the files that end in
 `_proofs` have the lemmas. `dashes` cuts laid-out pieces into words, and `words` finds a line's words for
 the buttons' `edits`.
 For a study, `digest` keeps what's needed of each conversation, `study` joins those by the `settings`,

@@ -1,4 +1,4 @@
-// Places the labels that name each tagged word's variants. They go in tiers under the word's row,
+// Places the captions that name each tagged word's variants. They go in tiers under the word's row,
 // so they never move a word, and a long one steps down to pass under its neighbors.
 import unicode
 import ./pieces { Piece }
@@ -70,8 +70,7 @@ fn under_words(row: Row, page: Columns) -> List<Caption> {
 // A word's variants share a caption if the page has room for that. Only one that's wider than the
 // page by itself is cut short.
 fn texts_of(piece: Piece, page: Columns) -> List<Text> {
-  texts =
-    piece.labels.map(label => "{label.tag.variant}{if label.tag.is_uncertain { "?" } else { "" }}")
+  texts = piece.tags.map(it => "{it.tag.variant}{if it.tag.is_uncertain { "?" } else { "" }}")
   if texts.size > 1 and columns_for(texts.join(" ")) <= page { return [texts.join(" ")] }
   texts.map(text => unicode.truncate(text, page * 3 / 2 - 1))
 }

@@ -47,7 +47,7 @@ pub proof fn examples_have_a_context(transcript: Transcript) {
 
 // The pieces of the tagged word, without the punctuation that's round it.
 fn bare_word(parted: Parted, at: Int) -> (Int, Int) {
-  proved require 0 <= at < parted.pieces.size and not parted.pieces[at].labels.is_empty()
+  proved require 0 <= at < parted.pieces.size and not parted.pieces[at].tags.is_empty()
   claim never panics
   claim 0 <= result.0 <= at < result.1 <= parted.pieces.size
 
@@ -60,8 +60,8 @@ fn bare_word(parted: Parted, at: Int) -> (Int, Int) {
 // Keeps a few more words than are shown, so that a long line isn't cut and spelled for each tag.
 fn parted_around(pieces: [Piece], tagged: Int) -> Parted {
   proved require 0 <= tagged < pieces.size
-  claim every label in pieces[tagged].labels {
-    any piece in result.pieces { piece.has_tag_at(label.start) }
+  claim every tag in pieces[tagged].tags {
+    any piece in result.pieces { piece.has_tag_at(tag.start) }
   }
 
   from = tagged - last_few(pieces[..tagged]).size

@@ -18,7 +18,7 @@ pub type Style =
   | broken
 
 // A tag, and where it starts in its line.
-pub data Label { start: Size, tag: Tag }
+pub data PieceTag { start: Size, tag: Tag }
 
 pub data Piece {
   style: Style,
@@ -26,7 +26,7 @@ pub data Piece {
   text: Text,
   width: Width,
   has_space_after: Bool = false,
-  labels: List<Label> = [],
+  tags: List<PieceTag> = [],
 }
 
 // The columns that a piece takes up, with the space after it.
@@ -41,10 +41,10 @@ pub fn Piece.spaced_text(self) -> Text {
   if @has_space_after { "{@text} " } else { @text }
 }
 
-pub fn Piece.has_tag_at(self, start: Size) -> Bool { @labels.any(label => label.start == start) }
+pub fn Piece.has_tag_at(self, start: Size) -> Bool { @tags.any(it => it.start == start) }
 
 pub fn Piece.is_punctuation(self) -> Bool {
-  @labels.is_empty() and not @text.chars.any(c => unicode.is_letter(c) or unicode.is_digit(c))
+  @tags.is_empty() and not @text.chars.any(c => unicode.is_letter(c) or unicode.is_digit(c))
 }
 
 // Whether a piece is parted from the one before it by a space, a pause or a note, or by going
@@ -65,7 +65,7 @@ pub fn stands_apart(pieces: [Piece], at: Int) -> Bool {
 // The pieces have the tokens' text, tags and opening brackets, in order, and no others.
 pub spec fn shows(pieces: [Piece], tokens: [Token]) -> Bool {
   pieces.flat_map(text_on) == tokens.flat_map(text_in)
-    and pieces.flat_map(piece => piece.labels) == tokens.flat_map(labels_in)
+    and pieces.flat_map(piece => piece.tags) == tokens.flat_map(tags_in)
     and pieces.flat_map(openings_on) == tokens.flat_map(openings_in)
 }
 
@@ -83,8 +83,8 @@ pub spec fn text_in(token: Token) -> [u8] {
   }
 }
 
-pub spec fn labels_in(token: Token) -> [Label] {
-  if token.kind is :tag(tag) { [Label { start: token.start, tag }] } else { [] }
+pub spec fn tags_in(token: Token) -> [PieceTag] {
+  if token.kind is :tag(tag) { [PieceTag { start: token.start, tag }] } else { [] }
 }
 
 // Where an opening bracket was typed, and its number.
@@ -115,7 +115,7 @@ pub fn pieces_of(tokens: [Token]) -> List<Piece> {
         is_in_note = token.kind is :note_start
         pieces.push(piece_of(:note, token.start, token.text))
       }
-      :tag(tag) => add_label(edit pieces, Label { start: token.start, tag })
+      :tag(tag) => add_tag(edit pieces, PieceTag { start: token.start, tag })
       :broken_tag => pieces.append(cut_to_fit(:broken, token.start, without_tabs(token.text)))
     }
   }
@@ -134,7 +134,7 @@ pub fn piece_of(style: Style, start: Size, text: Str) -> Piece {
 // A space after an opening bracket is moved before it, so that the overlapping words line up too.
 fn add_space(edit pieces: List<Piece>) {
   claim pieces.flat_map(text_on) == (old pieces).flat_map(text_on)
-  claim pieces.flat_map(piece => piece.labels) == (old pieces).flat_map(piece => piece.labels)
+  claim pieces.flat_map(piece => piece.tags) == (old pieces).flat_map(piece => piece.tags)
   claim pieces.flat_map(openings_on) == (old pieces).flat_map(openings_on)
 
   if pieces.find_last_where(piece => piece.style is not :opening(_)) is some(at) {
@@ -143,23 +143,22 @@ fn add_space(edit pieces: List<Piece>) {
 }
 
 // A tag belongs to the word that it touches, even from behind a bracket, a comma or a dash.
-pub fn add_label(edit pieces: List<Piece>, label: Label) {
+pub fn add_tag(edit pieces: List<Piece>, tag: PieceTag) {
   claim pieces.flat_map(text_on) == (old pieces).flat_map(text_on)
-  claim pieces.flat_map(piece => piece.labels)
-    == (old pieces).flat_map(piece => piece.labels) + [label]
+  claim pieces.flat_map(piece => piece.tags) == (old pieces).flat_map(piece => piece.tags) + [tag]
   claim pieces.flat_map(openings_on) == (old pieces).flat_map(openings_on)
 
   if touched_by_tag(pieces) is some(at) {
-    pieces[at].labels.push(label)
+    pieces[at].tags.push(tag)
   } else {
-    pieces.push(Piece { ..piece_of(:silent, label.start, "∅"), labels: [label] })
+    pieces.push(Piece { ..piece_of(:silent, tag.start, "∅"), tags: [tag] })
   }
 }
 
 // The last piece of speech in the word that's being read, if there is one.
 fn touched_by_tag(pieces: [Piece]) -> Int? {
   claim if result is some(at) {
-    0 <= at < pieces.size and every later in at + 1..pieces.size { pieces[later].labels.is_empty() }
+    0 <= at < pieces.size and every later in at + 1..pieces.size { pieces[later].tags.is_empty() }
   }
 
   for at, piece in reverse pieces {
@@ -174,8 +173,7 @@ fn touched_by_tag(pieces: [Piece]) -> Int? {
 fn cut_to_fit(style: Style, start: Size, word: Str) -> List<Piece> {
   proved require style is :speech | :note | :broken
   claim result.flat_map(text_on) == word.bytes
-  claim result.flat_map(piece => piece.labels).is_empty()
-    and result.flat_map(openings_on).is_empty()
+  claim result.flat_map(piece => piece.tags).is_empty() and result.flat_map(openings_on).is_empty()
 
   var pieces = List<Piece>(), at = 0
   while at < word.size {

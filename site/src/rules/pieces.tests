@@ -7,8 +7,8 @@ fn shown(line: Str) -> List<Text> {
   pieces(line).map(piece => if piece.has_space_after { "{piece.text}_" } else { piece.text })
 }
 
-fn labeled(line: Str) -> List<Text> {
-  pieces(line).flat_map(piece => piece.labels.map(label => "{piece.text} {label.tag.variable}"))
+fn tagged(line: Str) -> List<Text> {
+  pieces(line).flat_map(piece => piece.tags.map(it => "{piece.text} {it.tag.variable}"))
 }
 
 test "names, tags and overlap numbers take up no room" {
@@ -18,14 +18,14 @@ test "names, tags and overlap numbers take up no room" {
 }
 
 test "a tag belongs to the word that it touches" {
-  expect labeled(`thinkin'{TH=f}{ING=in} car{R=0}`) == ["thinkin' TH", "thinkin' ING", "car R"]
-  expect labeled(`[walkin']{ING=in} (car){R=0}`) == ["walkin' ING", "car R"]
-  expect labeled(`thir{R=0}ty`) == ["thir R"]
+  expect tagged(`thinkin'{TH=f}{ING=in} car{R=0}`) == ["thinkin' TH", "thinkin' ING", "car R"]
+  expect tagged(`[walkin']{ING=in} (car){R=0}`) == ["walkin' ING", "car R"]
+  expect tagged(`thir{R=0}ty`) == ["thir R"]
 }
 
 test "a tag that touches no word marks something that wasn't said" {
   expect shown(`she {BE=zero} nice`) == ["she_", "∅_", "nice_"]
-  expect labeled(`[{BE=zero}{X=y}`) == ["∅ BE", "∅ X"]
+  expect tagged(`[{BE=zero}{X=y}`) == ["∅ BE", "∅ X"]
 }
 
 test "the words of a note are told from speech" {

@@ -215,8 +215,8 @@ fn shows_tags(lines: [Typed], systems: [System], transcript: Transcript) {
     var shown = "", seen = 0
     for piece in runs.filter(run => run.line == index + 1).flat_map(run => run.pieces) {
       shown.add(unspaced(piece.text))
-      for label in piece.labels {
-        expect label.start == line.tags[seen].start
+      for tag in piece.tags {
+        expect tag.start == line.tags[seen].start
         expect line.tags[seen].before is none or line.tags[seen].before == shown
         expect context_of(own[seen], transcript).word.contains(piece.text.trim())
         seen += 1

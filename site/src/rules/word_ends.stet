@@ -5,7 +5,7 @@
 // place to wrap, so the score is laid out with dashes inside its pieces, and they're only cut out
 // here.
 import unicode
-import ./pieces { Piece, add_label, piece_of, stands_apart, text_on }
+import ./pieces { Piece, add_tag, piece_of, stands_apart, text_on }
 
 const dashes: List<Text> = ["—", "–", "--", "…", "..."]
 
@@ -58,7 +58,7 @@ fn past_punctuation(pieces: [Piece], from: Int) -> Int {
 
 spec fn have_the_same_talk(cut: [Piece], whole: [Piece]) -> Bool {
   cut.flat_map(text_on) == whole.flat_map(text_on)
-    and cut.flat_map(piece => piece.labels) == whole.flat_map(piece => piece.labels)
+    and cut.flat_map(piece => piece.tags) == whole.flat_map(piece => piece.tags)
 }
 
 pub fn cut_at_dashes(pieces: [Piece]) -> Parted {
@@ -88,7 +88,7 @@ pub fn cut_at_dashes(pieces: [Piece]) -> Parted {
 fn parts_of(piece: Piece, shown: Str, offset: Int, edit dash_starts: List<Size>) -> List<Piece> {
   proved require piece.style is not :silent
   claim result.flat_map(text_on) == piece.text.bytes
-    and result.flat_map(it => it.labels) == piece.labels
+    and result.flat_map(it => it.tags) == piece.tags
 
   var parts = List<Piece>(), from = 0, at = 0, is_dash: Bool? = none
   for grapheme in unicode.graphemes(piece.text) {
@@ -113,7 +113,7 @@ fn parts_of(piece: Piece, shown: Str, offset: Int, edit dash_starts: List<Size>)
   prove parts.flat_map(text_on) == piece.text.bytes
 
   // The tags find their word among the parts just as they did when they were read.
-  for label in piece.labels { add_label(edit parts, label) }
+  for tag in piece.tags { add_tag(edit parts, tag) }
   parts[parts.size - 1].has_space_after = piece.has_space_after
   parts
 }

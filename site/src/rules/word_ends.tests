@@ -5,7 +5,7 @@ fn parted(line: Str) -> Parted { cut_at_dashes(pieces_of(tokenize(line))) }
 
 // Each piece, with a star for each of its tags.
 fn cut(line: Str) -> List<Text> {
-  parted(line).pieces.map(it => it.spaced_text() + "*".repeat(it.labels.size))
+  parted(line).pieces.map(it => it.spaced_text() + "*".repeat(it.tags.size))
 }
 
 test "a dash is a piece of its own, and a tag stays on its word" {
@@ -43,6 +43,6 @@ test "cutting moves nothing, on the page or in the typed line" (picks: List<u8>)
   pieces = cut_at_dashes(whole).pieces
   expect pieces.map(it => it.spaced_text()).join("") == whole.map(it => it.spaced_text()).join("")
   expect pieces.sum(it => it.advance()) == whole.sum(it => it.advance())
-  expect pieces.flat_map(it => it.labels) == whole.flat_map(it => it.labels)
+  expect pieces.flat_map(it => it.tags) == whole.flat_map(it => it.tags)
   expect pieces.all(it => it.style is :silent or line[it.start..].starts_with(it.text))
 }

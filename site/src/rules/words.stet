@@ -27,7 +27,7 @@ pub fn words_of(line: Str, tokens: [Token]) -> List<Word> {
 
     // Punctuation can be tagged if it stands alone, but not if a dash has cut it from a word.
     can_be_tagged = pieces.any(
-      piece => not piece.labels.is_empty()
+      piece => not piece.tags.is_empty()
         or (is_speech(piece) and (stands_apart(parted.pieces, from) or not piece.is_punctuation()))
     )
     if can_be_tagged {
@@ -43,9 +43,9 @@ fn is_speech(piece: Piece) -> Bool {
 }
 
 fn tags_on(piece: Piece, line: Str) -> List<WordTag> {
-  piece.labels.map(label => WordTag {
-    tag: label.tag,
-    span: Span { from: label.start, to: label.start + line[label.start..].cut('}').0.size + 1 },
+  piece.tags.map(it => WordTag {
+    tag: it.tag,
+    span: Span { from: it.start, to: it.start + line[it.start..].cut('}').0.size + 1 },
     letters_end: letters_of(piece)?.to else piece.start + 1,
   })
 }

@@ -18,7 +18,7 @@ live flagged =
 // A row as it's drawn. It's made taller by `depth` tiers, for the captions that have stepped down.
 data Staff { row: Row, captions: List<Caption>, depth: Int }
 
-// A word that a dash joins to the next is underlined, labeled and double-clicked by itself.
+// A word that a dash joins to the next is underlined, captioned and double-clicked by itself.
 fn staff_for(laid_out: Row) -> Staff {
   runs = laid_out.runs.map(run => Run { ..run, pieces: cut_at_dashes(run.pieces).pieces })
   row = Row { ..laid_out, runs }
@@ -90,10 +90,10 @@ view PieceView(piece: Piece, line: Int, captions: [Caption]) {
   <span
     class="piece {style_class(piece)}"
     class.flagged={piece.style is :broken or @flagged.has((line, piece.start))}
-    class.tagged={not piece.labels.is_empty()}
-    class.highlighted={piece.labels.any(label => findings.highlighted.has((line, label.start)))}
-    class.followed={piece.labels.any(label => reading.example == some((line, label.start)))}
-    class.uncertain={piece.labels.any(label => label.tag.is_uncertain)}
+    class.tagged={not piece.tags.is_empty()}
+    class.highlighted={piece.tags.any(it => findings.highlighted.has((line, it.start)))}
+    class.followed={piece.tags.any(it => reading.example == some((line, it.start)))}
+    class.uncertain={piece.tags.any(it => it.tag.is_uncertain)}
     style.--width={piece.width}
     style.--advance={piece.advance()}
     on.dblclick={caret.jump_to(line, piece.start, piece.start + piece.typed_size())}

@@ -16,18 +16,18 @@ fn show_on(medium: Medium, tab: BrowserTab) {
   wait(200ms)
 }
 
-fn label(text: Str) -> Text { css(".caption[data-variants='{text}']") }
+fn caption(text: Str) -> Text { css(".caption[data-variants='{text}']") }
 
 fn are_apart(boxes: [BoundingBox]) -> Bool {
   boxes.all(box => boxes.count(other => other.overlaps(box)) == 1)
 }
 
-test "a label reads whole when the next word is tagged too" {
+test "a caption reads whole when the next word is tagged too" {
   tab = open_with(`Dee: she {BE=zero} walkin'{ING=in} a{R=vocalized} car{R=ah}`)
   for medium in Medium.all {
     show_on(medium, tab)
     for text in ["zero", "in", "vocalized", "ah"] {
-      expect tab.is_visible(label(text)) and not tab.overflows_horizontally(label(text))
+      expect tab.is_visible(caption(text)) and not tab.overflows_horizontally(caption(text))
     }
 
     expect are_apart(tab.bounding_boxes(css(".caption")))
@@ -43,22 +43,22 @@ fn letters(box: BoundingBox) -> BoundingBox {
   BoundingBox { ..box, y: box.y + box.height * 0.14, height: box.height * 0.72 }
 }
 
-fn labels_are_legible(tab: BrowserTab) {
-  labels = tab.bounding_boxes(css(".caption"))
+fn captions_are_legible(tab: BrowserTab) {
+  captions = tab.bounding_boxes(css(".caption"))
   tagged = tab.bounding_boxes(css(".tagged"))
   words = tab.bounding_boxes(css(".piece")).map(letters)
-  expect not tab.overflows_horizontally(css(".caption")) and are_apart(labels)
-  expect labels.size == tagged.size
+  expect not tab.overflows_horizontally(css(".caption")) and are_apart(captions)
+  expect captions.size == tagged.size
 
   systems = tab.bounding_boxes(css(".system"))
-  for at, label in labels {
-    expect not words.any(word => word.overlaps(label))
-    expect systems[0].x - 0.5 <= label.x and right(label) <= right(systems[0]) + 0.5
+  for at, caption in captions {
+    expect not words.any(word => word.overlaps(caption))
+    expect systems[0].x - 0.5 <= caption.x and right(caption) <= right(systems[0]) + 0.5
 
     // It's under its own word, with no other row between them.
     own = letters(tagged[at])
-    expect label.x < right(own) and own.x < right(label) and bottom(own) <= label.y
-    expect not words.any(word => bottom(own) < word.y < bottom(label))
+    expect caption.x < right(own) and own.x < right(caption) and bottom(own) <= caption.y
+    expect not words.any(word => bottom(own) < word.y < bottom(caption))
   }
 }
 
@@ -72,7 +72,7 @@ fn crowded(variant: Str) -> Text {
     """
 }
 
-test "a label of up to 12 characters reads whole and covers nothing, wherever its word is" {
+test "a caption of up to 12 characters reads whole and covers nothing, wherever its word is" {
   set_time_limit(120s)
   tab = open_with(crowded(each("zero", "W".repeat(12), "東".repeat(12), "ðɪŋʔɾəæɑɔʊʃ?")))
   for medium in Medium.all {
@@ -80,12 +80,12 @@ test "a label of up to 12 characters reads whole and covers nothing, wherever it
       show_on(:desk, tab)
       tab.type("Page width", "{columns}")
       show_on(medium, tab)
-      labels_are_legible(tab)
+      captions_are_legible(tab)
     }
   }
 }
 
-test "a band stays behind its overlap when labels make the rows taller" {
+test "a band stays behind its overlap when captions make the rows taller" {
   tab = open_with(
     "A: a\{V=vocalized} b\{V=i} [c]\nB: [d] e\{V=vocalized} f\{V=i} [g]\n((hm))\nC: [h]"
   )
