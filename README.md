@@ -89,18 +89,18 @@ every rule:
 - **The page could still stop with an error.** It's proved that reading and laying out a conversation
   never go on forever. Indexes and sums that aren't proved safe are checked as the page runs.
 
-A *run*, below, is a stretch of lines that are joined by overlaps.
+A *passage*, below, is a stretch of lines that are joined by overlaps.
 
 **Paired overlaps begin in the same column at every page width.**
 - Proved: marks are paired as the next section says, and partners begin in one column and wrap
-  together. If a run's overlaps cross, any mark that isn't lined up is flagged. No word passes the
+  together. If a passage's overlaps cross, any mark that isn't lined up is flagged. No word passes the
   page's edge. In rows that wrap together, words are only above each other if they overlap.
-- Only tested: how many columns a word takes, that a crossing spares the run's other overlaps, and that
+- Only tested: how many columns a word takes, that a crossing spares the passage's other overlaps, and that
   adding or removing a line of notes changes no pair.
 
 **An unmatched mark is flagged.**
 - Proved: every `[` outside a tag is flagged, or level with one on another line. It's only said to have
-  no partner if it has none, and to cross if its run can't have happened as it's marked. Two people's
+  no partner if it has none, and to cross if its passage can't have happened as it's marked. Two people's
   neighboring lines that use no numbers are never both told that a partner is missing. An unclosed `[`
   or `((`, a stray `]` or `))` and a broken tag are flagged, and sound ones aren't.
 - Only tested: flagging a line that names nobody.
@@ -172,9 +172,9 @@ These are the main tests:
   very long words, and reads the exported text back at random widths. It also compares each of their
   excerpts with the transcript, cut down by a slow model.
 - rules/model.tests compares what's paired and flagged with a slow model of the rules below.
-- rules/transcript.tests checks that a note's row is between its neighbors, in runs of any shape.
+- rules/transcript.tests checks that a note's row is between its neighbors, in passages of any shape.
 - rules/words.tests parts words in every way, and checks which one each tag, example and button gets.
-- rules/sizes.tests reads conversations with thousands of overlaps in one turn or one run.
+- rules/sizes.tests reads conversations with thousands of overlaps in one turn or one passage.
 - rules/study_model.tests compares made-up studies' tables, lists and files with a slow model.
 - views/study has page tests of the study, on a desk and a phone, in two tabs, and with 40
   conversations of 1,500 lines.
@@ -186,14 +186,14 @@ These are the main tests:
 
 - Lines are numbered as they were typed, so a number can be cited at any width. A row that continues
   a line repeats its number faintly, and a blank line uses up a number.
-- Marks only pair within a run of lines in which each joins an overlap above it. Any other line ends
-  the run, even a pause, unless it's blank, has only a name, or is a line of notes. That's a line
+- Marks only pair within a passage, in which each joins an overlap above it. Any other line ends
+  the passage, even a pause, unless it's blank, has only a name, or is a line of notes. That's a line
   with no name, and nothing on it but closed notes with no overlap mark in them. A pause may be
   inside such a note. Marks pair just as they would if the line were blank.
-- A line of notes inside a run has its own row between its neighbors, in columns where nobody
-  speaks, just ahead of what's typed below it. That can fail when the run wraps, if the line below is
+- A line of notes inside a passage has its own row between its neighbors, in columns where nobody
+  speaks, just ahead of what's typed below it. That can fail when the passage wraps, if the line below is
   over as soon as one above begins. So if one line opens with the overlap that the next ends with,
-  and the note can't fit beside that, it goes just above both. A note may also come early in a run
+  and the note can't fit beside that, it goes just above both. A note may also come early in a passage
   whose overlaps cross.
 - A plain `[` answers the earliest one of someone else's that's still waiting. A numbered one joins
   the latest overlap with that number, unless its speaker is already in it.
@@ -224,8 +224,8 @@ These are the main tests:
   than the page, which takes 30 letters or more.
 - A word or a broken tag that's wider than 20 columns may be split when it wraps.
 - A tab in a broken tag is shown as a space.
-- An excerpt's words wrap and stand where they do in the transcript, so one that begins inside a run
-  of overlaps may be indented. Half of an overlap keeps a blank line on each side, so that it isn't
+- An excerpt's words wrap and stand where they do in the transcript, so one that begins inside a
+  passage may be indented. Half of an overlap keeps a blank line on each side, so that it isn't
   read as the partner of the next row.
 - An excerpt's numbers start at the first line of a selection. Until the editor has been used, its
   cursor is on the last line, and it goes back there whenever its undo is lost, unless an example is
@@ -248,8 +248,8 @@ These are the main tests:
 
 ## Limits
 
-- A long run of overlaps needs no numbers, and gets no warning. A forgotten partner can't disturb a
-  later run, but it can shift the plain pairs below it in its own, and the flag then lands on the
+- A long passage needs no numbers, and gets no warning. A forgotten partner can't disturb a
+  later passage, but it can shift the plain pairs below it in its own, and the flag then lands on the
   wrong mark. If "never" was left unanswered here, the page pairs it with "so" and "no" with "sure",
   and flags "home". Two such slips can cancel out, and leave no flag. Likewise, if C and D use `[#1`
   straight after A and B have, all four are lined up. So give each overlap its own number where it
@@ -280,7 +280,7 @@ These are the main tests:
   typing in any field ends it. Typing in a dialog stops counting once that's closed.
 - There's no right-to-left script. Overlaps in Arabic or Hebrew line up, but words run left to right.
 - Each key press reads the whole conversation again, which took over a tenth of a second for an hour
-  of talk (1,500 lines) on a modest machine. The time for one unbroken run of overlaps grows with its
+  of talk (1,500 lines) on a modest machine. The time for one unbroken passage grows with its
   square, and 1,500 in a row took up to a second. A file over 250 KB is only opened if you insist.
 - A study reads every conversation when it's first shown, and after that only those that have
   changed. With 40 of 1,500 lines, the first showing took about four seconds, a tick or a regrouping
@@ -288,7 +288,7 @@ These are the main tests:
 - A printout of the study has only what fits its panes. Its files have everything.
 - A printout keeps the screen's columns, and has no smallest type size. So a very wide window with Fit
   gives very small type.
-- A clicked example can be left beyond its pane's edge, in a tall run of overlaps or a transcript that's
+- A clicked example can be left beyond its pane's edge, in a tall passage or a transcript that's
   wider than its pane.
 - Overlap and Note mark only the first line of a selection.
 - "Copy an excerpt…" stays open if its conversation is deleted in another tab, and then copies from

@@ -140,7 +140,8 @@ fn take_next_bar(edit waiting: List<Cue>, passage: [Cue]) -> Bar {
   Bar { cues }
 }
 
-// The position of the phrase that goes next. An aside waits until it's due, or nothing else can go.
+// The position of the phrase that goes next. A line of notes waits until it's due, or nothing else
+// can go.
 fn next_ready(waiting: [Cue], passage: [Cue]) -> Int? {
   claim if result is some(at) {
     0 <= at < waiting.size and can_begin(waiting[at].moment, waiting)
@@ -148,22 +149,21 @@ fn next_ready(waiting: [Cue], passage: [Cue]) -> Int? {
     every cue in waiting { not can_begin(cue.moment, waiting) }
   }
 
-  aside = first_ready(waiting, is_aside: true) else return first_ready(waiting)
-  talk = first_ready(waiting) else return aside
-  if is_due(waiting[aside].phrase.line, waiting[talk].moment, waiting, passage) {
-    aside
+  notes = first_ready(waiting, is_line_of_notes: true) else return first_ready(waiting)
+  talk = first_ready(waiting) else return notes
+  if is_due(waiting[notes].phrase.line, waiting[talk].moment, waiting, passage) {
+    notes
   } else {
     talk
   }
 }
 
-// Whether the aside on this line goes ahead of that moment. So that its row is between its
-// neighbors however they wrap, it waits for the line above to begin, and then goes ahead of all
-// that was typed below it. But it never waits until the line below is over.
+// Whether the notes on this line go ahead of that moment. So that their row is between its
+// neighbors however they wrap, they wait for the line above to begin, and then go ahead of all
+// that was typed below them. But they never wait until the line below is over.
 fn is_due(line: Int, moment: Int, waiting: [Cue], passage: [Cue]) -> Bool {
-  above = passage.last_where(cue => cue.phrase.line < line and not cue.phrase.is_aside)?.phrase.line
-  below =
-    passage.first_where(cue => cue.phrase.line > line and not cue.phrase.is_aside)?.phrase.line
+  above = passage.last_where(cue => cue.phrase.line < line and is_talk(cue))?.phrase.line
+  below = passage.first_where(cue => cue.phrase.line > line and is_talk(cue))?.phrase.line
   last_below = waiting.last_where(cue => cue.phrase.line == below) else return true
   has_begun =
     waiting.count(cue => cue.phrase.line == above) < passage.count(cue => cue.phrase.line == above)
@@ -171,18 +171,21 @@ fn is_due(line: Int, moment: Int, waiting: [Cue], passage: [Cue]) -> Bool {
     or (has_begun and waiting.any(cue => cue.moment == moment and cue.phrase.line > line))
 }
 
-// The position of the first phrase of talk, or else the first aside, whose moment can begin.
-fn first_ready(waiting: [Cue], is_aside: Bool = false) -> Int? {
+fn is_talk(cue: Cue) -> Bool { not cue.phrase.is_line_of_notes }
+
+// The position of the first phrase of talk, or else the first line of notes, whose moment can
+// begin.
+fn first_ready(waiting: [Cue], is_line_of_notes: Bool = false) -> Int? {
   claim if result is some(at) {
     0 <= at < waiting.size and can_begin(waiting[at].moment, waiting)
   } else {
     every cue in waiting {
-      cue.phrase.is_aside != is_aside or not can_begin(cue.moment, waiting)
+      cue.phrase.is_line_of_notes != is_line_of_notes or not can_begin(cue.moment, waiting)
     }
   }
 
   for at, cue in waiting {
-    if cue.phrase.is_aside != is_aside { continue }
+    if cue.phrase.is_line_of_notes != is_line_of_notes { continue }
 
     // A short look back rules out most of a long turn, where `awaited_by` would read all of it.
     own = waiting[..at].find_last_where(earlier => earlier.phrase.speaker == cue.phrase.speaker)

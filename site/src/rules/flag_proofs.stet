@@ -2,7 +2,7 @@
 import ./bars { has_same_cues }
 import ./lines { Line, Phrase, Said, is_marked_truly }
 import ./pairing {
-  Cue, are_apart, are_asides, is_alone, partners_are_not_both_left, passages_go_down,
+  Cue, are_apart, are_lines_of_notes, is_alone, partners_are_not_both_left, passages_go_down,
 }
 import ./pieces { openings_in, openings_on }
 import ./problems { Problem }
@@ -78,7 +78,7 @@ proof fn cue_is_from_its_line(transcript: Transcript, passage: Passage, cue: Cue
   require transcript.passages.has(passage) and passage.pairing.cues.has(cue)
   claim 1 <= cue.phrase.line <= transcript.lines.size and is_marked_truly(cue.phrase)
   claim cue.phrase.speaker == transcript.lines[cue.phrase.line - 1].speaker
-  claim cue.phrase.is_aside == transcript.lines[cue.phrase.line - 1].has_only_notes()
+  claim cue.phrase.is_line_of_notes == transcript.lines[cue.phrase.line - 1].is_line_of_notes()
   claim transcript.lines[cue.phrase.line - 1].pieces.has(cue.phrase.pieces[0])
 
   prove phrases_in(transcript).has(cue.phrase)
@@ -132,7 +132,7 @@ pub proof fn neighbors_are_not_both_unanswered(
 
 spec fn are_neighbors(transcript: Transcript, upper: Int, lower: Int) -> Bool {
   1 <= upper < lower <= transcript.lines.size
-    and every at in upper..lower - 1 { transcript.lines[at].has_only_notes() }
+    and every at in upper..lower - 1 { transcript.lines[at].is_line_of_notes() }
 }
 
 spec fn has_no_numbers(line: Line) -> Bool {
@@ -177,14 +177,14 @@ proof fn neighbors_are_not_both_alone(transcript: Transcript, p: Int, i: Int, q:
   if q < p { passages_go_down(pairings, q, p) }
   if p < q {
     prove every at in p + 1..q {
-      pairings[at].cues.size > 0 and pairings[at].cues[0].phrase.is_aside
+      pairings[at].cues.size > 0 and pairings[at].cues[0].phrase.is_line_of_notes
     } by {
       passages_go_down(pairings, p, at)
       passages_go_down(pairings, at, q)
       cue_is_from_its_line(transcript, transcript.passages[at], pairings[at].cues[0])
     }
 
-    prove are_asides(pairings, p + 1, q)
+    prove are_lines_of_notes(pairings, p + 1, q)
     prove are_apart(upper.cues, lower.cues)
     cue_is_from_its_line(transcript, transcript.passages[q], lower.cues[0])
   }

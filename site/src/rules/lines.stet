@@ -6,10 +6,15 @@ import ./tokens { Token, reads, tokenize }
 // How a phrase was marked: with no brackets, as [this], or as [#2 this].
 pub type Mark = solo | plain | numbered(Int)
 
-// A marked phrase begins with its bracket. `speaker` is empty on a line that names nobody. An
-// aside is the one phrase of a line that has only notes.
-pub data Phrase { line: Int, speaker: Text, mark: Mark, is_aside: Bool, pieces: List<Piece> }
-  where pieces.size > 0
+// A marked phrase begins with its bracket. `speaker` is empty on a line that names nobody. A line
+// of notes is all one phrase.
+pub data Phrase {
+  line: Int,
+  speaker: Text,
+  mark: Mark,
+  is_line_of_notes: Bool,
+  pieces: List<Piece>,
+} where pieces.size > 0
 
 pub type Line {
   pub readonly number: Int,
@@ -38,7 +43,7 @@ pub fn Line.read(number: Int, typed: Str) -> Line {
 pub fn Line.typed_size(self) -> Int { @tokens.sum(token => token.text.size) }
 
 // Whether the line has no name, and nothing on it but closed notes with no overlap mark in them.
-pub fn Line.has_only_notes(self) -> Bool {
+pub fn Line.is_line_of_notes(self) -> Bool {
   claim if result {
     every token in @tokens {
       token.kind is not :speaker(_) | :overlap_start(_) | :overlap_end
@@ -75,14 +80,14 @@ pub spec fn Line.is_cut_into(self, phrases: [Phrase]) -> Bool {
     phrase.line == @number
       and phrase.speaker == @speaker
       and is_marked_truly(phrase)
-      and phrase.is_aside == @has_only_notes()
+      and phrase.is_line_of_notes == @is_line_of_notes()
   }
 }
 
 pub fn Line.phrases(self) -> List<Phrase> {
   claim @is_cut_into(result)
 
-  phrases = cut_at_brackets(@pieces, @number, @speaker, @has_only_notes())
+  phrases = cut_at_brackets(@pieces, @number, @speaker, @is_line_of_notes())
   proof phrases_say(phrases, @number, @speaker)
   phrases
 }
@@ -95,12 +100,17 @@ proof fn phrases_say(phrases: [Phrase], line: Int, speaker: Text) {
   if phrases.size > 0 { phrases_say(phrases[..phrases.size - 1], line, speaker) }
 }
 
-fn cut_at_brackets(pieces: [Piece], line: Int, speaker: Str, is_aside: Bool) -> List<Phrase> {
+fn cut_at_brackets(
+  pieces: [Piece],
+  line: Int,
+  speaker: Str,
+  is_line_of_notes: Bool,
+) -> List<Phrase> {
   claim result.flat_map(phrase => phrase.pieces) == pieces
   claim every phrase in result {
     phrase.line == line
       and phrase.speaker == speaker
-      and phrase.is_aside == is_aside
+      and phrase.is_line_of_notes == is_line_of_notes
       and is_marked_truly(phrase)
   }
 
@@ -110,14 +120,20 @@ fn cut_at_brackets(pieces: [Piece], line: Int, speaker: Str, is_aside: Bool) -> 
     invariant every phrase in phrases {
       phrase.line == line
         and phrase.speaker == speaker
-        and phrase.is_aside == is_aside
+        and phrase.is_line_of_notes == is_line_of_notes
         and is_marked_truly(phrase)
     }
 
     if edit phrases.last() is some(phrase) and phrase.goes_on_with(piece) {
       phrase.pieces.push(piece)
     } else {
-      phrases.push(Phrase { line, speaker, mark: mark_of(piece), is_aside, pieces: [piece] })
+      phrases.push(Phrase {
+        line,
+        speaker,
+        mark: mark_of(piece),
+        is_line_of_notes,
+        pieces: [piece],
+      })
     }
   }
 

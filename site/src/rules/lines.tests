@@ -66,14 +66,14 @@ test "a note can end in a parenthesis, but can't be closed twice" {
   expect flaws("((Dee laughs))))") == [(:unopened_note, "))")]
 }
 
-table Aside | typed: Str {
-  word      | "so"
-  bracketed | "(softly)"
-  pause     | "(0.5)"
-  empty     | "()"
+table InNote | typed: Str {
+  word       | "so"
+  bracketed  | "(softly)"
+  pause      | "(0.5)"
+  empty      | "()"
 }
 
-test "all that's between a note's marks is in the note" (asides: List<Aside>) {
-  line = Line.read(1, "(({asides.map(aside => aside.typed).join(" ")}))")
+test "all that's between a note's marks is in the note" (parts: List<InNote>) {
+  line = Line.read(1, "(({parts.map(it => it.typed).join(" ")}))")
   expect line.pieces.all(piece => piece.style is :note | :pause(_)) and line.problems().is_empty()
 }

@@ -62,30 +62,34 @@ fn type_out(turns: [Turn]) -> (Text, List<List<Marked>>) {
   (source, lines)
 }
 
-fn overlap_to_join(mark: Marked, run: [Overlap]) -> Int? {
+fn overlap_to_join(mark: Marked, passage: [Overlap]) -> Int? {
   if mark.bracket is :plain {
-    return run.find_where(marks => {
+    return passage.find_where(marks => {
       marks.size == 1 and marks[0].bracket is :plain and marks[0].voice != mark.voice
     })
   }
 
-  latest = try run.find_last_where(marks => marks[0].bracket == mark.bracket)
-  if run[latest].any(other => other.voice == mark.voice) { none } else { latest }
+  latest = try passage.find_last_where(marks => marks[0].bracket == mark.bracket)
+  if passage[latest].any(other => other.voice == mark.voice) { none } else { latest }
 }
 
 fn overlaps_of(lines: [List<Marked>]) -> List<Overlap> {
-  var earlier = List<Overlap>(), run = List<Overlap>()
+  var earlier = List<Overlap>(), passage = List<Overlap>()
   for marks in lines {
-    if marks.all(mark => overlap_to_join(mark, run) is none) {
-      earlier.append(replace(edit run, []))
+    if marks.all(mark => overlap_to_join(mark, passage) is none) {
+      earlier.append(replace(edit passage, []))
     }
 
     for mark in marks {
-      if overlap_to_join(mark, run) is some(at) { run[at].push(mark) } else { run.push([mark]) }
+      if overlap_to_join(mark, passage) is some(at) {
+        passage[at].push(mark)
+      } else {
+        passage.push([mark])
+      }
     }
   }
 
-  earlier + run
+  earlier + passage
 }
 
 fn comes_before(a: Overlap, b: Overlap) -> Bool {

@@ -1,8 +1,9 @@
 // Works out which overlap marks belong together.
 //
-// A passage is a run of lines in which each one after the first joins an overlap that's above it.
-// Marks only pair within a passage, so a forgotten one can't shift the pairs of a later passage.
-// An aside is in a passage if that goes on below it, and is otherwise a passage by itself.
+// A passage is a stretch of lines in which each one after the first joins an overlap that's above
+// it. Marks only pair within a passage, so a forgotten one can't shift the pairs of a later
+// passage. A line of notes is in a passage if that goes on below it, and is otherwise a passage by
+// itself.
 import ./lines { Phrase }
 
 part pairing_proofs
@@ -95,13 +96,14 @@ fn Pairing.moment_to_join(self, phrase: Phrase) -> Int? {
   moment
 }
 
-// The next line of talk decides, for itself and for any asides above it.
+// The next line of talk decides, for itself and for any lines of notes above it.
 fn Pairing.goes_on_with(self, rest: [List<Phrase>]) -> Bool {
   proved require @cues.size > 0
-  claim result == (not @cues[0].phrase.is_aside and is_answered_next(@cues, rest))
+  claim result == (not @cues[0].phrase.is_line_of_notes and is_answered_next(@cues, rest))
 
-  // An aside has nothing to answer, and looking past each of a long row of them would be slow.
-  if @cues[0].phrase.is_aside { return false }
+  // A line of notes has nothing to answer, and looking past each of a long row of them would be
+  // slow.
+  if @cues[0].phrase.is_line_of_notes { return false }
   talk = rest.first_where(line => has_talk(line)) else return false
   talk.any(phrase => @moment_to_join(phrase) is not none)
 }
@@ -133,7 +135,7 @@ fn Pairing.add_line(edit self, line: [Phrase]) {
 pub spec fn hangs_together(cues: [Cue]) -> Bool {
   cues.size > 0 and every start in 1..cues.size {
     cues[start].phrase.line == cues[start - 1].phrase.line
-      or cues[start].phrase.is_aside
+      or cues[start].phrase.is_line_of_notes
       or any at in start..cues.size {
         cues[at].phrase.line == cues[start].phrase.line
           and answered_moment(cues[at].phrase, cues[..start]) is not none
@@ -141,17 +143,17 @@ pub spec fn hangs_together(cues: [Cue]) -> Bool {
   }
 }
 
-// An aside is only in a passage with other lines if there's talk on both sides of it.
-spec fn encloses_its_asides(cues: [Cue]) -> Bool {
+// A line of notes is only in a passage with other lines if there's talk on both sides of it.
+spec fn encloses_its_notes(cues: [Cue]) -> Bool {
   cues.size > 0
-    and if cues[0].phrase.is_aside {
-      is_one_aside(cues)
+    and if cues[0].phrase.is_line_of_notes {
+      is_one_line_of_notes(cues)
     } else {
-      not cues[cues.size - 1].phrase.is_aside
+      not cues[cues.size - 1].phrase.is_line_of_notes
     }
 }
 
-spec fn is_one_aside(cues: [Cue]) -> Bool {
+spec fn is_one_line_of_notes(cues: [Cue]) -> Bool {
   every cue in cues {
     cue.phrase.line == cues[0].phrase.line and cue.phrase.mark is :solo
   }
@@ -169,18 +171,20 @@ pub spec fn are_apart(above: [Cue], below: [Cue]) -> Bool {
 // Passages end where they have to, and nowhere else.
 pub spec fn are_passages(passages: [Pairing]) -> Bool {
   (every passage in passages {
-    hangs_together(passage.cues) and encloses_its_asides(passage.cues)
+    hangs_together(passage.cues) and encloses_its_notes(passage.cues)
   })
     and every j in 0..passages.size {
       every i in 0..j {
-        if are_asides(passages, i + 1, j) { are_apart(passages[i].cues, passages[j].cues) }
+        if are_lines_of_notes(passages, i + 1, j) { are_apart(passages[i].cues, passages[j].cues) }
       }
     }
 }
 
-pub spec fn are_asides(passages: [Pairing], from: Int, to: Int) -> Bool {
+pub spec fn are_lines_of_notes(passages: [Pairing], from: Int, to: Int) -> Bool {
   every at, passage in passages {
-    if from <= at < to { passage.cues.size > 0 and passage.cues[0].phrase.is_aside }
+    if from <= at < to {
+      passage.cues.size > 0 and passage.cues[0].phrase.is_line_of_notes
+    }
   }
 }
 
@@ -190,15 +194,15 @@ spec fn is_answered_next(cues: [Cue], rest: [List<Phrase>]) -> Bool {
   any phrase in talk { answered_moment(phrase, cues) is not none }
 }
 
-fn has_talk(line: [Phrase]) -> Bool { line.any(phrase => not phrase.is_aside) }
+fn has_talk(line: [Phrase]) -> Bool { line.any(phrase => not phrase.is_line_of_notes) }
 
 // Takes the phrases of each line, and gives a Pairing for each passage.
 pub fn pair_up(lines: [List<Phrase>]) -> List<Pairing> {
   proved require every at, line in lines {
     every phrase in line {
       phrase.line == at + 1
-        and phrase.is_aside == line[0].is_aside
-        and (phrase.mark is :solo or not phrase.is_aside)
+        and phrase.is_line_of_notes == line[0].is_line_of_notes
+        and (phrase.mark is :solo or not phrase.is_line_of_notes)
     }
   }
 
@@ -218,22 +222,24 @@ pub fn pair_up(lines: [List<Phrase>]) -> List<Pairing> {
     }
 
     invariant if current.cues.size > 0 {
-      if current.cues[0].phrase.is_aside {
-        is_one_aside(current.cues)
+      if current.cues[0].phrase.is_line_of_notes {
+        is_one_line_of_notes(current.cues)
       } else {
-        not current.cues[current.cues.size - 1].phrase.is_aside
+        not current.cues[current.cues.size - 1].phrase.is_line_of_notes
           or is_answered_next(current.cues, lines[at..])
       }
     }
 
     invariant every i, passage in passages {
-      if are_asides(passages, i + 1, passages.size) { are_apart(passage.cues, current.cues) }
+      if are_lines_of_notes(passages, i + 1, passages.size) {
+        are_apart(passage.cues, current.cues)
+      }
     }
 
     invariant every i, passage in passages {
-      if are_asides(passages, i + 1, passages.size)
+      if are_lines_of_notes(passages, i + 1, passages.size)
           and current.cues.size > 0
-          and current.cues[0].phrase.is_aside {
+          and current.cues[0].phrase.is_line_of_notes {
         not is_answered_next(passage.cues, lines[at..])
       }
     }

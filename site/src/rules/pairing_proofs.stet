@@ -15,15 +15,16 @@ pub proof fn partners_are_not_both_left(pairing: Pairing, first: Int, second: In
   claim not (is_alone(first, pairing.cues) and is_alone(second, pairing.cues))
 }
 
-// A passage still hangs together after one more line, if that's an aside or answers a mark above
-// it.
+// A passage still hangs together after one more line, if that's a line of notes or answers a mark
+// above it.
 proof fn line_hangs_on(above: [Cue], cues: [Cue], line: [Phrase]) {
   require above.is_prefix_of(cues)
     and cues.map(cue => cue.phrase) == above.map(cue => cue.phrase) + line
   require line.size > 0 and every phrase in line { phrase.line == line[0].line }
   require above.is_empty()
     or (hangs_together(above)
-      and (line[0].is_aside or any phrase in line { answered_moment(phrase, above) is not none }))
+      and (line[0].is_line_of_notes
+        or any phrase in line { answered_moment(phrase, above) is not none }))
   claim hangs_together(cues)
 }
 

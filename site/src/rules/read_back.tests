@@ -16,7 +16,7 @@ table Voice | typed: Str | person: Int {
   tabbed    | "2\tCy"    | 2
 }
 
-// A long run of `jamo` is drawn as one character, which can be wider than the page.
+// A long string of `jamo` is drawn as one character, which can be wider than the page.
 table Letter | typed: Str {
   plain      | "x"
   phonetic   | "ð"
@@ -355,11 +355,11 @@ test "any excerpt is the transcript, cut down by hand" (turns: Turns, page: Colu
   excerpts_read_back(turns, page)
 }
 
-test "so is any excerpt of a long run of overlaps that wraps" {
+test "so is any excerpt of a long passage that wraps" {
   items: Items = [
     (:overlap(:plain, 12), :space), (:word(:wide, 3), :space), (:overlap(:plain, 1), :space),
   ]
   opener: Turn = :spoken(:loud_zoe, [(:overlap(:plain, 25), :space)])
-  run: List<Turn> = [:spoken(:tokyo, items), :blank, :spoken(:zoe, items), :spoken(:tabbed, items)]
-  excerpts_read_back([opener] + run + run + [opener, opener], each(20, 33, 60))
+  turns: List<Turn> = [:spoken(:tokyo, items), :blank, :spoken(:zoe, items), :spoken(:tabbed, items)]
+  excerpts_read_back([opener] + turns + turns + [opener, opener], each(20, 33, 60))
 }

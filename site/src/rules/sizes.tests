@@ -1,5 +1,5 @@
-// Reads, sets and lists conversations of several shapes, each an hour or more long. A run takes a
-// few seconds, and work that grows too fast with one turn or one run of overlaps takes minutes.
+// Reads, sets and lists conversations of several shapes, each an hour or more long. Each takes a
+// few seconds, and work that grows too fast with one turn or one passage takes minutes.
 import ./context { context_of }
 import ./excerpt { Excerpt }
 import ./exports { excerpt_text }

@@ -54,7 +54,7 @@ spec fn are_phrases_of(phrases: [Phrase], lines: [Line]) -> Bool {
     and (every phrase in phrases {
       1 <= phrase.line <= lines.size
         and phrase.speaker == lines[phrase.line - 1].speaker
-        and phrase.is_aside == lines[phrase.line - 1].has_only_notes()
+        and phrase.is_line_of_notes == lines[phrase.line - 1].is_line_of_notes()
         and is_marked_truly(phrase)
     })
     and every j in 0..phrases.size {

@@ -148,7 +148,7 @@ fn unanswered(typed: Str) -> List<Text> {
 }
 
 // The text can't say which partner was forgotten. README.md gives this limit.
-test "a forgotten partner shifts plain pairs to the end of its run, but not numbered ones" {
+test "a forgotten partner shifts plain pairs to the end of its passage, but not numbered ones" {
   shifted = "A: I [never] said that\nB: you did [so]\nA: [no] I was at [home]\nB: [sure]"
   expect unanswered(shifted) == ["[home"]
   expect unanswered("{shifted} and [then]").is_empty()
@@ -158,7 +158,7 @@ test "a forgotten partner shifts plain pairs to the end of its run, but not numb
   expect unanswered(numbered) == ["[#1 never"]
 }
 
-test "a pause ends a run, but a blank line or a bare name doesn't" {
+test "a pause ends a passage, but a blank line or a bare name doesn't" {
   expect unanswered("A: [a]\n(0.5)\nB: [b]") == ["[a", "[b"]
   expect unanswered("A: [a]\n\nC:\nB: [b]").is_empty()
 }
@@ -189,7 +189,7 @@ test "a pause, a named speaker's note or a note in an overlap still does" {
   expect unanswered(interrupted("[((a door slams))]")) == ["[no car"]
 }
 
-test "a line of notes that isn't inside a run is set by itself" {
+test "a line of notes that isn't inside a passage is set by itself" {
   typed = "((a))\nA: so [b]\nB: [c]\n((d))\n((e))\nA: [f]\nB: [g]\n((h))"
   expect score_of(Transcript.read(typed), 60).map(system => system.rows.map(row => row.line))
     == [[1], [2, 3], [4], [5], [6, 7], [8]]
@@ -208,7 +208,7 @@ fn rows(typed: Str, page: Columns) -> List<Text> {
   systems.flat_map(system => system.rows.map(row => "{row.line}|{row.text()}"))
 }
 
-test "a note inside a run is set ahead of the line below it, with nothing above or below it" {
+test "a note inside a passage is set ahead of the line below it, with nothing above or below it" {
   expect rows(interrupted("((a door slams))"), 60) == [
     "1|so I'm                  [walkin' home]",
     "2|       ((a door slams))",
@@ -245,22 +245,22 @@ test "a note keeps its words, and its row stays between its neighbors" (
   page: Columns,
 ) {
   var said = List<Text>()
-  asides = notes.map(words => "(({make_words(:cy, words, edit said)}))")
-  typed = [upper.typed(:ann, edit said)].list() + asides + [lower.typed(:bo, edit said)]
+  note_lines = notes.map(words => "(({make_words(:cy, words, edit said)}))")
+  typed = [upper.typed(:ann, edit said)].list() + note_lines + [lower.typed(:bo, edit said)]
   systems = score_of(Transcript.read(typed.join("\n")), page)
 
   // If the overlap is all that the notes could be beside, they need room for its first word too.
   is_tight = upper.before is none and lower.after is none
-  has_room = asides.sum(aside => aside.size + 1) + max(15, page / 2) <= page
-  for at, aside in asides {
+  has_room = note_lines.sum(note => note.size + 1) + max(15, page / 2) <= page
+  for at, note in note_lines {
     own = systems.flat_map(system => system.rows.filter(row => row.line == at + 2))
-    expect own.map(row => Text(row.text().trim())).join(" ") == aside
-    expect own.size == 1 or aside.size > page
+    expect own.map(row => Text(row.text().trim())).join(" ") == note
+    expect own.size == 1 or note.size > page
     expect is_between(systems, 1, at + 2, typed.size) or (is_tight and not has_room)
   }
 }
 
-test "every note of a long run stays between its neighbors, at every width" {
+test "every note of a long passage stays between its neighbors, at every width" {
   exchange = "B: [oh] and [we]\n((a door slams shut))\nA: [oh] and so [we]\n((hm))\n"
   transcript = Transcript.read("A: and [so]\n((hm))\n{exchange.repeat(5)}B: [oh]")
   expect transcript.problems.is_empty()

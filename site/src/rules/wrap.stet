@@ -77,7 +77,7 @@ pub fn wrap(bars: [Bar], page: Columns) -> List<SetBar> {
     invariant next.system >= 0 and next.column >= 0
     invariant every set in score { set.end.is_at_or_before(next) }
 
-    if bar.cues[0].phrase.is_aside and next.column + room_for_asides(bars[at..], page) > page {
+    if bar.cues[0].phrase.is_line_of_notes and next.column + room_for_notes(bars[at..], page) > page {
       next = Spot { system: next.system + 1, column: 0 }
     }
 
@@ -108,12 +108,12 @@ fn set_bar(bar: Bar, earliest: Spot, page: Columns) -> SetBar {
   set
 }
 
-// Asides ask for room for all of themselves, and for the talk after them to begin in their system.
-fn room_for_asides(bars: [Bar], page: Columns) -> Int {
+// Notes ask for room for all of themselves, and for the talk after them to begin in their system.
+fn room_for_notes(bars: [Bar], page: Columns) -> Int {
   var room = 0
   for bar in bars {
     phrase = bar.cues[0].phrase
-    if not phrase.is_aside { return min(room + room_for_bar(bar, page), page) }
+    if not phrase.is_line_of_notes { return min(room + room_for_bar(bar, page), page) }
     room += phrase.pieces.sum(piece => piece.advance())
     if room >= page { return page }
   }
