@@ -56,15 +56,15 @@ fn position_in(source: HTMLTextAreaElement, line: Int, byte: Int) -> Int {
 }
 
 // Goes to the editor from elsewhere on the page, and selects some bytes of one line.
-pub action jump_to(line: Int, start: Int, end: Int) {
+pub action select(line: Int, start: Int, end: Int) {
   restart if running
 
   screen.show(:write)
   await next_draw()
-  select(line, start, end)
+  set_selection(line, start, end)
 }
 
-fn select(line: Int, start: Int, end: Int) {
+fn set_selection(line: Int, start: Int, end: Int) {
   source = field() else return
   source.focus(prevent_scroll: true)
   source.set_selection_range(position_in(source, line, start), position_in(source, line, end))
@@ -73,7 +73,7 @@ fn select(line: Int, start: Int, end: Int) {
 
 pub fn move_to_end(line: Int) {
   end = conversation.transcript.lines.get(line - 1)?.typed_size() else return
-  jump_to(line, end, end)
+  select(line, end, end)
 }
 
 // Runs a command on the first line of the selection. Returns false if it had nothing to do.
@@ -88,8 +88,8 @@ pub fn apply(command: Command) -> Bool {
   change = edit_for(command, line, selection) else return false
 
   // Going through the browser's own command lets its undo take the change back.
-  select(number, change.replaced.from, change.replaced.to)
+  set_selection(number, change.replaced.from, change.replaced.to)
   _ = document.exec_command(:insert_text, change.text)
-  select(number, change.selected.from, change.selected.to)
+  set_selection(number, change.selected.from, change.selected.to)
   true
 }

@@ -4,7 +4,7 @@ import ./paper
 import ./screen
 import ../rules/systems { Row }
 
-// A jump shows this much of the talk that led up to it.
+// Scrolling to a line shows this much of the talk that led up to it.
 const pixels_of_context = 90.0
 
 pub var line: Int? = none
@@ -27,19 +27,19 @@ pub fn follow(line: Int) {
   Window.reveal_row("score", "{number}")
 }
 
-// Scrolls both the transcript and the editor to a line.
-pub fn jump_to(line: Int) {
+// Marks a line, and scrolls both the transcript and the editor to it. The caret stays where it is.
+pub fn show_line(line: Int) {
   @example = none
-  jump(line, row => row.line == line)
+  scroll_to(line, row => row.line == line)
 }
 
 // A long line has several rows, so this looks for the one that has the tagged word.
-pub fn jump_to_example(line: Int, start: Size) {
+pub fn show_example(line: Int, start: Size) {
   @example = (line, start)
-  jump(line, row => row.line == line and row.has_tag_at(start))
+  scroll_to(line, row => row.line == line and row.has_tag_at(start))
 }
 
-fn jump(line: Int, is_wanted: fn(Row) -> Bool) {
+fn scroll_to(line: Int, is_wanted: fn(Row) -> Bool) {
   @line = line
   screen.show(:transcript)
   number = system_with(is_wanted) else return

@@ -53,6 +53,6 @@ pub action open(citation: Citation) {
 
   // The transcript measures its width in the first frame, which may move the example's row.
   for _ in 0..2 { _ = await Window.next_frame() }
-  reading.jump_to_example(citation.example.line, citation.example.start)
+  reading.show_example(citation.example.line, citation.example.start)
   Window.focus("score")
 }

@@ -110,10 +110,7 @@ view Problems(problems: [Problem]) {
       <ul aria-label="Things to fix" tabindex="-1">
         for at, problem in problems.first_items(most_problems_listed) key at {
           <li>
-            <button
-              class="plain"
-              on.click={caret.jump_to(problem.line, problem.start, problem.end)}
-            >
+            <button class="plain" on.click={caret.select(problem.line, problem.start, problem.end)}>
               <strong>{problem.headline()}</strong>
               " {problem.flaw.advice}"
             </button>

@@ -85,7 +85,7 @@ view LineLink(row: Row) {
     class="link row-link"
     aria-label="Show {row.word} in line {row.line}"
     aria-current={if reading.example == some((row.line, row.start)) { "true" } else { none }}
-    on.click={reading.jump_to_example(row.line, row.start)}
+    on.click={reading.show_example(row.line, row.start)}
   >
     "{row.line}"
   </button>

@@ -6,7 +6,7 @@ import ../rules/score { score_of }
 import ../rules/tally { examples_in }
 import ../rules/transcript { Transcript }
 
-const excerpt_columns = 30
+const lesson_columns = 30
 
 table Lesson | title: Str             | advice: Str | typed: Str {
   overlap    | "Overlaps"             | "Start each turn with a name and a colon. Put brackets round what's said at the same time, with the other voice on the next line. Several pairs match up in order." | "Dee: so I [went home]\nAl: [you did?]"
@@ -59,7 +59,7 @@ fn outcome(typed: Str) -> Text {
   transcript = Transcript.read(typed)
   examples = examples_in(transcript.lines)
   if examples.is_empty() {
-    systems = score_of(transcript, excerpt_columns)
+    systems = score_of(transcript, lesson_columns)
     return aligned_text(systems, transcript).trim_end()
   }
 

@@ -60,5 +60,5 @@ fn boxes(stretches: [Stretch], top: Int, height: Int, is_wanted: fn(Stretch) -> 
 fn go_to(x: F64) {
   box = document.get_element_by_id("overview")?.get_bounding_client_rect() else return
   column = ((x - box.left) / box.width * F64(@floor.length)).to_int_clamped(0, @floor.length)
-  if @floor.line_at(column) is some(line) { reading.jump_to(line) }
+  if @floor.line_at(column) is some(line) { reading.show_line(line) }
 }

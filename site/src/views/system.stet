@@ -96,7 +96,7 @@ view PieceView(piece: Piece, line: Int, captions: [Caption]) {
     class.uncertain={piece.tags.any(it => it.tag.is_uncertain)}
     style.--width={piece.width}
     style.--advance={piece.advance()}
-    on.dblclick={caret.jump_to(line, piece.start, piece.start + piece.typed_size())}
+    on.dblclick={caret.select(line, piece.start, piece.start + piece.typed_size())}
   >
     {piece.spaced_text()}
     for at, caption in captions.filter(it => it.start == piece.start) key at {
