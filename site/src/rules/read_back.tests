@@ -360,6 +360,11 @@ test "so is any excerpt of a long passage that wraps" {
     (:overlap(:plain, 12), :space), (:word(:wide, 3), :space), (:overlap(:plain, 1), :space),
   ]
   opener: Turn = :spoken(:loud_zoe, [(:overlap(:plain, 25), :space)])
-  turns: List<Turn> = [:spoken(:tokyo, items), :blank, :spoken(:zoe, items), :spoken(:tabbed, items)]
+  turns: List<Turn> = [
+    :spoken(:tokyo, items),
+    :blank,
+    :spoken(:zoe, items),
+    :spoken(:tabbed, items),
+  ]
   excerpts_read_back([opener] + turns + turns + [opener, opener], each(20, 33, 60))
 }

@@ -77,7 +77,8 @@ pub fn wrap(bars: [Bar], page: Columns) -> List<SetBar> {
     invariant next.system >= 0 and next.column >= 0
     invariant every set in score { set.end.is_at_or_before(next) }
 
-    if bar.cues[0].phrase.is_line_of_notes and next.column + room_for_notes(bars[at..], page) > page {
+    if bar.cues[0].phrase.is_line_of_notes
+        and next.column + room_for_notes(bars[at..], page) > page {
       next = Spot { system: next.system + 1, column: 0 }
     }
 
