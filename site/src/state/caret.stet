@@ -35,7 +35,7 @@ pub fn follow() {
 // The example that's been followed has the caret straight after its tag, but not the focus. A field
 // that's made afresh would otherwise start with the caret on its last line.
 task keep_to_example {
-  restart on reading.example, library.edition, screen.is_narrow
+  restart on reading.example, library.edition.number, screen.is_narrow
 
   await next_draw()
   source = field() else return

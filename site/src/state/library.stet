@@ -2,6 +2,7 @@
 import json { Json }
 import page
 import storage
+import ./undo
 
 const sample_source: Str = embed "../sample.txt"
 const sample_id = "sample"
@@ -50,18 +51,8 @@ task keep_to_fallback {
   if @is_open_saved { @chosen_id = @open_id }
 }
 
-// The open conversation, as this tab last saved it or found it.
-var seen: Saved? = none
-
-// This goes up when the text is replaced other than by typing here. A field takes it as its key,
-// since the browser's undo would replay that field's old edits on the new text.
-pub var edition = 0
-
-task count_editions {
-  restart on @open
-
-  if @seen != @open { (@seen, @edition) = (@open, @edition + 1) }
-}
+// The editor and the title's field are keyed by this.
+pub live edition = undo.edition(@open)
 
 pub fn choose(id: Str) {
   @chosen_id = id
@@ -77,7 +68,7 @@ pub fn set_title(title: Str) { save(@open_id, Saved { ..@open, title }) }
 fn save(id: Str, saved: Saved) {
   stamped = Saved { ..saved, edited_at_ms: Clock.now().ms() }
   @records.set(id, stamped)
-  @seen = stamped
+  @edition.note_typed(stamped)
   if id != @chosen_id { choose(id) }
 }
 

@@ -21,7 +21,7 @@ pub view EditorPanel() {
         <Backdrop/>
         <textarea
           id="source"
-          key={library.edition}
+          key={library.edition.number}
           aria-label="Conversation"
           spellcheck="false"
           autocapitalize="off"

@@ -17,7 +17,7 @@ pub view Shelf() {
       aria-label="Title"
       placeholder="Untitled"
       maxlength="80"
-      key={(library.open_id, library.edition)}
+      key={(library.open_id, library.edition.number)}
       value={library.open.title}
       on.input={library.set_title(value)}
     />

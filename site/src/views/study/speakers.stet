@@ -4,6 +4,7 @@ import extra/data_table
 import ./details { DetailsBar }
 import ../shared/tables { plain_column }
 import ../../state/study
+import ../../state/undo
 
 data Row { id: Text, name: Text, is_left_out: Bool }
 Row is fields.Fields
@@ -52,20 +53,10 @@ view Tick(row: Row) {
 
 view Value(row: Row, id: Int) {
   live saved: Text = study.details.get(id)?.values.get(row.id) else ""
-
-  // As in the editor, the field starts afresh when its text is replaced other than by typing in it.
-  // Otherwise undo would replay its old edits on the new text.
-  var seen: Text = @saved
-  var edition = 0
-
-  task count_editions {
-    restart on @saved
-
-    if @seen != @saved { (@seen, @edition) = (@saved, @edition + 1) }
-  }
+  live edition = undo.edition(@saved)
 
   fn save(typed: Text) {
-    @seen = typed
+    @edition.note_typed(typed)
     study.set_value(id, row.id, typed)
   }
 
@@ -73,7 +64,7 @@ view Value(row: Row, id: Int) {
 
   <input
     class="value"
-    key={@edition}
+    key={@edition.number}
     aria-label="{detail.name} of {row.name}"
     autocomplete="off"
     value={@saved}
