@@ -1,12 +1,13 @@
 import icons { Icon }
 import widgets/toasts
 import widgets/tooltips
-import ./rules/exports { excerpt_text }
+import ./rules/exports { aligned_text, excerpt_text }
 import ./state/copier { BrowserCopier, Copier }
 import ./state/library
 import ./state/screen
 import ./state/undo
 import ./views/editor { EditorPanel }
+import ./views/excerpt
 import ./views/export_menu { ExportMenu }
 import ./views/guide { GuideButton }
 import ./views/layouts { Desk, Phone }
@@ -20,8 +21,10 @@ with Copier = BrowserCopier {}
 claim never uses library.save except [EditorPanel, Shelf]
 claim never uses library.remove_open except [Shelf]
 
-// What's copied is an excerpt's text as it is, and a refusal gives no excerpt to copy.
-claim before Copier.write(text) { excerpt_text returned text }
+// Just two things are copied, each as it is. `copy_excerpt` claims that its own is an excerpt's
+// text.
+claim never uses Copier.write except [excerpt.copy_excerpt, export_menu.copy_transcript]
+claim before Copier.write(text) { excerpt_text returned text or aligned_text returned text }
 
 view Page() {
   <div class="app" on.mount={undo.keep_to_focus()}>

@@ -1,4 +1,5 @@
 import test_tabs { BrowserTab, css, open_tab, wait }
+import ./state/copier { Copier }
 
 pub const editor = "textarea"
 
@@ -35,4 +36,10 @@ pub fn double_click_word(tab: BrowserTab, word: Str) {
   tab.point_at(run, (F64(before) + 1.5) * column, 10.0)
   tab.double_click(run)
   wait(100ms)
+}
+
+pub data RefusingCopier {}
+
+pub RefusingCopier is Copier {
+  fn write(self, _text: Str) -> Copier.write { :refused }
 }

@@ -1,10 +1,9 @@
 // Asks which lines to quote, and copies them.
 import widgets/dialog
-import widgets/toasts
 import ../rules/excerpt { Excerpt, Refusal }
 import ../rules/exports { excerpt_text }
 import ../state/conversation
-import ../state/copier { Copier }
+import ../state/copier { Copier, copy_aligned }
 import ../state/paper
 
 // Both numbers start at `line`.
@@ -59,14 +58,10 @@ pub view ExcerptDialog(line: Int, on.close) {
 action copy_excerpt(excerpt: Excerpt) {
   overlap if running
 
+  // What's copied is an excerpt's text as it is, and a refusal gives no excerpt to copy.
+  claim before Copier.write(text) { excerpt_text returned text }
+
   (first, last) = (excerpt.extent.first, excerpt.extent.last)
   lines = if first == last { "line {first}" } else { "lines {first} to {last}" }
-  if await Copier.write(excerpt_text(excerpt)) is :copied {
-    toasts.show("Copied {lines}. Use a fixed-width font where you paste it.", kind: :success)
-  } else {
-    toasts.show(
-      "This browser wouldn't copy the excerpt. Download the aligned transcript instead.",
-      kind: :error,
-    )
-  }
+  await copy_aligned(excerpt_text(excerpt), "Copied {lines}", "the excerpt")
 }

@@ -1,5 +1,5 @@
 import test_tabs { BrowserTab, css, role, wait }
-import ../helpers { editor, open_with }
+import ../helpers { RefusingCopier, editor, open_with }
 import ../rules/excerpt { at_the_stop }
 
 with test_tabs
@@ -145,13 +145,7 @@ test "copying an excerpt changes no conversation, transcript or count" {
   expect saved is not none and tab.stored_file("conversations/sample") == saved
 }
 
-type Refusing {}
-
-Refusing is Copier {
-  fn write(self, _text: Str) -> Copier.write { :refused }
-}
-
-test "the page says so if the browser won't copy" with Copier = Refusing {} {
+test "the page says so if the browser won't copy" with Copier = RefusingCopier {} {
   tab = open_with(at_the_stop)
   quote(tab, "2", "3")
   expect tab.is_visible(

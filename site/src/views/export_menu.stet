@@ -1,11 +1,11 @@
 import browser
 import icons { Icon }
 import widgets/menus { Menu, MenuItem }
-import widgets/toasts
 import ./excerpt { ExcerptDialog }
 import ../rules/exports { aligned_text, counts_csv, examples_csv }
 import ../state/caret
 import ../state/conversation
+import ../state/copier { copy_aligned }
 import ../state/library
 import ../state/paper
 
@@ -48,12 +48,5 @@ fn download(ending: Str, contents: Str) {
 action copy_transcript() {
   skip if running
 
-  if await Clipboard.write(aligned()) {
-    toasts.show("Copied. Use a fixed-width font where you paste it.", kind: :success)
-  } else {
-    toasts.show(
-      "This browser wouldn't copy it. Download the aligned transcript instead.",
-      kind: :error,
-    )
-  }
+  await copy_aligned(aligned(), "Copied", "it")
 }

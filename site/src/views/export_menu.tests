@@ -1,6 +1,7 @@
 import test_tabs { css, role, wait }
-import ../helpers { open_with }
+import ../helpers { RefusingCopier, open_with }
 import ../rules/problems { Flaw }
+import ../state/copier { Copier }
 
 with test_tabs
 
@@ -14,6 +15,16 @@ test "the transcript is copied at the width that's showing" {
   tab.click("Copy the aligned transcript")
   wait(100ms)
   expect tab.copied() == as_set
+  expect tab.is_visible("Copied. Use a fixed-width font where you paste it.")
+}
+
+test "the page says so if the browser won't copy the transcript" with Copier = RefusingCopier {} {
+  tab = open_with(typed)
+  tab.click("Export")
+  tab.click("Copy the aligned transcript")
+  wait(100ms)
+  expect tab.is_visible("This browser wouldn't copy it. Download the aligned transcript instead.")
+  expect not tab.screen().contains("Copied")
 }
 
 test "each download has its own name and contents" {
