@@ -7,6 +7,11 @@ part tally_proofs
 // One tag, which starts `start` bytes into its line.
 pub data Example { line: Int, start: Size, speaker: Text, tag: Tag }
 
+// Where a tag was typed, which tells it from every other in its conversation.
+pub data TagPlace { line: Int, start: Size }
+
+pub fn Example.place(self) -> TagPlace { TagPlace { line: @line, start: @start } }
+
 pub fn examples_in(lines: [Line]) -> List<Example> {
   // There's an example for each tag, and no others.
   claim result.size == lines.sum(line => line.tokens.count(token => token.kind is :tag(_)))

@@ -6,6 +6,7 @@ import ./library
 import ./reading
 import ./screen
 import ../rules/edits { Command, edit_for }
+import ../rules/tally { TagPlace }
 import ../rules/words { Span }
 
 fn field() -> HTMLTextAreaElement? {
@@ -44,7 +45,7 @@ task keep_to_example {
 }
 
 fn after_example(source: HTMLTextAreaElement) -> Int? {
-  (line, start) = try reading.example
+  TagPlace { line, start } = try reading.example
   tokens = try conversation.transcript.lines.get(line - 1)?.tokens
   tag = try tokens.first_where(token => token.start == start and token.kind is :tag(_))
   position_in(source, line, tag.end())

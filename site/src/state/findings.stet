@@ -15,8 +15,8 @@ fn has_examples(variable: Text, cell: Cell) -> Bool {
 pub live cell = @chosen.held_cell else Cell { variable: @chosen.variable }
 pub live counted = @cell.examples(conversation.examples)
 
-// The lines and offsets of the tags that the transcript picks out.
-pub live highlighted = Set.of(asked_for().map(example => (example.line, example.start)))
+// The places of the tags that the transcript picks out.
+pub live highlighted = Set.of(asked_for().map(example => example.place()))
 
 fn asked_for() -> List<Example> {
   if @chosen.listing is :uncertain {

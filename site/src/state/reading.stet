@@ -3,14 +3,15 @@ import ./library
 import ./paper
 import ./screen
 import ../rules/systems { Row }
+import ../rules/tally { TagPlace }
 
 // Scrolling to a line shows this much of the talk that led up to it.
 const pixels_of_context = 90.0
 
 pub var line: Int? = none
 
-// The line and offset of the tag that was last followed from the list of examples.
-pub var example: (Int, Size)? = none
+// The tag that was last followed from the list of examples.
+pub var example: TagPlace? = none
 
 task forget_place {
   restart on library.open_id
@@ -34,9 +35,9 @@ pub fn show_line(line: Int) {
 }
 
 // A long line has several rows, so this looks for the one that has the tagged word.
-pub fn show_example(line: Int, start: Size) {
-  @example = (line, start)
-  scroll_to(line, row => row.line == line and row.has_tag_at(start))
+pub fn show_example(place: TagPlace) {
+  @example = place
+  scroll_to(place.line, row => row.line == place.line and row.has_tag_at(place.start))
 }
 
 fn scroll_to(line: Int, is_wanted: fn(Row) -> Bool) {

@@ -8,11 +8,14 @@ import ./study
 import ../rules/details { Detail }
 import ../rules/digest { Citation }
 import ../rules/groups { Cell, Grouping, Table }
+import ../rules/tally { TagPlace }
 
 var chosen_detail: Int? = none
 
-// The conversation, line and offset of the example that was last opened.
-var opened: (Text, Int, Size)? = none
+data Opened { conversation: Text, place: TagPlace }
+
+// The example that was last opened.
+var opened: Opened? = none
 
 pub live uncertain = study.current.uncertain()
 
@@ -37,22 +40,22 @@ pub fn group_by(detail: Int?) {
   @chosen.forget_cell()
 }
 
-pub fn was_opened(citation: Citation) -> Bool { @opened == place_of(citation) }
+pub fn was_opened(citation: Citation) -> Bool { @opened == as_opened(citation) }
 
-fn place_of(citation: Citation) -> (Text, Int, Size) {
-  (citation.conversation, citation.example.line, citation.example.start)
+fn as_opened(citation: Citation) -> Opened {
+  Opened { conversation: citation.conversation, place: citation.example.place() }
 }
 
 pub action open(citation: Citation) {
   restart if running
 
   @chosen.keep_variable()
-  @opened = place_of(citation)
+  @opened = as_opened(citation)
   library.choose(citation.conversation)
   screen.leave_study()
 
   // The transcript measures its width in the first frame, which may move the example's row.
   for _ in 0..2 { _ = await Window.next_frame() }
-  reading.show_example(citation.example.line, citation.example.start)
+  reading.show_example(citation.example.place())
   Window.focus("score")
 }

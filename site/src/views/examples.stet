@@ -6,7 +6,7 @@ import ./counts { describe }
 import ./shared/example_parts { ExamplesPanel, InContext, TaggedAs, nothing_counted, tag_text }
 import ./speaker { Speaker }
 import ../rules/context { Context, context_of }
-import ../rules/tally { Example }
+import ../rules/tally { Example, TagPlace }
 import ../state/conversation
 import ../state/findings
 import ../state/reading
@@ -81,11 +81,13 @@ view ExampleTable(examples: [Example], empty: Str) {
 }
 
 view LineLink(row: Row) {
+  place = TagPlace { line: row.line, start: row.start }
+
   <button
     class="link row-link"
     aria-label="Show {row.word} in line {row.line}"
-    aria-current={if reading.example == some((row.line, row.start)) { "true" } else { none }}
-    on.click={reading.show_example(row.line, row.start)}
+    aria-current={if reading.example == place { "true" } else { none }}
+    on.click={reading.show_example(place)}
   >
     "{row.line}"
   </button>

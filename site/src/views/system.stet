@@ -2,8 +2,9 @@
 // overlaps line up even where the font has to borrow a character from another.
 import ./speaker { voice_class }
 import ../rules/captions { Caption, captions_of }
-import ../rules/pieces { Piece }
+import ../rules/pieces { Piece, PieceTag }
 import ../rules/systems { Band, Row, System }
+import ../rules/tally { TagPlace }
 import ../rules/word_ends { cut_at_dashes }
 import ../rules/wrap { Run }
 import ../state/caret
@@ -91,8 +92,8 @@ view PieceView(piece: Piece, line: Int, captions: [Caption]) {
     class="piece {style_class(piece)}"
     class.flagged={piece.style is :broken or @flagged.has((line, piece.start))}
     class.tagged={not piece.tags.is_empty()}
-    class.highlighted={piece.tags.any(it => findings.highlighted.has((line, it.start)))}
-    class.followed={piece.tags.any(it => reading.example == some((line, it.start)))}
+    class.highlighted={piece.tags.any(it => findings.highlighted.has(place_of(it, line)))}
+    class.followed={piece.tags.any(it => reading.example == place_of(it, line))}
     class.uncertain={piece.tags.any(it => it.tag.is_uncertain)}
     style.--width={piece.width}
     style.--advance={piece.advance()}
@@ -104,6 +105,8 @@ view PieceView(piece: Piece, line: Int, captions: [Caption]) {
     }
   </span>
 }
+
+fn place_of(tag: PieceTag, line: Int) -> TagPlace { TagPlace { line, start: tag.start } }
 
 // The style sheet draws the text, so that it's left out when someone selects and copies the talk.
 view CaptionView(caption: Caption) {
