@@ -1,32 +1,17 @@
 import test_tabs { BrowserTab, css, role, wait }
-import ../helpers { editor, open_new, open_page }
+import ../helpers {
+  ask_for_excerpt, editor, excerpt_numbers, open_new, open_page, pick, pick_tag,
+  shut_or_open_editor, toggle_doubt,
+}
 import ../views/study/study_helpers { enter_study }
 
 with test_tabs
-
-fn toggle_doubt(tab: BrowserTab) {
-  tab.click("Tag")
-  tab.click("Mark as uncertain, or as certain")
-}
-
-fn excerpt_numbers(tab: BrowserTab) -> List<Text> {
-  tab.click("Export")
-  tab.click("Copy an excerpt…")
-  numbers = [tab.value("First line"), tab.value("Last line")]
-  tab.click("Cancel")
-  numbers
-}
-
-fn open_another(tab: BrowserTab) {
-  tab.click("Conversations")
-  tab.click("New conversation")
-}
 
 test "the Tag menu and an excerpt go by the example that was clicked" {
   set_time_limit(120s)
   tab = open_new("Dee: thinkin'\{ING=in}\{TH=f} of home\nAl: talking\{ING=ing}")
   if each(false, true) {
-    open_another(tab)
+    pick(tab, "New conversation")
     enter_study(tab)
     tab.click(css(".study [role=tab]", text: "(TH)"))
     tab.click("Open thinkin' in Untitled, line 1")
@@ -38,8 +23,10 @@ test "the Tag menu and an excerpt go by the example that was clicked" {
     expect tab.is_focused("Show thinkin' in line 1")
   }
 
+  ask_for_excerpt(tab)
   expect excerpt_numbers(tab) == ["1", "1"]
-  toggle_doubt(tab)
+  tab.click("Cancel")
+  pick_tag(tab, toggle_doubt)
   expect tab.value(css(editor)) == "Dee: thinkin'\{ING=in}\{TH=f?} of home\nAl: talking\{ING=ing}"
 }
 
@@ -75,18 +62,13 @@ fn follow_first_example(tab: BrowserTab, way: Way) {
 
   if way is :editor_shut { shut_or_open_editor(tab) }
   if way is :from_study {
-    open_another(tab)
+    pick(tab, "New conversation")
     enter_study(tab)
   }
 
   tab.click(css(".examples tbody tr[aria-rowindex='2'] .row-link"))
   wait(200ms)
   expect tab.is_visible(css(".followed")) and tab.count(css("textarea:focus")) == 0
-}
-
-fn shut_or_open_editor(tab: BrowserTab) {
-  tab.press_in(css("[role=separator][aria-label='Conversation']"), "enter")
-  wait(200ms)
 }
 
 test "however an example was reached, the Tag menu changes that very tag and no other" {
@@ -110,7 +92,7 @@ test "however an example was reached, the Tag menu changes that very tag and no 
     }
 
     wait(200ms)
-    toggle_doubt(tab)
+    pick_tag(tab, toggle_doubt)
     expected = expected.replace("R={variant}", "R={variant}?")
     expect tab.value(css(editor)) == expected
   }

@@ -1,7 +1,7 @@
 import random
 import test_tabs { BrowserTab, css, open_tab, role, wait }
-import ../helpers { editor, open_new, open_page }
-import ../views/study/study_helpers { add_detail, enter_study, leave_study, pick, remove_detail }
+import ../helpers { ask_for_excerpt, editor, open_new, open_page, pick }
+import ../views/study/study_helpers { add_detail, enter_study, leave_study, remove_detail }
 
 with test_tabs
 
@@ -109,12 +109,7 @@ test "undo and redo in the editor leave the title alone" {
 test "undo in a dialog doesn't disturb the editor's own" {
   tab = open_new("Dee: one\n")
   tab.paste(css(editor), "Al: two")
-  if each(false, true) {
-    tab.click("Export")
-    tab.click("Copy an excerpt…")
-  } else {
-    tab.click("How to type")
-  }
+  if each(false, true) { ask_for_excerpt(tab) } else { tab.click("How to type") }
 
   tab.press(undo)
   tab.press("escape")
@@ -152,7 +147,8 @@ fn watch() -> Watched {
   tab = open_new(talk)
   enter_study(tab)
   add_detail(tab, "Age")
-  pick(tab, ["New conversation"])
+  leave_study(tab)
+  pick(tab, "New conversation")
   wait(1s)
   var watched = Watched {
     tab,

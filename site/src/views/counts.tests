@@ -1,5 +1,5 @@
 import test_tabs { BrowserTab, css, role, wait }
-import ../helpers { editor, open_with }
+import ../helpers { editor, open_with, table }
 
 with test_tabs
 
@@ -10,22 +10,21 @@ const talk = """
   AL: just thinkin'\{ing=in}, or goin'\{ING}
   """
 
-fn rows(tab: BrowserTab, table: Literal) -> List<Text> {
-  columns = tab.count(css("{table} th"))
-  tab.texts(css("{table} tbody tr[aria-rowindex] td")).chunks(columns).map(cells => cells.join("|"))
-}
-
 test "the table counts each speaker's variants, without the uncertain or the broken" {
   tab = open_with(talk)
-  expect tab.texts(css(".counts th")) == ["Speaker", "in", "ing", "Total", "Share"]
-  expect rows(tab, ".counts")
-    == ["Al|2|1|3|in 67% ing 33%", "Bo|1|0|1|in 100%", "Cy|0|0|0|", "Everyone|3|1|4|in 75% ing 25%"]
+  expect table(tab) == [
+    "Speaker|in|ing|Total|Share",
+    "Al|2|1|3|in 67% ing 33%",
+    "Bo|1|0|1|in 100%",
+    "Cy|0|0|0|",
+    "Everyone|3|1|4|in 75% ing 25%",
+  ]
   expect tab.is_visible("1 uncertain, left out")
   bars = tab.bounding_boxes(css(".share"))
   expect (bars[0].width - 2.0 * bars[1].width).abs() < 1.0
 
   tab.click("(R)")
-  expect rows(tab, ".counts") == ["Al|1|1|ah 100%", "Bo|0|0|", "Cy|0|0|", "Everyone|1|1|ah 100%"]
+  expect table(tab)[1..] == ["Al|1|1|ah 100%", "Bo|0|0|", "Cy|0|0|", "Everyone|1|1|ah 100%"]
 }
 
 test "clicking a count shows its examples in context, and picks them out in the transcript" {
@@ -74,7 +73,7 @@ test "the list keeps up with typing, and lets go of a count that has gone" {
 }
 
 test "a tag on a line with no name is still counted" {
-  expect rows(open_with(`car{R=r}`), ".counts") == ["Unnamed|1|1|r 100%", "Everyone|1|1|r 100%"]
+  expect table(open_with(`car{R=r}`))[1..] == ["Unnamed|1|1|r 100%", "Everyone|1|1|r 100%"]
 }
 
 test "with nothing tagged, each panel says what would be there" {

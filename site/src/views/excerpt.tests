@@ -1,18 +1,13 @@
 import test_tabs { BrowserTab, css, role, wait }
-import ../helpers { RefusingCopier, editor, open_with }
+import ../helpers {
+  RefusingCopier, ask_for_excerpt, editor, excerpt_numbers, open_with, pick_export,
+}
 import ../rules/excerpt { at_the_stop }
 
 with test_tabs
 
-fn ask(tab: BrowserTab) {
-  tab.click("Export")
-  tab.click("Copy an excerpt…")
-}
-
-fn numbers(tab: BrowserTab) -> List<Text> { [tab.value("First line"), tab.value("Last line")] }
-
 fn quote(tab: BrowserTab, first: Str, last: Str) {
-  ask(tab)
+  ask_for_excerpt(tab)
   tab.type("First line", first)
   tab.type("Last line", last)
   tab.click(role(:button, "Copy"))
@@ -51,8 +46,7 @@ test "an excerpt of every line is what copying the transcript gives" {
   whole = tab.copied() else ""
   expect whole.ends_with("Jo:       oh well\n\nThings to fix:\nLine 6: This tag can't be read.\n")
   tab.set_clipboard("")
-  tab.click("Export")
-  tab.click("Copy the aligned transcript")
+  pick_export(tab, "Copy the aligned transcript")
   wait(100ms)
   expect tab.copied() == whole
 }
@@ -78,24 +72,24 @@ test "both numbers start at the cursor's line, even once the editor is out of si
   tab.click("Edit line 7")
   wait(200ms)
   if width == 360 { tab.click(role(:tab, "Counts")) }
-  ask(tab)
-  expect numbers(tab) == ["7", "7"]
+  ask_for_excerpt(tab)
+  expect excerpt_numbers(tab) == ["7", "7"]
   tab.press("enter")
   wait(100ms)
   expect tab.copied() == "7  Dee: why would I\n" and says_copied(tab, "line 7")
 
   // Following an example moves the cursor.
   tab.click("Show walkin' in line 2")
-  ask(tab)
-  expect numbers(tab) == ["2", "2"]
+  ask_for_excerpt(tab)
+  expect excerpt_numbers(tab) == ["2", "2"]
 }
 
 test "cancelling copies nothing, and the numbers start over" {
   tab = open_with(at_the_stop)
   tab.set_clipboard("kept")
   for way_out in ["Cancel", "escape"] {
-    ask(tab)
-    expect numbers(tab) == ["11", "11"]
+    ask_for_excerpt(tab)
+    expect excerpt_numbers(tab) == ["11", "11"]
     tab.type("First line", "2")
     if way_out == "Cancel" { tab.click(way_out) } else { tab.press(way_out) }
     wait(100ms)
@@ -103,14 +97,14 @@ test "cancelling copies nothing, and the numbers start over" {
   }
 
   tab.press_in(css(editor), "ctrl+home")
-  ask(tab)
-  expect numbers(tab) == ["1", "1"]
+  ask_for_excerpt(tab)
+  expect excerpt_numbers(tab) == ["1", "1"]
 }
 
 test "a refusal says why, and keeps what was typed and what was on the clipboard" {
   tab = open_with(at_the_stop)
   tab.set_clipboard("kept")
-  ask(tab)
+  ask_for_excerpt(tab)
   for (first, last, reason) in [
     ("0", "4", "The first line has to be a whole number from 1 to 11."),
     ("7", "12", "The last line has to be a whole number from 1 to 11."),
@@ -125,7 +119,7 @@ test "a refusal says why, and keeps what was typed and what was on the clipboard
     tab.click(role(:button, "Copy"))
     wait(100ms)
     expect tab.texts(css("dialog [role=alert]")) == [reason]
-    expect numbers(tab) == [first, last] and tab.copied() == "kept"
+    expect excerpt_numbers(tab) == [first, last] and tab.copied() == "kept"
   }
 
   tab.type("Last line", "7")

@@ -1,5 +1,5 @@
 import test_tabs { css, role, wait }
-import ../helpers { RefusingCopier, open_with }
+import ../helpers { RefusingCopier, open_with, pick_export }
 import ../rules/problems { Flaw }
 import ../state/copier { Copier }
 
@@ -11,8 +11,7 @@ const as_set = "1  A: so we went [down to\n2  B:            [oh]\n\n1  A: the ca
 test "the transcript is copied at the width that's showing" {
   tab = open_with(typed)
   tab.type("Page width", "20")
-  tab.click("Export")
-  tab.click("Copy the aligned transcript")
+  pick_export(tab, "Copy the aligned transcript")
   wait(100ms)
   expect tab.copied() == as_set
   expect tab.is_visible("Copied. Use a fixed-width font where you paste it.")
@@ -20,8 +19,7 @@ test "the transcript is copied at the width that's showing" {
 
 test "the page says so if the browser won't copy the transcript" with Copier = RefusingCopier {} {
   tab = open_with(typed)
-  tab.click("Export")
-  tab.click("Copy the aligned transcript")
+  pick_export(tab, "Copy the aligned transcript")
   wait(100ms)
   expect tab.is_visible("This browser wouldn't copy it. Download the aligned transcript instead.")
   expect not tab.screen().contains("Copied")
@@ -37,8 +35,7 @@ test "each download has its own name and contents" {
     "Examples (.csv)",
     "As typed, to open again (.txt)",
   ] {
-    tab.click("Export")
-    tab.click(item)
+    pick_export(tab, item)
   }
 
   wait(100ms)
@@ -55,8 +52,7 @@ test "each download has its own name and contents" {
 test "a phonetic variable, a variant like a formula and a tag in a note or on no word all count" {
   tab = open_with(`Dee: cat{æ=raised} runs{S=-s} ((laughs{V=creak})) walkin' {ING=in}`)
   expect tab.is_visible("0 overlaps, and nothing to fix")
-  tab.click("Export")
-  tab.click("Examples (.csv)")
+  pick_export(tab, "Examples (.csv)")
   wait(100ms)
   expect tab.downloads()[0].text().replace("\"", "").lines()[1..] == [
     "1,Dee,Æ,raised,counted,,cat,runs ((laughs)) walkin' ∅",
@@ -80,8 +76,7 @@ test "the aligned text has the page's flags in its order, and those that it has 
   expect Flaw.all.filter(flaw => not shown.any(text => text.contains(flaw.title))) == [:cut_off]
   expect shown.size == 50 and tab.is_visible("63 things to fix")
   for item in ["Aligned transcript (.txt)", "Copy the aligned transcript"] {
-    tab.click("Export")
-    tab.click(item)
+    pick_export(tab, item)
   }
 
   wait(100ms)

@@ -1,5 +1,5 @@
 import test_tabs { BrowserTab, css, role, wait }
-import ../helpers { editor, open_page, open_with }
+import ../helpers { editor, open_page, open_with, pick, shut_or_open_editor }
 
 with test_tabs
 
@@ -42,8 +42,7 @@ test "a phone prints the transcript, whichever part is showing" {
 
 fn with_editor_shut() -> BrowserTab {
   tab = open_with("A: one\nB: two")
-  tab.press_in(css("[role=separator][aria-label='Conversation']"), "enter")
-  wait(200ms)
+  shut_or_open_editor(tab)
   expect not tab.is_visible(css(editor))
   tab
 }
@@ -69,10 +68,7 @@ test "every way into the editor ends there, however it was hidden" {
   match each(WayIn.all) {
     :line_number => tab.click("Edit line 1")
     :word => tab.double_click(css(".staff[data-line='1'] .piece:first-child"))
-    :new_conversation => {
-      tab.click("Conversations")
-      tab.click("New conversation")
-    }
+    :new_conversation => pick(tab, "New conversation")
   }
 
   wait(200ms)

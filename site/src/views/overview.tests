@@ -1,5 +1,5 @@
 import test_tabs { css, wait }
-import ../helpers { open_page, open_with }
+import ../helpers { ask_for_excerpt, excerpt_numbers, open_page, open_with }
 
 with test_tabs
 
@@ -25,7 +25,6 @@ test "clicking it marks a line, and leaves the editor's cursor where it was" {
   tab.click(css("#overview"))
   wait(200ms)
   expect tab.texts(css(".staff.current .line-number")) == ["13"]
-  tab.click("Export")
-  tab.click("Copy an excerpt…")
-  expect [tab.value("First line"), tab.value("Last line")] == ["25", "25"]
+  ask_for_excerpt(tab)
+  expect excerpt_numbers(tab) == ["25", "25"]
 }

@@ -1,12 +1,7 @@
 import test_tabs { BrowserTab, css, wait }
-import ../helpers { editor, open_page, open_with }
+import ../helpers { editor, open_page, open_with, pick, pick_export }
 
 with test_tabs
-
-fn pick(tab: BrowserTab, item: Str) {
-  tab.click("Conversations")
-  tab.click(item)
-}
 
 fn names(tab: BrowserTab) -> List<Text> {
   tab.click("Conversations")
@@ -177,8 +172,7 @@ fn restore(typed: Str) -> BrowserTab {
   tab.press("ctrl+a")
   tab.press("backspace")
   tab.paste(css(editor), typed)
-  tab.click("Export")
-  tab.click("As typed, to open again (.txt)")
+  pick_export(tab, "As typed, to open again (.txt)")
   pick(tab, "Delete this conversation")
   wait(1s)
   tab.add_file("Backup.txt", "text/plain", tab.downloads()[0].body)

@@ -1,5 +1,7 @@
 import test_tabs { BrowserTab, css, wait }
-import ../helpers { double_click_word, editor, open_new, open_with }
+import ../helpers {
+  double_click_word, editor, open_new, open_with, pick_export, pick_tag, toggle_doubt,
+}
 
 with test_tabs
 
@@ -31,7 +33,7 @@ test "a pause's length can be typed straight away" {
 
 test "a tag that's been used can be chosen again, and choosing twice doesn't count twice" {
   tab = open_with(`A: car{R=0} far{R=r} jar{R=?} yard`)
-  for choice in ["R = r", "R = 0", "R = 0", "Mark as uncertain, or as certain"] {
+  for choice in ["R = r", "R = 0", "R = 0", toggle_doubt] {
     tab.click("Tag")
     expect tab.count(css("[role=menuitem]")) == 4
     tab.click(choice)
@@ -43,8 +45,7 @@ test "a tag that's been used can be chosen again, and choosing twice doesn't cou
 
 test "doubting a word that has no tag explains what to do" {
   tab = open_with("A: car")
-  tab.click("Tag")
-  tab.click("Mark as uncertain, or as certain")
+  pick_tag(tab, toggle_doubt)
   expect tab.is_visible("Put the caret on a word that's tagged with a variant.")
   expect tab.value(css(editor)) == "A: car"
 }
@@ -54,25 +55,19 @@ fn open_line(line: Str) -> BrowserTab { open_new("{line}\nAl: far\{R=ah}") }
 
 fn first_line(tab: BrowserTab) -> Text { tab.value(css(editor)).cut('\n').0 }
 
-fn choose(tab: BrowserTab, item: Str) {
-  tab.click("Tag")
-  tab.click(item)
-}
-
 test "tagging the word after a dash leaves the tag of the word before it" {
   set_time_limit(120s)
   dash = each("—", "–", "--", "…", "...")
   tab = open_line("Dee: my car\{R=r}{dash}her father")
   double_click_word(tab, "her")
-  choose(tab, "R = ah")
+  pick_tag(tab, "R = ah")
   expect first_line(tab) == "Dee: my car\{R=r}{dash}her\{R=ah} father"
   for (count, word) in [("Dee, R = r: 1", "car"), ("Dee, R = ah: 1", "her")] {
     tab.click(count)
     expect tab.texts(css("mark")) == [word] and tab.texts(css(".highlighted")) == [word]
   }
 
-  tab.click("Export")
-  tab.click("Copy the aligned transcript")
+  pick_export(tab, "Copy the aligned transcript")
   wait(100ms)
   expect tab.copied() == "1  Dee: my car{dash}her father\n2  Al:  far\n"
 }
@@ -81,7 +76,7 @@ test "either word beside a dash can be tagged by itself" {
   (word, tagged) = each(("car", `car{R=ah}—it`), ("it", `car—it{R=ah}`))
   tab = open_line("Dee: the car—it is far")
   double_click_word(tab, word)
-  choose(tab, "R = ah")
+  pick_tag(tab, "R = ah")
   expect first_line(tab) == "Dee: the {tagged} is far"
   expect tab.texts(css("mark")) == [word, "far"] and tab.texts(css(".tagged")) == [word, "far"]
 }
@@ -89,7 +84,7 @@ test "either word beside a dash can be tagged by itself" {
 test "a new tag goes on the word before a dash, ready to be named" {
   tab = open_new("Dee: my car—her father")
   double_click_word(tab, "car")
-  choose(tab, "New tag")
+  pick_tag(tab, "New tag")
   tab.press("R")
   expect first_line(tab) == `Dee: my car{R=variant}—her father`
   expect tab.texts(css("mark")) == ["car"]
@@ -98,17 +93,17 @@ test "a new tag goes on the word before a dash, ready to be named" {
 test "a later part of a hyphenated word gets a tag of its own" {
   tab = open_line(`Dee: forty{R=r}-four`)
   double_click_word(tab, "four")
-  choose(tab, "R = ah")
+  pick_tag(tab, "R = ah")
   expect first_line(tab) == `Dee: forty{R=r}-four{R=ah}`
   expect tab.texts(css("mark")) == ["forty-four", "forty-four", "far"]
-  choose(tab, "R = r")
+  pick_tag(tab, "R = r")
   expect first_line(tab) == `Dee: forty{R=r}-four{R=r}`
 }
 
 test "a tag inside an earlier part is left alone too" {
   tab = open_line(`Dee: for{R=r}ty-four`)
   double_click_word(tab, "four")
-  choose(tab, "R = ah")
+  pick_tag(tab, "R = ah")
   expect first_line(tab) == `Dee: for{R=r}ty-four{R=ah}`
 }
 
@@ -133,6 +128,6 @@ test "a tag goes before a note that follows the cursor at once" {
   tab = open_line("Dee: my car((laughs))")
   tab.press("ctrl+home")
   for _ in 0.."Dee: my car".size { tab.press("right") }
-  choose(tab, "R = ah")
+  pick_tag(tab, "R = ah")
   expect first_line(tab) == `Dee: my car{R=ah}((laughs))`
 }

@@ -1,6 +1,6 @@
 import test_tabs { BrowserTab, css, open_tab, wait }
-import ./study_helpers { enter_study, leave_study, market, open_study, open_study_of, pick }
-import ../../helpers { editor }
+import ./study_helpers { enter_study, leave_study, market, open_study, open_study_of }
+import ../../helpers { editor, pick, pick_export }
 
 with test_tabs
 
@@ -33,9 +33,9 @@ test "a tick survives a reload, and two tabs can each change one" {
 test "a file that's opened beside its original gets both a warning, until either is unticked" {
   set_time_limit(120s)
   tab = open_study()
-  pick(tab, ["Market"])
-  tab.click("Export")
-  tab.click("As typed, to open again (.txt)")
+  leave_study(tab)
+  pick(tab, "Market")
+  pick_export(tab, "As typed, to open again (.txt)")
   wait(1s)
   tab.add_file("Market.txt", "text/plain", tab.downloads()[0].body)
   tab.type(css("input[type=file]"), "Market.txt")
@@ -72,7 +72,9 @@ test "undoing a deletion restores the tick as it was" {
   tab = open_study()
   is_ticked = each(true, false)
   if not is_ticked { tab.click("Bus stop") }
-  pick(tab, ["Bus stop", "Delete this conversation"])
+  leave_study(tab)
+  pick(tab, "Bus stop")
+  pick(tab, "Delete this conversation")
   enter_study(tab)
   expect tab.texts(css(".study .title")) == ["Market"]
   tab.click("Undo")
@@ -87,7 +89,8 @@ test "a sample that's edited after an unticked one was deleted starts ticked" {
   tab.type("Title", "First")
   enter_study(tab)
   tab.click("First")
-  pick(tab, ["Delete this conversation"])
+  leave_study(tab)
+  pick(tab, "Delete this conversation")
   tab.type("Title", "Second")
   tab.click("Undo")
   enter_study(tab)

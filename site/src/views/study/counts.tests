@@ -1,8 +1,9 @@
 import test_tabs { BrowserTab, css, wait }
 import ./study_helpers {
-  ing_by_age, market, open_study, open_study_of, open_study_with_ages, pick, remove_detail, save,
-  table,
+  ing_by_age, leave_study, market, open_study, open_study_of, open_study_with_ages, remove_detail,
+  save,
 }
+import ../../helpers { pick, table }
 
 with test_tabs
 
@@ -28,8 +29,9 @@ test "a speaker who's left out has no row in the study, but keeps one in their c
   tab = open_study()
   tab.click("Count Int")
   expect table(tab)[3..] == ["Jo|1 (100%)|0 (0%)|1", "Kim|0|0|0", "Everyone|4 (67%)|2 (33%)|6"]
-  pick(tab, ["Market"])
-  own = table(tab, within: ".layer:not(.study, .study *)")
+  leave_study(tab)
+  pick(tab, "Market")
+  own = table(tab)
   expect own[1] == "INT|0|1|1|ing 100%" and own.last() == "Everyone|2|2|4|in 50% ing 50%"
 }
 

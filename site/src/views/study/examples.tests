@@ -1,8 +1,8 @@
 import test_tabs { BrowserTab, css, role, wait }
 import ./study_helpers {
-  enter_study, ing_by_age, market, open_study, open_study_of, open_study_with_ages, table,
+  enter_study, ing_by_age, market, open_study, open_study_of, open_study_with_ages,
 }
-import ../../helpers { editor }
+import ../../helpers { editor, table }
 
 with test_tabs
 

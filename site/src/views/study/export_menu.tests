@@ -1,13 +1,13 @@
 import test_tabs { BrowserTab, css, wait }
 import ./study_helpers { add_detail, open_study_of, open_study_with_ages, remove_detail }
+import ../../helpers { pick_export }
 
 with test_tabs
 
 // The lines of the counts and of the examples. A CSV writer may put quotes round any cell.
 fn export_both(tab: BrowserTab) -> (List<Text>, List<Text>) {
   for item in ["The study's counts (.csv)", "The study's examples (.csv)"] {
-    tab.click("Export")
-    tab.click(item)
+    pick_export(tab, item)
   }
 
   wait(100ms)

@@ -1,7 +1,8 @@
 import test_tabs { css, role, wait }
 import ./study_helpers {
-  open_study_of, ing_by_age, leave_study, open_study, open_study_with_ages, save, table,
+  ing_by_age, leave_study, open_study, open_study_of, open_study_with_ages, save,
 }
+import ../../helpers { table }
 
 with test_tabs
 

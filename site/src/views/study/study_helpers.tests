@@ -39,15 +39,6 @@ pub fn enter_study(tab: BrowserTab) {
 
 pub fn leave_study(tab: BrowserTab) { tab.click("Back to the conversation") }
 
-// Leaves the study, and picks each of these from the menu of conversations.
-pub fn pick(tab: BrowserTab, items: [Str]) {
-  leave_study(tab)
-  for item in items {
-    tab.click(css(".top-bar [aria-label=Conversations]"))
-    tab.click(css("[role^=menuitem]", text: item))
-  }
-}
-
 pub fn add_detail(tab: BrowserTab, name: Str) {
   tab.click(role(:button, "Add a detail"))
   tab.type("Name", name)
@@ -59,7 +50,7 @@ pub fn remove_detail(tab: BrowserTab, name: Str) {
   tab.click("Remove {name}")
 }
 
-// The ticket's study, with Int left out and an age for all the others but Al.
+// Opens the study of Market and Bus stop, with Int left out and an age for all the others but Al.
 pub fn open_study_with_ages() -> BrowserTab {
   tab = open_study()
   tab.click("Count Int")
@@ -70,13 +61,6 @@ pub fn open_study_with_ages() -> BrowserTab {
 
   tab.type("Rows by", "Age")
   tab
-}
-
-// The table that's showing, with its heading. `within` is the study, or the conversation's layer.
-pub fn table(tab: BrowserTab, within: Literal = ".study") -> List<Text> {
-  heading = tab.texts(css("{within} .counts th"))
-  cells = tab.texts(css("{within} .counts tbody tr[aria-rowindex] td"))
-  (heading + cells).chunks(heading.size).map(row => row.join("|"))
 }
 
 pub const ing_by_age: List<Text> = [
