@@ -1,7 +1,37 @@
 import test_tabs { BrowserTab, css, wait }
-import ./helpers { editor, open_page, open_with }
+import ./helpers { editor, open_new, open_page, open_with, pick_export, table }
 
 with test_tabs
+
+const first_example = """
+  Dee: so I'm [walkin'\{ING=in} home] (0.6)
+  Al: [no car\{R=ah?}]
+  Dee: no, it's leakin'\{ING=in}
+  Al: I was driving\{ING=ing}
+  """
+
+test "the example in README.md gives what's shown there" {
+  tab = open_new(first_example)
+  pick_export(tab, "Copy the aligned transcript")
+  wait(100ms)
+  expect tab.copied() == """
+    1  Dee: so I'm [walkin' home] (0.6)
+    2  Al:         [no car]
+
+    3  Dee: no, it's leakin'
+    4  Al:  I was driving
+
+    """
+  expect table(tab) == [
+    "Speaker|in|ing|Total|Share",
+    "Dee|2|0|2|in 100%",
+    "Al|0|1|1|ing 100%",
+    "Everyone|2|1|3|in 67% ing 33%",
+  ]
+  expect tab.is_visible("Uncertain (1)")
+  tab.click("Dee, ING = in: 2")
+  expect tab.texts(css("mark")) == ["walkin'", "leakin'"]
+}
 
 test "lines are numbered as they were typed" {
   tab = open_with("Dee: hello [there]\n\nAl: [hi] (0.5)")
