@@ -13,17 +13,17 @@ pub data Context { before: Text, word: Text, after: Text }
 pub fn context_of(example: Example, transcript: Transcript) -> Context {
   line = transcript.lines[example.line - 1]
   tagged = tagged_piece(line, example.start) else panic("the example is from this transcript")
-  parted = parted_around(line.pieces, tagged)
-  pieces = parted.pieces
+  Nearby { earlier, joined, later } = nearby(line.pieces, tagged)
+  pieces = joined.pieces
   at = pieces.find_where(piece => piece.has_tag_at(example.start))
     else panic("cutting keeps every tag")
-  (from, to) = bare_word(parted, at)
-  before = last_words(spelled(pieces[..from]))
-  after = first_words(spelled(pieces[to..]))
+  (from, to) = bare_word(joined, at)
+  before = last_words(spelled(earlier) + spelled(pieces[..from]))
+  after = first_words(spelled(pieces[to..]) + spelled(later))
   Context {
-    before: if from > 0 and pieces[from - 1].has_space_after { "{before} " } else { before },
+    before: if from == 0 and not earlier.is_empty() { "{before} " } else { before },
     word: spelled(pieces[from..to]).trim(),
-    after: if to < pieces.size and pieces[to - 1].has_space_after { " {after}" } else { after },
+    after: if to == pieces.size and not later.is_empty() { " {after}" } else { after },
   }
 }
 
@@ -57,24 +57,32 @@ fn bare_word(parted: Parted, at: Int) -> (Int, Int) {
   (from, to)
 }
 
-// Keeps a few more words than are shown, so that a long line isn't cut and spelled for each tag.
-fn parted_around(pieces: [Piece], tagged: Int) -> Parted {
+// `joined` goes from the space before a tagged piece to the one after it. The pieces on each side
+// have one word more than is shown, so that a long line isn't spelled out for each tag.
+data Nearby { earlier: [Piece], joined: Parted, later: [Piece] }
+
+fn nearby(pieces: [Piece], tagged: Int) -> Nearby {
   proved require 0 <= tagged < pieces.size
   claim every tag in pieces[tagged].tags {
-    any piece in result.pieces { piece.has_tag_at(tag.start) }
+    any piece in result.joined.pieces { piece.has_tag_at(tag.start) }
   }
 
-  from = tagged - last_few(pieces[..tagged]).size
-  nearby = pieces[from..tagged + first_few(pieces[tagged..]).size]
-  prove nearby[tagged - from] == pieces[tagged]
-  cut_at_dashes(nearby)
+  var from = tagged, to = tagged + 1
+  while from > 0 and not pieces[from - 1].has_space_after { from -= 1 }
+  while to < pieces.size and not pieces[to - 1].has_space_after { to += 1 }
+  prove pieces[from..to][tagged - from] == pieces[tagged]
+  Nearby {
+    earlier: last_few(pieces[..from]),
+    joined: cut_at_dashes(pieces[from..to]),
+    later: first_few(pieces[to..]),
+  }
 }
 
 fn last_few(pieces: [Piece]) -> [Piece] {
   var spaces = 0
   for at, piece in reverse pieces {
     spaces += Int(piece.has_space_after)
-    if spaces > words_shown + 1 { return pieces[at..] }
+    if spaces > words_shown { return pieces[at..] }
   }
 
   pieces
@@ -84,7 +92,7 @@ fn first_few(pieces: [Piece]) -> [Piece] {
   var spaces = 0
   for at, piece in pieces {
     spaces += Int(piece.has_space_after)
-    if spaces > words_shown + 1 { return pieces[..at + 1] }
+    if spaces > words_shown { return pieces[..at + 1] }
   }
 
   pieces
